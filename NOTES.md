@@ -1,0 +1,20 @@
+# Notes
+
+## Open questions for the owner
+SPEC.md leaves these open. Each is followed by what the broker does today.
+
+- **Has a step been cut once the laser has "reached" it?** No, only the steps before it have. The shop reports the end of a program as the step after the last.
+- **What spoils a part?** Coming loose while it's incomplete: one of its steps was skipped, and then its outline, or any contour around it, is cut. That's final, even if a restart later runs the missing step, because a loose part may have moved. Closing a sheet spoils its unfinished parts too.
+- **What if the program itself cuts an outline before a hole in it,** or a hole before the part inside it? The broker takes it that tabs hold such a piece, so that cut doesn't spoil the part.
+- **What delays a part?** A skip over one of its uncut steps, or any restart while it's unfinished. Its owner is told of the first delay only.
+- **Is a restart on the same metal?** Yes, so what was cut stays cut. Fresh metal is published as a new sheet.
+- **May parts share an edge, or a step cut an open line?** No. Each step cuts one closed contour, and a sheet whose contours touch or cross is refused, since what's inside what would be a guess.
+- **Is a part's name unique beyond its sheet?** No, so that a spoiled part can be made again under its name. A name that's finished on two sheets is two parts, and gets two notices.
+
+## Rules that must always hold
+1. I'm told that my part is finished only when its outline and all of its holes have been cut.
+2. No part of mine is counted twice, whatever is run or sent again. Finished and spoiled are final.
+3. I receive nothing that names or describes another customer's parts.
+4. A hole belongs to the outline directly around it. A part inside that hole is a part of its own.
+5. I hear when my part is finished, spoiled or delayed, in order, even if I was away or the broker crashed.
+6. Only the shop can publish a sheet or say what the laser did.
