@@ -1,0 +1,30 @@
+// A sheet as the shop describes it, in the lines between SHEET and END.
+import ./geometry { Contour }
+import ./refusal { Violation }
+import ./terms { Step }
+import ./words
+
+// These limit the memory and the time that one sheet can take.
+const max_steps = 20_000
+const max_points = 500_000
+
+pub type Drawing {
+  pub readonly contours: List<Contour> = [],  // in cutting order
+  point_count: Size = 0,
+}
+
+pub fn Drawing.new() -> Drawing { Drawing {} }
+
+pub fn Drawing.add_line(edit self, line: [Str]) {
+  match line {
+    ["CONTOUR", step, ..] => @add_contour(words.step(step), words.contour(line[2..]))
+    else => fail Violation.bad_command
+  }
+}
+
+fn Drawing.add_contour(edit self, step: Step, take contour: Contour) {
+  if step != @contours.size { fail Violation.out_of_order }
+  if step >= max_steps or @point_count + contour.size > max_points { fail Violation.too_large }
+  @point_count += contour.size
+  @contours.push(contour)
+}

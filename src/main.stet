@@ -1,0 +1,38 @@
+// broker --listen HOST:PORT [--data DIR]
+//
+// Turns a laser cutter's position in its program into progress notices for each customer whose
+// parts share the sheet. README.md describes the protocol.
+import cli
+import net
+import system
+import tasks
+import server/listener
+import server/saved_state
+import ./session
+import ./state { database }
+
+data Options is cli.Cli {
+  listen: net.Address,  // where the shop and its customers connect
+  data: cli.File?,      // the folder for sheets and notices (data by default)
+}
+
+fn run_listener(address: net.Address) {
+  has_listened = listener.serve(
+    address.host,
+    address.port,
+    session.options,
+    port => Console.line("listening on {address.line_with_port(port)}"),
+    connection => session.handle_connection(edit connection),
+    session.send_goodbye,
+  )
+  if not has_listened { tasks.quit(1) }
+}
+
+fn main() {
+  system.private_file_modes()  // so that this machine's other users can't read what it saves
+  options = cli.read<Options>("broker")
+  folder: Path = options.data?.path() else "data"
+  with saved_state.Store = database.open_in(folder, saved_state.Options {}) {
+    database.upkeep().run(() => run_listener(options.listen))
+  }
+}

@@ -1,0 +1,21 @@
+// The two ways in which a request is turned down. Each one's text follows `ERR` in the reply.
+
+// The request was understood, and changed nothing. The connection stays open.
+pub type Refusal = | sheet_exists
+
+pub fn Refusal.reply(self) -> Text {
+  match self {
+    :sheet_exists => "ERR sheet-exists"
+  }
+}
+
+// The client broke the protocol. Its later lines could be misread, so the connection is closed.
+pub table Violation | reply: Str {
+  bad_command       | "ERR bad-command"
+  bad_name          | "ERR bad-name"
+  bad_number        | "ERR bad-number"
+  bad_point         | "ERR bad-point"
+  too_few_points    | "ERR too-few-points"
+  out_of_order      | "ERR out-of-order"
+  too_large         | "ERR too-large"
+}

@@ -1,0 +1,32 @@
+// Parses the words that the protocol's lines are made of.
+import ./geometry { Contour, Coordinate, Point }
+import ./refusal { Violation }
+import ./terms { Name, Step }
+
+pub fn split(line: [u8]) -> List<Str> {
+  text = line.utf8() else fail Violation.bad_command
+  text.words().list()
+}
+
+pub fn name(word: Str) -> Name { Name.of(word) else fail Violation.bad_name }
+
+pub fn number(word: Str) -> Size {
+  value = word.parse_digits(10) else fail Violation.bad_number
+  Size.of(value) else fail Violation.bad_number
+}
+
+pub fn step(word: Str) -> Step {
+  terms.step_with_number(number(word)) else fail Violation.bad_number
+}
+
+pub fn contour(point_words: [Str]) -> Contour {
+  points = point_words.map(word => point(word) else fail Violation.bad_point)
+  geometry.contour_through(points) else fail Violation.too_few_points
+}
+
+fn point(word: Str) -> Point? {
+  (x, y) = word.cut(',')
+  Point { x: try coordinate(x), y: try coordinate(try y) }
+}
+
+fn coordinate(word: Str) -> Coordinate? { Coordinate.of(try word.to_int()) }
