@@ -9,6 +9,7 @@ import tasks
 import server/listener
 import server/saved_state
 import ./session
+import ./sign_in
 import ./state { database }
 
 data Options is cli.Cli {
@@ -16,13 +17,13 @@ data Options is cli.Cli {
   data: cli.File?,      // the folder for sheets and notices (data by default)
 }
 
-fn run_listener(address: net.Address) {
+fn run_listener(address: net.Address, tokens: sign_in.Tokens) {
   has_listened = listener.serve(
     address.host,
     address.port,
     session.options,
     port => Console.line("listening on {address.line_with_port(port)}"),
-    connection => session.handle_connection(edit connection),
+    connection => session.handle_connection(edit connection, tokens),
     session.send_goodbye,
   )
   if not has_listened { tasks.quit(1) }
@@ -31,8 +32,9 @@ fn run_listener(address: net.Address) {
 fn main() {
   system.private_file_modes()  // so that this machine's other users can't read what it saves
   options = cli.read<Options>("broker")
+  tokens = sign_in.read_tokens()
   folder: Path = options.data?.path() else "data"
   with saved_state.Store = database.open_in(folder, saved_state.Options {}) {
-    database.upkeep().run(() => run_listener(options.listen))
+    database.upkeep().run(() => run_listener(options.listen, tokens))
   }
 }

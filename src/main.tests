@@ -1,10 +1,16 @@
 // These tests run the real main on a simulated network, disk and clock.
-import server/scenarios { close, power_loss, start, write_bytes }
+import server/scenarios { close, power_loss, start, wait, write_bytes }
 
 with scenarios
 
+fn token_of(user: Str) -> Text { "the-test-token-of-{user}" }
+
 fn with_broker(scenario: fn()) {
-  scenarios.run(main, settings: ["--listen", "127.0.0.1:8090"], scenario)
+  scenarios.run(
+    main,
+    settings: ["--listen", "127.0.0.1:8090", "SHOP_TOKEN={token_of("shop")}"],
+    scenario,
+  )
 }
 
 // Sends lines on the named connection, which stays open, and returns the lines that come back.
@@ -12,30 +18,64 @@ fn send(connection: Str, lines: Str) -> Text {
   write_bytes(connection, "{lines}\n", 10s).bytes().utf8_lossy().trim_end()
 }
 
+// Opens the named connection afresh, and signs in as the user whose name it begins with.
+fn connect(connection: Str) {
+  (user, _) = connection.cut('-')
+  _ = write_bytes(connection, "", 1ms)  // Only a connection that has been used can be closed.
+  close(connection)
+  expect send(connection, "HELLO {token_of(user)}").starts_with("OK ")
+}
+
 const triangle = "SHEET t\nCONTOUR 1 0,0 9,0 0,9\nEND"
 
 test "a published sheet survives a power failure" {
   with_broker(() => {
+    connect("shop")
     expect send("shop", triangle) == "OK steps 1"
     power_loss()
     start([])
-    expect send("later", triangle) == "ERR sheet-exists"
+    connect("shop")
+    expect send("shop", triangle) == "ERR sheet-exists"
   })
 }
 
 test "a sheet that's cut off before END isn't published" {
   with_broker(() => {
+    connect("shop")
     expect send("shop", triangle.trim_suffix("\nEND")) == ""
-    close("shop")
+    connect("shop")
     expect send("shop", triangle) == "OK steps 1"
   })
 }
 
 test "a bad line closes the connection, and the lines after it aren't run" {
   with_broker(() => {
+    connect("shop")
     reply = write_bytes("shop", "SHEET a/b\n{triangle}\n", 1s)
     expect reply.bytes() == "ERR bad-name\n"
     expect reply.is_closed()
-    expect send("later", triangle) == "OK steps 1"
+    connect("shop")
+    expect send("shop", triangle) == "OK steps 1"
+  })
+}
+
+test "a stranger can't publish a sheet" {
+  with_broker(() => {
+    (greeting, answer) = each(("", "ERR bad-command\n"), ("HELLO guess\n", "ERR bad-token\n"))
+    reply = write_bytes("stranger", "{greeting}{triangle}\n", 1s)
+    expect reply.bytes() == answer
+    expect reply.is_closed()
+
+    connect("shop")
+    expect send("shop", triangle) == "OK steps 1"
+  })
+}
+
+test "only a client that has signed in may stay silent" {
+  with_broker(() => {
+    connect("shop")
+    expect write_bytes("stranger", "", 2m).is_closed()
+    wait(10m, jumps: 10)
+    expect send("shop", triangle) == "OK steps 1"
   })
 }

@@ -12,6 +12,8 @@ pub fn Refusal.reply(self) -> Text {
 // The client broke the protocol. Its later lines could be misread, so the connection is closed.
 pub table Violation | reply: Str {
   bad_command       | "ERR bad-command"
+  bad_token         | "ERR bad-token"
+  too_many_tries    | "ERR too-many-tries"
   bad_name          | "ERR bad-name"
   bad_number        | "ERR bad-number"
   bad_point         | "ERR bad-point"

@@ -4,16 +4,18 @@ import net
 import server/listener
 import ./refusal { Violation }
 import ./shop
+import ./sign_in
 
 pub const options: listener.Options = listener.Options {
+  idle_timeout: 10s,  // This applies only until the client has signed in.
   read_timeout: 1m,
   request_read_timeout: 5m,  // A whole sheet is one request.
   shutdown_timeout: 4s,
   files_per_connection: 0,
 }
 
-pub fn handle_connection(edit connection: listener.Connection) {
-  shop.serve(edit connection) catch e {
+pub fn handle_connection(edit connection: listener.Connection, tokens: sign_in.Tokens) {
+  serve(edit connection, tokens) catch e {
     match e {
       listener.EndReason(reason) => fail reason
       Violation(violation) => connection.send("{violation.reply}\n")
@@ -23,6 +25,12 @@ pub fn handle_connection(edit connection: listener.Connection) {
       }
     }
   }
+}
+
+fn serve(edit connection: listener.Connection, tokens: sign_in.Tokens) {
+  caller = sign_in.read_hello(edit connection, tokens)
+  connection.idle_timeout = forever  // A laser may stand still all night.
+  shop.serve(edit connection, caller)
 }
 
 pub fn send_goodbye(socket: net.Conn, reason: listener.EndReason) {

@@ -3,13 +3,15 @@ import server/listener
 import server/rules
 import ./drawing { Drawing }
 import ./refusal { Refusal, Violation }
+import ./sign_in
 import ./state { database, Layout }
 import ./terms { Name }
 import ./words
 
 const max_line_size = 1 << 20  // A contour is one line.
 
-pub fn serve(edit connection: listener.Connection) {
+pub fn serve(edit connection: listener.Connection, _signed_in: sign_in.Shop) {
+  connection.send("OK shop\n")
   loop {
     connection.mark_idle()
     line = connection.read_line(max_line_size)
