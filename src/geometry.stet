@@ -5,6 +5,7 @@ const max_coordinate = 1_000_000_000
 
 pub type Coordinate = Int where -max_coordinate <= it <= max_coordinate
 pub data Point { x: Coordinate, y: Coordinate }
+pub Point is Ordered  // from left to right, and then from bottom to top
 
 // The corners of a closed path, in either direction. The last is joined to the first.
 pub type Contour = List<Point> where it.size >= 3
@@ -15,4 +16,14 @@ pub fn contour_through(take points: List<Point>) -> Contour? {
   points.dedup()
   if points.first() == points.last() { _ = points.pop() }
   Contour.of(points)
+}
+
+pub type Turn = left | straight | right
+
+// Which way a path from `a` to `b` has to turn to reach `c`.
+pub fn turn(a: Point, b: Point, c: Point) -> Turn {
+  claim never panics
+
+  cross = (b.x - a.x) * (c.y - a.y) - (b.y - a.y) * (c.x - a.x)
+  if cross > 0 { :left } else if cross < 0 { :right } else { :straight }
 }

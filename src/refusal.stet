@@ -1,11 +1,15 @@
 // The two ways in which a request is turned down. Each one's text follows `ERR` in the reply.
+import ./terms { Step, step_number }
 
 // The request was understood, and changed nothing. The connection stays open.
-pub type Refusal = | sheet_exists
+pub type Refusal =
+  | sheet_exists
+  | contours_touch(Step, Step)  // They touch or cross. A contour may do that to itself.
 
 pub fn Refusal.reply(self) -> Text {
   match self {
     :sheet_exists => "ERR sheet-exists"
+    :contours_touch(a, b) => "ERR contours-touch {step_number(a)} {step_number(b)}"
   }
 }
 

@@ -1,0 +1,112 @@
+// Works out which contour lies directly inside which, and refuses contours that touch or cross.
+//
+// A line sweeps over the corners from left to right, and keeps the edges that it crosses in order
+// from bottom to top (Shamos and Hoey). Two edges become neighbors there before they can cross, and
+// the edge just below a contour's first corner shows what's around that contour. Corners with the
+// same x are met from the bottom up, as if the line leaned a little, so vertical edges need no
+// special case.
+import ./geometry { Contour, Point, turn }
+import ./refusal { Refusal }
+import ./terms { Step }
+
+pub data Placement {
+  parent: Step?,  // the contour directly around this one
+  is_hole: Bool,  // Outlines and holes alternate, from an outline at the outside.
+}
+
+data Corner { point: Point, contour: Step, index: Size }
+data Edge { start: Point, end: Point, contour: Step }  // The sweep meets `start` first.
+
+type Sweep { edges: List<Edge> = [], placements: List<Placement?> }
+
+// Returns a placement for each contour.
+pub fn place(contours: [Contour]) -> List<Placement> {
+  var sweep = Sweep { placements: List.filled(contours.size, none) }
+  for corner in sorted_corners(contours) {
+    sweep.pass(corner, edges_at(corner, contours[corner.contour]))
+  }
+
+  sweep.placements.map(placement => placement else panic("every contour has a corner"))
+}
+
+// Fails if two corners are at the same point.
+fn sorted_corners(contours: [Contour]) -> List<Corner> {
+  var corners = List<Corner>()
+  for contour, points in contours {
+    for index, point in points { corners.push(Corner { point, contour, index }) }
+  }
+
+  corners.sort_by(corner => corner.point)
+  for at in 1..corners.size {
+    (previous, corner) = (corners[at - 1], corners[at])
+    if previous.point == corner.point { fail touching(previous.contour, corner.contour) }
+  }
+
+  corners
+}
+
+fn edges_at(corner: Corner, contour: Contour) -> List<Edge> {
+  [corner.index - 1, corner.index + 1].map(index => {
+    neighbor = contour[index.floor_mod(contour.size)]
+    (start, end) = (min(corner.point, neighbor), max(corner.point, neighbor))
+    Edge { start, end, contour: corner.contour }
+  })
+}
+
+// Moves the line past a corner, where `own_edges` meet.
+fn Sweep.pass(edit self, corner: Corner, own_edges: [Edge]) {
+  at = @edges.partition_point(edge => edge.side_of(corner.point) is :left)
+  if @placements[corner.contour] is none { @placements[corner.contour] = @placement_above(at) }
+
+  // Only the corner's own edges may reach it, and they end here.
+  while at < @edges.size and @edges[at].side_of(corner.point) is :straight {
+    edge = @edges.remove(at)
+    if edge.end != corner.point { fail touching(edge.contour, corner.contour) }
+  }
+
+  starting = lowest_first(own_edges.filter(edge => edge.start == corner.point))
+  for offset, edge in starting { @edges.insert(at + offset, edge) }
+
+  @check_neighbors(at)
+  @check_neighbors(at + starting.size)
+}
+
+// Places a contour whose first corner has this many edges below it.
+fn Sweep.placement_above(self, edges_below: Size) -> Placement {
+  if edges_below == 0 { return Placement { parent: none, is_hole: false } }
+
+  is_hole = edges_below % 2 == 1
+  nearest = @edges[edges_below - 1].contour
+  neighbor = @placements[nearest] else panic("a contour is placed before its edges are added")
+
+  // The new contour is beside the nearest one if they're of a kind, and otherwise inside it.
+  if neighbor.is_hole == is_hole { neighbor } else { Placement { parent: nearest, is_hole } }
+}
+
+// Orders the edges that start at one corner.
+fn lowest_first(take edges: List<Edge>) -> List<Edge> {
+  [first, second] = edges else return edges
+  match first.side_of(second.end) {
+    :left => [first, second]
+    :right => [second, first]
+    :straight => fail touching(first.contour, second.contour)
+  }
+}
+
+// Fails if the edge at this index crosses the one below it.
+fn Sweep.check_neighbors(self, index: Int) {
+  lower = @edges.get(index - 1) else return
+  upper = @edges.get(index) else return
+  if lower.separates(upper) and upper.separates(lower) {
+    fail touching(lower.contour, upper.contour)
+  }
+}
+
+// A point on an edge's left is above it.
+fn Edge.side_of(self, point: Point) -> geometry.Turn { turn(@start, @end, point) }
+
+fn Edge.separates(self, other: Edge) -> Bool {
+  (@side_of(other.start), @side_of(other.end)) is (:left, :right) | (:right, :left)
+}
+
+fn touching(a: Step, b: Step) -> Refusal { :contours_touch(min(a, b), max(a, b)) }
