@@ -1,15 +1,20 @@
 // A sheet as the shop describes it, in the lines between SHEET and END.
 import ./geometry { Contour }
 import ./refusal { Violation }
-import ./terms { Step }
+import ./terms { Name, Step }
 import ./words
 
 // These limit the memory and the time that one sheet can take.
 const max_steps = 20_000
 const max_points = 500_000
 
+// Whose part an outline is, and what they call it.
+pub data Label { owner: Name, name: Name }
+
 pub type Drawing {
   pub readonly contours: List<Contour> = [],  // in cutting order
+  pub readonly labels: Map<Step, Label> = Map(),
+  used_labels: Set<Label> = Set(),
   point_count: Size = 0,
 }
 
@@ -18,6 +23,8 @@ pub fn Drawing.new() -> Drawing { Drawing {} }
 pub fn Drawing.add_line(edit self, line: [Str]) {
   match line {
     ["CONTOUR", step, ..] => @add_contour(words.step(step), words.contour(line[2..]))
+    ["PART", step, owner, name] =>
+      @add_label(words.step(step), Label { owner: words.name(owner), name: words.name(name) })
     else => fail Violation.bad_command
   }
 }
@@ -27,4 +34,12 @@ fn Drawing.add_contour(edit self, step: Step, take contour: Contour) {
   if step >= max_steps or @point_count + contour.size > max_points { fail Violation.too_large }
   @point_count += contour.size
   @contours.push(contour)
+}
+
+fn Drawing.add_label(edit self, step: Step, label: Label) {
+  if step >= @contours.size { fail Violation.out_of_order }
+
+  // To their owner, two parts with one name would look like one part that was counted twice.
+  if @labels.has(step) or not @used_labels.add(label) { fail Violation.duplicate_part }
+  @labels[step] = label
 }

@@ -1,9 +1,4 @@
-fn drawing_of(text: Str) -> Drawing {
-  var drawing = Drawing()
-  for line in text.lines() { drawing.add_line(words.split(line)) }
-
-  drawing
-}
+import ./samples { drawing_of, frame_and_washer }
 
 test "a repeated point isn't a corner" {
   expect drawing_of("CONTOUR 1 0,0 9,0 9,0 0,-9 0,0") == drawing_of("CONTOUR 1 0,0 9,0 0,-9")
@@ -23,3 +18,11 @@ test "contours are numbered from 1, in cutting order" {
   ) fails :bad_number
   expect drawing_of("CONTOUR 1 0,0 9,0 0,9\nCONTOUR {each(1, 3)} 1,1 2,1 1,2") fails :out_of_order
 }
+
+test "a contour has one label, and an owner can use a name only once" {
+  line = each("PART 2 cy disc", "PART 3 ann frame")
+  expect drawing_of("{frame_and_washer}\n{line}") fails :duplicate_part
+  expect drawing_of("{frame_and_washer}\nPART 3 cy frame").labels.size == 4
+}
+
+test "a label comes after its contour" { expect drawing_of("PART 1 ann tag") fails :out_of_order }

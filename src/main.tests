@@ -1,5 +1,6 @@
 // These tests run the real main on a simulated network, disk and clock.
 import server/scenarios { close, power_loss, start, wait, write_bytes }
+import ./samples { frame_and_washer }
 
 with scenarios
 
@@ -26,48 +27,50 @@ fn connect(connection: Str) {
   expect send(connection, "HELLO {token_of(user)}").starts_with("OK ")
 }
 
-const triangle = "SHEET t\nCONTOUR 1 0,0 9,0 0,9\nEND"
+fn upload(sheet: Str) -> Text { "SHEET {sheet}\n{frame_and_washer}\nEND" }
+
+const published = "OK steps 6 parts 3"
 
 test "a published sheet survives a power failure" {
   with_broker(() => {
     connect("shop")
-    expect send("shop", triangle) == "OK steps 1"
+    expect send("shop", upload("s")) == published
     power_loss()
     start([])
     connect("shop")
-    expect send("shop", triangle) == "ERR sheet-exists"
+    expect send("shop", upload("s")) == "ERR sheet-exists"
   })
 }
 
 test "a sheet that's cut off before END isn't published" {
   with_broker(() => {
     connect("shop")
-    expect send("shop", triangle.trim_suffix("\nEND")) == ""
+    expect send("shop", upload("s").trim_suffix("\nEND")) == ""
     connect("shop")
-    expect send("shop", triangle) == "OK steps 1"
+    expect send("shop", upload("s")) == published
   })
 }
 
 test "a bad line closes the connection, and the lines after it aren't run" {
   with_broker(() => {
     connect("shop")
-    reply = write_bytes("shop", "SHEET a/b\n{triangle}\n", 1s)
+    reply = write_bytes("shop", "SHEET a/b\n{upload("s")}\n", 1s)
     expect reply.bytes() == "ERR bad-name\n"
     expect reply.is_closed()
     connect("shop")
-    expect send("shop", triangle) == "OK steps 1"
+    expect send("shop", upload("s")) == published
   })
 }
 
 test "a stranger can't publish a sheet" {
   with_broker(() => {
     (greeting, answer) = each(("", "ERR bad-command\n"), ("HELLO guess\n", "ERR bad-token\n"))
-    reply = write_bytes("stranger", "{greeting}{triangle}\n", 1s)
+    reply = write_bytes("stranger", "{greeting}{upload("s")}\n", 1s)
     expect reply.bytes() == answer
     expect reply.is_closed()
 
     connect("shop")
-    expect send("shop", triangle) == "OK steps 1"
+    expect send("shop", upload("s")) == published
   })
 }
 
@@ -76,6 +79,16 @@ test "only a client that has signed in may stay silent" {
     connect("shop")
     expect write_bytes("stranger", "", 2m).is_closed()
     wait(10m, jumps: 10)
-    expect send("shop", triangle) == "OK steps 1"
+    expect send("shop", upload("s")) == published
+  })
+}
+
+test "a sheet that's refused can be mended and sent again" {
+  with_broker(() => {
+    connect("shop")
+    expect send("shop", upload("s").replace("110,0", "90,50")) == "ERR contours-touch 5 6"
+    expect send("shop", upload("s").replace("PART 2", "PART 1")) == "ERR not-an-outline 1"
+    expect send("shop", upload("s").replace("PART 6 ann tag\n", "")) == "ERR no-owner 6"
+    expect send("shop", upload("s")) == published
   })
 }

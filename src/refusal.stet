@@ -5,11 +5,19 @@ import ./terms { Step, step_number }
 pub type Refusal =
   | sheet_exists
   | contours_touch(Step, Step)  // They touch or cross. A contour may do that to itself.
+  | empty_sheet
+  | no_owner(Step)        // It's an outline, but no PART line names it.
+  | not_an_outline(Step)  // A PART line names it, but it's a hole.
+  | too_deep(Step)        // There are too many contours around it.
 
 pub fn Refusal.reply(self) -> Text {
   match self {
     :sheet_exists => "ERR sheet-exists"
     :contours_touch(a, b) => "ERR contours-touch {step_number(a)} {step_number(b)}"
+    :empty_sheet => "ERR empty-sheet"
+    :no_owner(step) => "ERR no-owner {step_number(step)}"
+    :not_an_outline(step) => "ERR not-an-outline {step_number(step)}"
+    :too_deep(step) => "ERR too-deep {step_number(step)}"
   }
 }
 
@@ -23,5 +31,6 @@ pub table Violation | reply: Str {
   bad_point         | "ERR bad-point"
   too_few_points    | "ERR too-few-points"
   out_of_order      | "ERR out-of-order"
+  duplicate_part    | "ERR duplicate-part"
   too_large         | "ERR too-large"
 }

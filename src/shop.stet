@@ -1,10 +1,12 @@
 // Serves the shop's connection. A request gets `OK` only once its change is on disk.
+import cores
 import server/listener
 import server/rules
 import ./drawing { Drawing }
+import ./layout
 import ./refusal { Refusal, Violation }
 import ./sign_in
-import ./state { database, Layout }
+import ./state { database }
 import ./terms { Name }
 import ./words
 
@@ -38,7 +40,8 @@ fn read_drawing(edit connection: listener.Connection) -> Drawing {
 }
 
 fn publish(sheet: Name, drawing: Drawing) -> Text {
-  layout = Layout { step_count: drawing.contours.size }
-  database.change(rules.no_caller(), (state, _) => state.publish(sheet, layout))
-  "OK steps {layout.step_count}"
+  // A large sheet takes a while, and the other connections shouldn't wait for it.
+  plan = cores.compute(() => layout.of(drawing)) else fail listener.EndReason.aborted
+  database.change(rules.no_caller(), (state, _) => state.publish(sheet, plan))
+  "OK steps {plan.step_count} parts {plan.parts.size}"
 }

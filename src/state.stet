@@ -1,10 +1,9 @@
 // The stored data, and the changes that the shop can make to it.
 import server/saved_state
 import server/store
+import ./layout { Layout }
 import ./refusal { Refusal }
 import ./terms { Name }
-
-pub data Layout { step_count: Size }
 
 pub type State { layouts: store.Table<Name, Layout> = store.Table() }
 pub State is store.Tables
