@@ -1,0 +1,79 @@
+// Follows the laser through one sheet's program, to know which steps it has cut.
+import server/store
+import ./refusal { Refusal }
+import ./terms { Step }
+
+pub type Report =
+  | reached(Step)  // It has cut every step from its position up to, but not including, this one.
+  | skip(first: Step, last: Step)  // It has passed over these, from its position, without cutting.
+  | restart(Step)  // It has gone back to this step.
+  | close  // The sheet has left the machine.
+
+pub type Laser {
+  pub readonly position: Step,   // the step that it's at, or one past the last when it's done
+  pub readonly cut: List<Bool>,  // for each step
+} where position <= cut.size
+
+pub Laser is store.Row
+
+pub fn Laser.new(step_count: Size) -> Laser {
+  claim result.position == 0 and result.cut.size == step_count
+  claim every is_cut in result.cut { not is_cut }
+
+  Laser { position: 0, cut: List.filled(step_count, false) }
+}
+
+pub fn Laser.has_cut(self, step: Step) -> Bool {
+  claim result == (step < @cut.size and @cut[step])
+
+  @cut.get(step) is some(true)
+}
+
+pub fn Laser.follow(edit self, report: Report) {
+  // A step is cut once the laser has run through it, in no other way, and for good.
+  claim @cut.size == old @cut.size
+  claim if succeeds {
+    every step in 0..@cut.size {
+      @cut[step] == ((old @cut)[step] or (report is :reached(to) and old @position <= step < to))
+    }
+  }
+
+  claim if succeeds {
+    @position == match report {
+      :reached(step) | :restart(step) => step
+      :skip(_, last) => last + 1
+      :close => old @position
+    }
+  }
+
+  // A report that doesn't fit the laser's position is refused, and changes nothing.
+  claim succeeds == match report {
+    :reached(step) => old @position <= step <= @cut.size
+    :skip(first, last) => first == old @position and first <= last < @cut.size
+    :restart(step) => step <= old @position and step < @cut.size
+    :close => true
+  }
+
+  claim if fails { self == old self }
+
+  match report {
+    :reached(step) => {
+      if step > @cut.size { fail Refusal.no_such_step }
+      if step < @position { fail Refusal.laser_is_at(@position) }
+      for passed in @position..step { @cut[passed] = true }
+
+      @position = step
+    }
+    :skip(first, last) => {
+      if last < first or last >= @cut.size { fail Refusal.no_such_step }
+      if first != @position { fail Refusal.laser_is_at(@position) }
+      @position = last + 1
+    }
+    :restart(step) => {
+      if step >= @cut.size { fail Refusal.no_such_step }
+      if step > @position { fail Refusal.laser_is_at(@position) }
+      @position = step
+    }
+    :close => {}
+  }
+}
