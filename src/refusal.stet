@@ -10,7 +10,8 @@ pub type Refusal =
   | not_an_outline(Step)  // A PART line names it, but it's a hole.
   | too_deep(Step)        // There are too many contours around it.
   | no_such_step
-  | laser_is_at(Step)  // The report doesn't follow from this position.
+  | laser_is_at(Step)    // The report doesn't follow from this position.
+  | next_report_is(Int)  // The report is a repeat, or one before it is missing.
 
 pub fn Refusal.reply(self) -> Text {
   match self {
@@ -22,6 +23,7 @@ pub fn Refusal.reply(self) -> Text {
     :too_deep(step) => "ERR too-deep {step_number(step)}"
     :no_such_step => "ERR no-such-step"
     :laser_is_at(step) => "ERR laser-is-at {step_number(step)}"
+    :next_report_is(number) => "ERR next-report-is {number}"
   }
 }
 

@@ -1,0 +1,105 @@
+// Decides what each report from the laser means for the parts on its sheet.
+import server/store
+import ./laser { Laser, Report }
+import ./layout { Layout, Part }
+import ./refusal { Refusal }
+import ./terms { Name, Step }
+
+pub type Status = waiting | delayed | finished | spoiled
+
+// Tells an owner that a part's status has changed.
+pub data Notice { owner: Name, part: Name, status: Status }
+
+pub type Progress {
+  pub readonly laser: Laser,
+  pub readonly statuses: List<Status>,  // for each of the layout's parts
+  pub readonly report_count: Size = 0,
+}
+
+pub Progress is store.Row
+
+pub fn Progress.new(plan: Layout) -> Progress {
+  Progress { laser: Laser(plan.step_count), statuses: List.filled(plan.parts.size, Status.waiting) }
+}
+
+pub fn Status.is_final(self) -> Bool { self is :finished | :spoiled }
+
+pub spec fn is_fully_cut(part: Part, laser: Laser) -> Bool {
+  laser.has_cut(part.outline) and every hole in part.holes { laser.has_cut(hole) }
+}
+
+// Applies the sheet's next report, and returns a notice for each part whose status it changed.
+//
+// Reports are numbered because each is read against the position that the one before left. If a
+// skip were lost, or old progress were repeated after a restart, uncut steps would pass for cut.
+pub fn Progress.apply(edit self, parts: [Part], number: Size, report: Report) -> List<Notice> {
+  require parts.size == @statuses.size
+
+  // No report is applied twice, or ahead of an earlier one.
+  claim if succeeds { number == old @report_count + 1 and @report_count == number }
+  claim if fails { self == old self }
+
+  claim @statuses.size == parts.size
+  claim every i, status in old @statuses {
+    if status is :finished | :spoiled { @statuses[i] == status }
+  }
+
+  // There's one notice for each change of status, addressed to that part's owner, and no other.
+  claim if succeeds { result == changes(parts, old @statuses, @statuses) }
+
+  // Nobody is told that an incomplete part is finished.
+  claim if succeeds {
+    every notice in result {
+      any part in parts {
+        part.owner == notice.owner
+          and part.name == notice.part
+          and (notice.status is not :finished or is_fully_cut(part, @laser))
+      }
+    }
+  }
+
+  if number != @report_count + 1 { fail Refusal.next_report_is(@report_count + 1) }
+  @laser.follow(report)
+  @report_count = number
+
+  statuses = List.filled_by(parts.size, i => next_status(@statuses[i], parts[i], @laser, report))
+  notices = changes(parts, @statuses, statuses)
+  @statuses = statuses
+  notices
+}
+
+fn changes(parts: [Part], before: [Status], after: [Status]) -> List<Notice> {
+  require before.size == parts.size and after.size == parts.size
+  claim result == range_list(0, parts.size)
+    .filter(i => after[i] != before[i])
+    .map(i => Notice { owner: parts[i].owner, part: parts[i].name, status: after[i] })
+
+  var notices = List<Notice>()
+  for i, part in parts {
+    if after[i] != before[i] {
+      notices.push(Notice { owner: part.owner, part: part.name, status: after[i] })
+    }
+  }
+
+  notices
+}
+
+// `laser` has already followed the report. It's enough to look once per report, since the laser
+// cuts in order, and nothing that frees a part comes before that part's own steps.
+fn next_status(status: Status, part: Part, laser: Laser, report: Report) -> Status {
+  claim if status is :finished | :spoiled {
+    result == status
+  } else {
+    (result is :finished) == is_fully_cut(part, laser)
+  }
+
+  if status.is_final() { return status }
+
+  missing = first_uncut_step(part, laser) else return :finished
+  if report is :close or part.freed_by.any(step => laser.has_cut(step)) { return :spoiled }
+  if report is :restart(_) or missing < laser.position { :delayed } else { status }
+}
+
+fn first_uncut_step(part: Part, laser: Laser) -> Step? {
+  (part.holes + [part.outline]).filter(step => not laser.has_cut(step)).min()
+}
