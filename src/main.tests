@@ -92,3 +92,42 @@ test "a sheet that's refused can be mended and sent again" {
     expect send("shop", upload("s")) == published
   })
 }
+
+// Starts the broker, with the shop connected and the sample published as sheet s.
+fn with_sheet(scenario: fn()) {
+  with_broker(() => {
+    connect("shop")
+    expect send("shop", upload("s")) == published
+    scenario()
+  })
+}
+
+test "the shop reports progress, skips and restarts, and can ask where it left off" {
+  with_sheet(() => {
+    expect send("shop", "REACHED s 1 3\nSKIP s 2 3 3\nREACHED s 3 6\nRESTART s 4 2")
+      == "OK\nOK\nOK\nOK"
+    power_loss()
+    start([])
+    connect("shop")
+    expect send("shop", "STATUS s")
+      == "OK step 2 next-report 5 waiting 0 delayed 1 finished 1 spoiled 1"
+  })
+}
+
+test "a refused report changes nothing, and holds back the reports after it" {
+  with_sheet(() => {
+    expect send("shop", "SKIP s 1 3 3\nREACHED s 2 7") == "ERR laser-is-at 1\nERR next-report-is 1"
+    expect send("shop", "REACHED s 1 8") == "ERR no-such-step"
+    expect send("shop", "REACHED other 1 2") == "ERR no-such-sheet"
+    expect send("shop", "STATUS s")
+      == "OK step 1 next-report 1 waiting 3 delayed 0 finished 0 spoiled 0"
+  })
+}
+
+test "a closed sheet takes no more reports, and can't be published again" {
+  with_sheet(() => {
+    expect send("shop", "CLOSE s 1") == "OK"
+    expect send("shop", "CLOSE s 1\nSTATUS s") == "ERR sheet-closed\nERR sheet-closed"
+    expect send("shop", upload("s")) == "ERR sheet-exists"
+  })
+}

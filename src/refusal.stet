@@ -4,6 +4,8 @@ import ./terms { Step, step_number }
 // The request was understood, and changed nothing. The connection stays open.
 pub type Refusal =
   | sheet_exists
+  | no_such_sheet
+  | sheet_closed
   | contours_touch(Step, Step)  // They touch or cross. A contour may do that to itself.
   | empty_sheet
   | no_owner(Step)        // It's an outline, but no PART line names it.
@@ -16,6 +18,8 @@ pub type Refusal =
 pub fn Refusal.reply(self) -> Text {
   match self {
     :sheet_exists => "ERR sheet-exists"
+    :no_such_sheet => "ERR no-such-sheet"
+    :sheet_closed => "ERR sheet-closed"
     :contours_touch(a, b) => "ERR contours-touch {step_number(a)} {step_number(b)}"
     :empty_sheet => "ERR empty-sheet"
     :no_owner(step) => "ERR no-owner {step_number(step)}"

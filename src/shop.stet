@@ -2,12 +2,15 @@
 import cores
 import server/listener
 import server/rules
+import server/store
 import ./drawing { Drawing }
+import ./laser { Report }
 import ./layout
+import ./progress { Status }
 import ./refusal { Refusal, Violation }
 import ./sign_in
 import ./state { database }
-import ./terms { Name }
+import ./terms { Name, step_number }
 import ./words
 
 const max_line_size = 1 << 20  // A contour is one line.
@@ -25,6 +28,12 @@ pub fn serve(edit connection: listener.Connection, _signed_in: sign_in.Shop) {
 fn respond(edit connection: listener.Connection, line: [Str]) -> Text {
   match line {
     ["SHEET", sheet] => publish(words.name(sheet), read_drawing(edit connection))
+    ["REACHED", sheet, number, step] => record(sheet, number, :reached(words.step(step)))
+    ["SKIP", sheet, number, first, last] =>
+      record(sheet, number, :skip(words.step(first), words.step(last)))
+    ["RESTART", sheet, number, step] => record(sheet, number, :restart(words.step(step)))
+    ["CLOSE", sheet, number] => record(sheet, number, :close)
+    ["STATUS", sheet] => summarize(words.name(sheet))
     else => fail Violation.bad_command
   }
 }
@@ -41,7 +50,20 @@ fn read_drawing(edit connection: listener.Connection) -> Drawing {
 
 fn publish(sheet: Name, drawing: Drawing) -> Text {
   // A large sheet takes a while, and the other connections shouldn't wait for it.
-  plan = cores.compute(() => layout.of(drawing)) else fail listener.EndReason.aborted
+  plan = cores.compute(() => Frozen.of(layout.of(drawing))) else fail listener.EndReason.aborted
   database.change(rules.no_caller(), (state, _) => state.publish(sheet, plan))
   "OK steps {plan.step_count} parts {plan.parts.size}"
+}
+
+fn record(sheet_word: Str, number_word: Str, report: Report) -> Text {
+  (sheet, number) = (words.name(sheet_word), words.number(number_word))
+  database.change(rules.no_caller(), (state, _) => state.record(sheet, number, report))
+  "OK"
+}
+
+fn summarize(sheet: Name) -> Text {
+  current = store.read_state(database.state(), state => state.progress_of(sheet))
+  counts = Status.all.map(status => "{status.name} {current.statuses.count(it => it == status)}")
+  step = step_number(current.laser.position)
+  "OK step {step} next-report {current.report_count + 1} {counts.join(" ")}"
 }
