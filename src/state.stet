@@ -1,6 +1,7 @@
 // The stored data, and the changes that the shop can make to it.
 import server/saved_state
 import server/store
+import ./inboxes { Inboxes }
 import ./laser { Report }
 import ./layout { Layout }
 import ./progress { Progress }
@@ -17,6 +18,7 @@ pub type State {
   layouts: store.Table<Name, Frozen<Layout>> = store.Table(),
   progress: store.Table<Name, Progress> = store.Table(),
   closed: store.Table<Name, Closed, store.OnDisk> = store.Table(),
+  pub readonly inboxes: Inboxes = Inboxes(),
 }
 
 pub State is store.Tables
@@ -24,7 +26,31 @@ pub State is store.Tables
 pub const database = saved_state.Database<State>.new()
 
 pub State is saved_state.Stored {
-  fn rules(_before: State, _after: State, edit _tx: saved_state.Tx) {}
+  // This runs after every change, and nothing is saved if a rule is broken.
+  fn rules(before: State, after: State, edit tx: saved_state.Tx) {
+    tx.guard_rule(
+      "a notice is never changed or removed",
+      after.inboxes.keeps_all_of(before.inboxes),
+    )
+
+    stays_final = after.progress.all_changes(
+      before.progress,
+      (sheet, earlier, later) => match (earlier, later) {
+        (none, _) => not before.closed.has(sheet)
+        (some(_), none) => after.closed.has(sheet)
+        (some(first), some(second)) => keeps_final_statuses(first, second)
+      },
+    )
+    tx.guard_rule("finished and spoiled are final", stays_final)
+  }
+}
+
+fn keeps_final_statuses(before: Progress, after: Progress) -> Bool {
+  for index, status in before.statuses {
+    if status.is_final() and after.statuses.get(index) != status { return false }
+  }
+
+  true
 }
 
 pub fn State.publish(edit self, sheet: Name, plan: Frozen<Layout>) {
@@ -38,10 +64,11 @@ pub fn State.progress_of(self, sheet: Name) -> Progress {
     else fail if @closed.has(sheet) { Refusal.sheet_closed } else { Refusal.no_such_sheet }
 }
 
+// A report and its notices are one change, so a crash can't keep one without the other.
 pub fn State.record(edit self, sheet: Name, number: Size, report: Report) {
   var current = @progress_of(sheet)
   plan = @layouts.get(sheet) else panic("an open sheet has a layout")
-  _ = current.apply(plan.parts, number, report)
+  for notice in current.apply(plan.parts, number, report) { @inboxes.deliver(notice) }
 
   if report is :close {
     @layouts.remove(sheet)

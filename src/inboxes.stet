@@ -1,0 +1,56 @@
+// Every customer's notices, in the order that they arose. Each customer's are numbered 1, 2, 3 and
+// so on, since gaps in a shared count would show how much was happening to other people's parts.
+import server/store
+import ./progress { Notice, Status }
+import ./terms { Name }
+
+// All that a customer is told. The sheet's name is left out, as a shop may name a sheet after the
+// customers on it. So are steps, which would show how much of the program is for other parts.
+pub data Entry { part: Name, status: Status }
+
+pub type Inboxes {
+  counts: store.Table<Name, Size> = store.Table(),
+  entries: store.Table<(Name, Int), Entry, store.OnDisk> = store.Table(),
+}
+
+pub Inboxes is store.Tables
+
+pub fn Inboxes.new() -> Inboxes { Inboxes {} }
+
+// This is also the number of the customer's latest notice.
+pub fn Inboxes.count(self, customer: Name) -> Size { @counts.get(customer) else 0 }
+
+pub fn Inboxes.deliver(edit self, notice: Notice) {
+  // The notice goes at the end of its owner's inbox.
+  spec number = old @count(notice.owner) + 1
+  claim @count(notice.owner) == number
+  claim @entries.row((notice.owner, number)) == Entry { part: notice.part, status: notice.status }
+
+  // Nobody else's inbox shows any trace of it.
+  claim every other: Name {
+    if other != notice.owner { @count(other) == (old self).count(other) }
+  }
+
+  claim every key: (Name, Int) {
+    if key.0 != notice.owner { @entries.row(key) == (old @entries).row(key) }
+  }
+
+  next = @count(notice.owner) + 1
+  @entries.insert((notice.owner, next), Entry { part: notice.part, status: notice.status })
+  @counts.put(notice.owner, next)
+}
+
+// Returns the notices that follow the one numbered `after`, or the first `limit` of them.
+pub fn Inboxes.read(self, customer: Name, after: Size, limit: Size) -> List<Entry> {
+  require after <= @count(customer)
+  claim result.size == min(@count(customer) - after, limit)
+  claim every i, entry in result { @entries.row((customer, after + 1 + i)) == entry }
+
+  List.filled_by(min(@count(customer) - after, limit), i => {
+    @entries.get((customer, after + 1 + i)) else panic("an inbox has no gaps")
+  })
+}
+
+pub fn Inboxes.keeps_all_of(self, before: Inboxes) -> Bool {
+  @entries.all_old_rows(before.entries, _ => false)
+}

@@ -1,0 +1,28 @@
+import ./inboxes { Entry }
+import ./samples { drawing_of, frame_and_washer }
+
+fn sample_layout() -> Layout { layout.of(drawing_of(frame_and_washer)) }
+
+fn finished_sheet() -> State {
+  var state = State {}
+  state.publish("s", Frozen.of(sample_layout()))
+  state.record("s", 1, :reached(6))
+  state
+}
+
+test "each customer's notices are kept apart, and can be read from any point" {
+  state = finished_sheet()
+  expect state.inboxes.read("bob", 0, 9) == [Entry { part: "washer", status: :finished }]
+  expect state.inboxes.read("ann", 0, 1) == [Entry { part: "frame", status: :finished }]
+  expect state.inboxes.read("ann", 1, 9) == [Entry { part: "tag", status: :finished }]
+  expect state.inboxes.read("ann", 2, 9).is_empty()
+  expect state.inboxes.read("an", 0, 9).is_empty()
+}
+
+test "the store refuses a change that would let a part be finished again" {
+  before = finished_sheet()
+  var after = copy before, tx = saved_state.fake_tx("", Moment.epoch())
+  after.progress.put("s", Progress(sample_layout()))
+  saved_state.run_rules(before, after, edit tx)
+  expect tx.broken_rule is not none
+}
