@@ -1,5 +1,5 @@
 // These tests run the real main on a simulated network, disk and clock.
-import server/scenarios { close, power_loss, start, wait, write_bytes }
+import server/scenarios { checkpoint, close, power_loss, send_sigterm, start, wait, write_bytes }
 import ./samples { frame_and_washer }
 
 with scenarios
@@ -7,9 +7,15 @@ with scenarios
 fn token_of(user: Str) -> Text { "the-test-token-of-{user}" }
 
 fn with_broker(scenario: fn()) {
+  customers = ["ann", "bob", "cy"].map(name => "{name}:{token_of(name)}").join(",")
   scenarios.run(
     main,
-    settings: ["--listen", "127.0.0.1:8090", "SHOP_TOKEN={token_of("shop")}"],
+    settings: [
+      "--listen",
+      "127.0.0.1:8090",
+      "SHOP_TOKEN={token_of("shop")}",
+      "CUSTOMER_TOKENS={customers}",
+    ],
     scenario,
   )
 }
@@ -129,5 +135,67 @@ test "a closed sheet takes no more reports, and can't be published again" {
     expect send("shop", "CLOSE s 1") == "OK"
     expect send("shop", "CLOSE s 1\nSTATUS s") == "ERR sheet-closed\nERR sheet-closed"
     expect send("shop", upload("s")) == "ERR sheet-exists"
+  })
+}
+
+fn receive(connection: Str) -> Text {
+  write_bytes(connection, "", 1s).bytes().utf8_lossy().trim_end()
+}
+
+fn subscribe(connection: Str, after: Int = 0) -> Text {
+  connect(connection)
+  send(connection, "SUBSCRIBE {after}")
+}
+
+test "each customer hears of their own parts as it happens, and of nobody else's" {
+  with_sheet(() => {
+    for name in ["ann", "bob", "bob-office", "cy"] { expect subscribe(name) == "OK latest 0" }
+
+    expect send("shop", "REACHED s 1 3") == "OK"
+    for name in ["bob", "bob-office"] { expect receive(name) == "NOTICE 1 finished washer" }
+    expect receive("ann") == ""
+
+    expect send("shop", "SKIP s 2 3 3") == "OK"
+    expect receive("ann") == "NOTICE 1 delayed frame"
+    expect send("shop", "REACHED s 3 7") == "OK"
+    expect receive("ann") == "NOTICE 2 spoiled frame\nNOTICE 3 finished tag"
+
+    expect send("shop", "RESTART s 4 1\nREACHED s 5 7\nCLOSE s 6") == "OK\nOK\nOK"
+    for name in ["ann", "bob", "cy"] { expect send(name, "PING") == "OK" }
+  })
+}
+
+test "a customer who was away catches up, across sheets and a power failure" {
+  with_sheet(() => {
+    expect send("shop", upload("again")) == published
+    expect send("shop", "CLOSE s 1\nREACHED again 1 3") == "OK\nOK"
+    power_loss()
+    start([])
+
+    expect subscribe("bob") == "OK latest 2\nNOTICE 1 spoiled washer\nNOTICE 2 finished washer"
+    expect subscribe("bob", after: 3) == "ERR latest-notice-is 2"
+    expect send("bob", "SUBSCRIBE 1") == "OK latest 2\nNOTICE 2 finished washer"
+  })
+}
+
+test "a customer can't use the shop's commands, or ask for another's notices" {
+  with_sheet(() => {
+    for command in [
+      "REACHED s 1 7", "CLOSE s 1", "STATUS s", "STATUS x", "SHEET x", "SUBSCRIBE bob 0",
+    ] {
+      connect("ann")
+      expect send("ann", command) == "ERR bad-command"
+      expect subscribe("ann") == "OK latest 0"
+      expect send("ann", command) == "ERR bad-command"
+    }
+  })
+}
+
+test "the broker won't start if a customer has the shop's token, or an impossible name" {
+  with_broker(() => {
+    send_sigterm()
+    since = checkpoint()
+    start(["CUSTOMER_TOKENS={each("ann:{token_of("shop")}", "a/b:{token_of("ann")}")}"])
+    expect since.exit_codes() == [2]
   })
 }

@@ -12,8 +12,9 @@ pub type Refusal =
   | not_an_outline(Step)  // A PART line names it, but it's a hole.
   | too_deep(Step)        // There are too many contours around it.
   | no_such_step
-  | laser_is_at(Step)    // The report doesn't follow from this position.
-  | next_report_is(Int)  // The report is a repeat, or one before it is missing.
+  | laser_is_at(Step)       // The report doesn't follow from this position.
+  | next_report_is(Int)     // The report is a repeat, or one before it is missing.
+  | latest_notice_is(Size)  // The customer claims to have a later one.
 
 pub fn Refusal.reply(self) -> Text {
   match self {
@@ -28,6 +29,7 @@ pub fn Refusal.reply(self) -> Text {
     :no_such_step => "ERR no-such-step"
     :laser_is_at(step) => "ERR laser-is-at {step_number(step)}"
     :next_report_is(number) => "ERR next-report-is {number}"
+    :latest_notice_is(number) => "ERR latest-notice-is {number}"
   }
 }
 

@@ -5,6 +5,7 @@ import server/listener
 import ./refusal { Violation }
 import ./shop
 import ./sign_in
+import ./subscriber
 
 pub const options: listener.Options = listener.Options {
   idle_timeout: 10s,  // This applies only until the client has signed in.
@@ -12,6 +13,7 @@ pub const options: listener.Options = listener.Options {
   request_read_timeout: 5m,  // A whole sheet is one request.
   shutdown_timeout: 4s,
   files_per_connection: 0,
+  memory_per_connection: 64 << 10,  // for a batch of notices
 }
 
 pub fn handle_connection(edit connection: listener.Connection, tokens: sign_in.Tokens) {
@@ -30,7 +32,10 @@ pub fn handle_connection(edit connection: listener.Connection, tokens: sign_in.T
 fn serve(edit connection: listener.Connection, tokens: sign_in.Tokens) {
   caller = sign_in.read_hello(edit connection, tokens)
   connection.idle_timeout = forever  // A laser may stand still all night.
-  shop.serve(edit connection, caller)
+  match caller {
+    :shop(signed_in) => shop.serve(edit connection, signed_in)
+    :customer(customer) => subscriber.serve(edit connection, customer)
+  }
 }
 
 pub fn send_goodbye(socket: net.Conn, reason: listener.EndReason) {
