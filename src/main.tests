@@ -1,5 +1,8 @@
 // These tests run the real main on a simulated network, disk and clock.
-import server/scenarios { checkpoint, close, power_loss, send_sigterm, start, wait, write_bytes }
+import tasks
+import server/scenarios {
+  checkpoint, close, power_loss, send_sigterm, set_disk_fault, start, wait, write_bytes,
+}
 import ./samples { frame_and_washer }
 
 with scenarios
@@ -197,5 +200,84 @@ test "the broker won't start if a customer has the shop's token, or an impossibl
     since = checkpoint()
     start(["CUSTOMER_TOKENS={each("ann:{token_of("shop")}", "a/b:{token_of("ann")}")}"])
     expect since.exit_codes() == [2]
+  })
+}
+
+// ## Races and failures
+
+test "when two of the shop's connections send the same thing at once, it counts once" {
+  with_broker(() => {
+    shops = ["shop-1", "shop-2"]
+    for name in shops { connect(name) }
+
+    simulate(only: [], () => {
+      expect tasks.map(shops, name => send(name, upload("s"))).sorted()
+        == ["ERR sheet-exists", published]
+      expect tasks.map(shops, name => send(name, "REACHED s 1 7")).sorted()
+        == ["ERR next-report-is 2", "OK"]
+    })
+
+    expect subscribe("bob") == "OK latest 1\nNOTICE 1 finished washer"
+  })
+}
+
+test "a customer who subscribes while two lasers report gets each notice once" {
+  with_sheet(() => {
+    for name in ["shop-2", "bob"] { connect(name) }
+    expect send("shop-2", upload("t").replace("washer", "shim")) == published
+
+    (_, _, reply) = simulate(
+      only: [],
+      () => tasks.all(
+        () => send("shop", "REACHED s 1 7"),
+        () => send("shop-2", "REACHED t 1 7"),
+        () => send("bob", "SUBSCRIBE 0"),
+      ),
+    )
+
+    heard = "{reply}\n{receive("bob")}".trim_end().lines()[1..].join(", ")
+    expect heard is "NOTICE 1 finished washer, NOTICE 2 finished shim"
+      | "NOTICE 1 finished shim, NOTICE 2 finished washer"
+  })
+}
+
+test "nobody hears of a report that couldn't be saved" {
+  with_sheet(() => {
+    expect subscribe("bob") == "OK latest 0"
+    set_disk_fault(:full)
+    expect send("shop", "REACHED s 1 3") == "ERR down"
+    expect send("bob", "PING") == "OK"
+
+    set_disk_fault(:ok)
+    connect("shop")
+    expect send("shop", "REACHED s 1 3") == "OK"
+    expect receive("bob") == "NOTICE 1 finished washer"
+  })
+}
+
+test "whatever fails, what was confirmed or heard is kept, and a retry counts nothing twice" {
+  with_sheet(() => {
+    expect subscribe("bob") == "OK latest 0"
+    (reply, heard) = simulate(() => (send("shop", "REACHED s 1 7"), receive("bob")))
+
+    connect("shop")
+    retry = send("shop", "REACHED s 1 7")
+    was_announced = reply == "OK" or heard.contains("NOTICE")
+    expect retry == "ERR next-report-is 2" or (retry == "OK" and not was_announced)
+
+    power_loss()
+    start([])
+    expect subscribe("bob") == "OK latest 1\nNOTICE 1 finished washer"
+    expect subscribe("ann") == "OK latest 2\nNOTICE 1 finished frame\nNOTICE 2 finished tag"
+  })
+}
+
+test "a shutdown doesn't wait for idle clients" {
+  with_sheet(() => {
+    expect subscribe("bob") == "OK latest 0"
+    since = checkpoint()
+    send_sigterm()
+    expect since.exit_codes() == [0]
+    expect checkpoint().at - since.at < 1000
   })
 }
