@@ -4,7 +4,7 @@ import ./samples { drawing_of, frame_and_washer }
 fn sample_layout() -> Layout { layout.of(drawing_of(frame_and_washer)) }
 
 fn finished_sheet() -> State {
-  var state = State {}
+  var state = State()
   state.publish("s", Frozen.of(sample_layout()))
   state.record("s", 1, :reached(6))
   state
