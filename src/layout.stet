@@ -23,6 +23,26 @@ pub fn of(drawing: Drawing) -> Layout {
 }
 
 fn find_parts(placements: [Placement], labels: Map<Step, Label>) -> List<Part> {
+  // Each part is an outline, under the owner and the name that the shop gave it.
+  claim if succeeds {
+    every part in result {
+      part.outline < placements.size
+        and not placements[part.outline].is_hole
+        and labels.get(part.outline) == Label { owner: part.owner, name: part.name }
+    }
+  }
+
+  // Its holes are exactly the contours directly inside that outline.
+  claim if succeeds {
+    every part in result { lists_inside(part.holes, placements, part.outline) }
+  }
+
+  // Every outline makes one part, and no more.
+  claim if succeeds {
+    result.map(part => Int(part.outline))
+      == range_list(0, placements.size).filter(step => not placements[step].is_hole)
+  }
+
   inside = contours_inside(placements)
   var parts = List<Part>()
   for step, placement in placements {
@@ -44,8 +64,20 @@ fn find_parts(placements: [Placement], labels: Map<Step, Label>) -> List<Part> {
   parts
 }
 
+spec fn lists_inside(steps: [Step], placements: [Placement], outer: Int) -> Bool {
+  (every step in steps {
+    step < placements.size and placements[step].parent is some(parent) and parent == outer
+  })
+    and every step, placement in placements {
+      if placement.parent is some(parent) and parent == outer { steps.has(step) }
+    }
+}
+
 // For each contour, lists those that are directly inside it.
 fn contours_inside(placements: [Placement]) -> List<List<Step>> {
+  claim result.size == placements.size
+  claim every outer, steps in result { lists_inside(steps, placements, outer) }
+
   var inside = List.filled(placements.size, List<Step>())
   for step, placement in placements {
     if placement.parent is some(parent) { inside[parent].push(step) }

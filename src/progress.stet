@@ -24,8 +24,16 @@ pub fn Progress.new(plan: Layout) -> Progress {
 
 pub fn Status.is_final(self) -> Bool { self is :finished | :spoiled }
 
-pub spec fn is_fully_cut(part: Part, laser: Laser) -> Bool {
+spec fn is_fully_cut(part: Part, laser: Laser) -> Bool {
   laser.has_cut(part.outline) and every hole in part.holes { laser.has_cut(hole) }
+}
+
+spec fn is_loose(part: Part, laser: Laser) -> Bool {
+  any step in part.freed_by { laser.has_cut(step) }
+}
+
+spec fn was_passed_over(part: Part, laser: Laser) -> Bool {
+  any step in part.holes + [part.outline] { step < laser.position and not laser.has_cut(step) }
 }
 
 // Applies the sheet's next report, and returns a notice for each part whose status it changed.
@@ -39,9 +47,28 @@ pub fn Progress.apply(edit self, parts: [Part], number: Size, report: Report) ->
   claim if succeeds { number == old @report_count + 1 and @report_count == number }
   claim if fails { self == old self }
 
+  // Finished and spoiled are final.
   claim @statuses.size == parts.size
   claim every i, status in old @statuses {
     if status is :finished | :spoiled { @statuses[i] == status }
+  }
+
+  // Any other part changes as soon as there's reason to, and only then.
+  claim if succeeds {
+    every i, status in old @statuses {
+      if status is :waiting | :delayed {
+        @statuses[i]
+          == if is_fully_cut(parts[i], @laser) {
+            :finished
+          } else if report is :close or is_loose(parts[i], @laser) {
+            :spoiled
+          } else if report is :restart(_) or was_passed_over(parts[i], @laser) {
+            :delayed
+          } else {
+            status
+          }
+      }
+    }
   }
 
   // There's one notice for each change of status, addressed to that part's owner, and no other.
@@ -87,12 +114,6 @@ fn changes(parts: [Part], before: [Status], after: [Status]) -> List<Notice> {
 // `laser` has already followed the report. It's enough to look once per report, since the laser
 // cuts in order, and nothing that frees a part comes before that part's own steps.
 fn next_status(status: Status, part: Part, laser: Laser, report: Report) -> Status {
-  claim if status is :finished | :spoiled {
-    result == status
-  } else {
-    (result is :finished) == is_fully_cut(part, laser)
-  }
-
   if status.is_final() { return status }
 
   missing = first_uncut_step(part, laser) else return :finished
