@@ -5,6 +5,7 @@
 // the edge just below a contour's first corner shows what's around that contour. Corners with the
 // same x are met from the bottom up, as if the line leaned a little, so vertical edges need no
 // special case.
+import ./block_list { BlockList }
 import ./geometry { Contour, Point, turn }
 import ./refusal { Refusal }
 import ./terms { Step }
@@ -17,7 +18,7 @@ pub data Placement {
 data Corner { point: Point, contour: Step, index: Size }
 data Edge { start: Point, end: Point, contour: Step }  // The sweep meets `start` first.
 
-type Sweep { edges: List<Edge> = [], placements: List<Placement?> }
+type Sweep { edges: BlockList<Edge> = BlockList(), placements: List<Placement?> }
 
 // Returns a placement for each contour.
 pub fn place(contours: [Contour]) -> List<Placement> {
@@ -59,9 +60,9 @@ fn Sweep.pass(edit self, corner: Corner, own_edges: [Edge]) {
   if @placements[corner.contour] is none { @placements[corner.contour] = @placement_above(at) }
 
   // Only the corner's own edges may reach it, and they end here.
-  while at < @edges.size and @edges[at].side_of(corner.point) is :straight {
-    edge = @edges.remove(at)
+  while @edges.get(at) is some(edge) and edge.side_of(corner.point) is :straight {
     if edge.end != corner.point { fail touching(edge.contour, corner.contour) }
+    @edges.remove(at)
   }
 
   starting = lowest_first(own_edges.filter(edge => edge.start == corner.point))
@@ -73,10 +74,8 @@ fn Sweep.pass(edit self, corner: Corner, own_edges: [Edge]) {
 
 // Places a contour whose first corner has this many edges below it.
 fn Sweep.placement_above(self, edges_below: Size) -> Placement {
-  if edges_below == 0 { return Placement { parent: none, is_hole: false } }
-
   is_hole = edges_below % 2 == 1
-  nearest = @edges[edges_below - 1].contour
+  nearest = @edges.get(edges_below - 1)?.contour else return Placement { parent: none, is_hole }
   neighbor = @placements[nearest] else panic("a contour is placed before its edges are added")
 
   // The new contour is beside the nearest one if they're of a kind, and otherwise inside it.
