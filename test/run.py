@@ -1,0 +1,147 @@
+#!/usr/bin/env python3
+"""Tries the built broker on what a simulation can't show: the largest sheets, many real
+connections, and a kill. It runs in an empty folder, with PROGRAM and PORT set."""
+import os
+import socket
+import subprocess
+import time
+
+PORT = int(os.environ["PORT"])
+MAX_STEPS = 20_000
+MAX_POINTS = 500_000
+CROWD = [f"customer-{i}" for i in range(200)]
+
+
+def token_of(user):
+    return f"the-test-token-of-{user}"
+
+
+def start_broker():
+    customers = ",".join(f"{name}:{token_of(name)}" for name in ["ann", "bob"] + CROWD)
+    broker = subprocess.Popen(
+        [os.environ["PROGRAM"], "--listen", f"127.0.0.1:{PORT}"],
+        env={**os.environ, "SHOP_TOKEN": token_of("shop"), "CUSTOMER_TOKENS": customers},
+        stdout=subprocess.PIPE,
+    )
+    assert broker.stdout.readline().startswith(b"listening on")
+    return broker
+
+
+class Client:
+    def __init__(self, user):
+        self.socket = socket.create_connection(("127.0.0.1", PORT), timeout=50)
+        self.lines = self.socket.makefile()
+        self.ask(f"HELLO {token_of(user)}", "OK shop" if user == "shop" else f"OK customer {user}")
+
+    def expect(self, expected):
+        line = self.lines.readline().rstrip("\n")
+        assert line == expected, f"expected {expected!r}, but got {line!r}"
+
+    def ask(self, request, expected):
+        self.socket.sendall(f"{request}\n".encode())
+        self.expect(expected)
+
+
+def sheet(name, contours, labels):
+    lines = [f"SHEET {name}"]
+    for step, points in enumerate(contours, 1):
+        lines.append(f"CONTOUR {step} " + " ".join(f"{x},{y}" for x, y in points))
+    lines += [f"PART {step} {owner} {part}" for step, owner, part in labels]
+    return "\n".join(lines + ["END"])
+
+
+def triangles(count):
+    return [[(3 * i, 0), (3 * i + 2, 0), (3 * i, 2)] for i in range(count)]
+
+
+def long_name(number):
+    return f"{number:064}"
+
+
+def most_points():
+    """Stacked combs with long teeth, so that the sweep holds nearly every edge at once."""
+    def comb(i):
+        left, bottom = 20 * i - 10**9, -30 * i
+        teeth = [(10**9 if k % 2 else left + 1, bottom + k) for k in range(1, 24)]
+        return [(left, bottom)] + teeth + [(left, bottom + 24)]
+
+    combs = [comb(i) for i in range(MAX_STEPS)]
+    assert sum(map(len, combs)) == MAX_POINTS
+    labels = [(step, "ann", long_name(step)) for step in range(1, MAX_STEPS + 1)]
+    Client("shop").ask(sheet("combs", combs, labels), f"OK steps {MAX_STEPS} parts {MAX_STEPS}")
+
+    combs[-1].append((0, 0))
+    Client("shop").ask(sheet("over", combs, []), "ERR too-large")
+
+
+def over_the_other_limits():
+    Client("shop").ask(sheet("over", triangles(MAX_STEPS + 1), []), "ERR too-large")
+    Client("shop").ask("SHEET over\nCONTOUR 1" + " 1,1" * 300_000, "ERR too-large")
+
+
+def most_notices():
+    """Ann reads nothing until the shop is done, which mustn't hold it up or lose her anything."""
+    shop, ann = Client("shop"), Client("ann")
+    ann.ask("SUBSCRIBE 0", "OK latest 0")
+    for number in range(1, 201):
+        shop.ask(f"REACHED combs {number} {number + 1}", "OK")
+    shop.ask(f"REACHED combs 201 {MAX_STEPS + 1}", "OK")
+    shop.ask("RESTART combs 202 1", "OK")
+    shop.ask(f"SKIP combs 203 1 {MAX_STEPS}", "OK")
+    counts = f"waiting 0 delayed 0 finished {MAX_STEPS} spoiled 0"
+    shop.ask("STATUS combs", f"OK step {MAX_STEPS + 1} next-report 204 {counts}")
+    shop.ask("CLOSE combs 204", "OK")
+
+    for number in range(1, MAX_STEPS + 1):
+        ann.expect(f"NOTICE {number} finished {long_name(number)}")
+    ann.ask("PING", "OK")
+
+
+def deepest_nesting():
+    nests = [
+        [(x - r, -r), (x + r, -r), (x + r, r), (x - r, r)]
+        for x in range(0, 100 * (MAX_STEPS // 33), 100)
+        for r in range(1, 34)
+    ]
+    labels = [(i + 1, "bob", long_name(i)) for i in range(len(nests)) if i % 33 % 2 == 0]
+    shop = Client("shop")
+    shop.ask(sheet("nests", nests, labels), f"OK steps {len(nests)} parts {len(labels)}")
+    shop.ask("RESTART nests 1 1", "OK")
+    shop.ask("CLOSE nests 2", "OK")
+    Client("bob").ask("SUBSCRIBE 0", f"OK latest {2 * len(labels)}")
+
+
+def many_subscribers():
+    shop, clients = Client("shop"), [Client(name) for name in CROWD]
+    for client in clients:
+        client.ask("SUBSCRIBE 0", "OK latest 0")
+
+    labels = [(step, name, f"for-{name}") for step, name in enumerate(CROWD, 1)]
+    shop.ask(sheet("crowd", triangles(200), labels), "OK steps 200 parts 200")
+    shop.ask("REACHED crowd 1 201", "OK")
+    for name, client in zip(CROWD, clients):
+        client.expect(f"NOTICE 1 finished for-{name}")
+        client.ask("PING", "OK")
+
+
+def after_a_kill():
+    Client("shop").ask("REACHED crowd 1 201", "ERR next-report-is 2")
+    ann = Client("ann")
+    ann.ask(f"SUBSCRIBE {MAX_STEPS - 1}", f"OK latest {MAX_STEPS}")
+    ann.expect(f"NOTICE {MAX_STEPS} finished {long_name(MAX_STEPS)}")
+
+
+def run_and_kill(checks):
+    broker = start_broker()
+    try:
+        for check in checks:
+            began = time.monotonic()
+            check()
+            print(f"{check.__name__}: {time.monotonic() - began:.2f} s")
+    finally:
+        broker.kill()
+        broker.wait()
+
+
+run_and_kill([most_points, over_the_other_limits, most_notices, deepest_nesting, many_subscribers])
+run_and_kill([after_a_kill])
