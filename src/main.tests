@@ -168,6 +168,17 @@ test "each customer hears of their own parts as it happens, and of nobody else's
   })
 }
 
+test "a subscriber may listen for a long time without a word" {
+  with_sheet(() => {
+    expect subscribe("ann") == "OK latest 0"
+    for index, part in ["frame", "tag"] {
+      wait(10m, jumps: 10)
+      expect send("shop", "REACHED s {index + 1} {index + 6}") == "OK"
+      expect receive("ann") == "NOTICE {index + 1} finished {part}"
+    }
+  })
+}
+
 test "a customer who was away catches up, across sheets and a power failure" {
   with_sheet(() => {
     expect send("shop", upload("again")) == published
