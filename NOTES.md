@@ -18,3 +18,12 @@ SPEC.md leaves these open. Each is followed by what the broker does today.
 4. A hole belongs to the outline directly around it. A part inside that hole is a part of its own.
 5. I hear when my part is finished, spoiled or delayed, in order, even if I was away or the broker crashed.
 6. Only the shop can publish a sheet or say what the laser did.
+
+## Other rules
+- A notice has only its number, a status and the part's name. It leaves out the sheet's name, which might name other customers, and each customer's notices are numbered separately.
+- A part's owner needn't have a token yet, and their notices wait for them. So a misspelled owner isn't refused.
+- An inbox belongs to a customer's name, so a name mustn't be passed on to another customer.
+- Notices and the names of closed sheets are kept for good. An open sheet stays in memory until the shop closes it, even after its program ends, since a restart may follow.
+- The sheet's own edge isn't a contour, and the outermost contours are parts. The shop can name itself as the owner of an offcut.
+- When one report changes several of a customer's parts, their notices are in the order of those parts' outlines.
+- A client has 10 seconds to begin signing in, and may then be silent for any time. One that stops reading what it's sent is dropped after a minute, and loses nothing.

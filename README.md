@@ -1,3 +1,136 @@
 # Parts From Shared Sheets
 
 A broker that turns a laser cutter's position in its program into separate progress notices for each customer whose parts share the sheet.
+
+The shop publishes each sheet's contours, cutting order and part owners, and then what the laser does. The broker works out which holes belong to which outlines, including parts placed inside other parts' holes. Each customer hears as their own parts are finished, spoiled or delayed.
+
+## Running it
+
+    stet build
+    export SHOP_TOKEN=example-token-for-shop
+    export CUSTOMER_TOKENS=ann:example-token-for-ann,bob:example-token-for-bob
+    tmp/main --listen 127.0.0.1:7000 --data data
+
+Make each real token from 16 random bytes or more. To add or withdraw one, restart the broker, which keeps its sheets and notices in the data folder. It doesn't speak TLS, so put a TLS proxy in front of it for customers outside your network.
+
+## An example
+
+Ann's frame has a window, and Bob's washer is cut from inside that. The laser skips the washer's bore, goes back for it, and then runs to the end. Lines marked `<` are the broker's. On the shop's connection:
+
+    HELLO example-token-for-shop
+    < OK shop
+    SHEET monday-1
+    CONTOUR 1 45,45 55,45 55,55 45,55
+    CONTOUR 2 30,30 70,30 70,70 30,70
+    CONTOUR 3 20,20 80,20 80,80 20,80
+    CONTOUR 4 0,0 100,0 100,100 0,100
+    PART 2 bob washer
+    PART 4 ann frame
+    END
+    < OK steps 4 parts 2
+    SKIP monday-1 1 1 1
+    < OK
+    RESTART monday-1 2 1
+    < OK
+    REACHED monday-1 3 5
+    < OK
+    STATUS monday-1
+    < OK step 5 next-report 4 waiting 0 delayed 0 finished 2 spoiled 0
+    CLOSE monday-1 4
+    < OK
+
+Bob connects afterward. Had he been there, he'd have had each notice as it arose.
+
+    HELLO example-token-for-bob
+    < OK customer bob
+    SUBSCRIBE 0
+    < OK latest 2
+    < NOTICE 1 delayed washer
+    < NOTICE 2 finished washer
+
+## The protocol
+
+It's lines of words over TCP, and begins with `HELLO token`. A name is 1 to 64 of `A-Z a-z 0-9 - _ .`, and case matters.
+
+### The shop
+
+A sheet is `SHEET name`, then the lines below, then `END`. It gets one reply.
+
+| Line | Meaning |
+|-|-|
+| `CONTOUR step x,y x,y …` | The closed path that this step cuts. Send steps 1, 2, 3 and so on, in order. Coordinates are whole numbers in any one unit, such as micrometers. Send a curve as short straight edges. |
+| `PART step customer part` | That step's contour, already sent, is the outline of this customer's part. Each outline needs one, and holes have none. |
+
+Each report on a sheet has a number `n`, which counts from 1. The laser starts at step 1.
+
+| Line | Meaning |
+|-|-|
+| `REACHED sheet n step` | The laser has cut every step from where it was up to, but not including, this one. The step after the last is the end of the program. |
+| `SKIP sheet n first last` | It has passed over these steps without cutting. It has to be at `first`, so report that beforehand. |
+| `RESTART sheet n step` | It has gone back to this step. What was cut stays cut. |
+| `CLOSE sheet n` | The sheet has left the machine. |
+
+`STATUS sheet` gives the laser's step, the next report's number and a count of the parts. `OK` means that a change is on disk. If no reply comes, it's safe to send the same sheet or report again, since a repeat is refused.
+
+### A customer
+
+`SUBSCRIBE after` sends every notice after the one with that number, and then each new one, as `NOTICE number status part`. Begin with 0, and after a break give the last number that you dealt with. Once subscribed, `PING` gets `OK`.
+
+| Status | When |
+|-|-|
+| `finished` | The part's outline and all of its holes have been cut. This is final. |
+| `spoiled` | It was cut loose, by its outline or a contour around it, while one of its steps was still skipped. Or its sheet was closed first. This is final. |
+| `delayed` | One of its steps was skipped, or the laser restarted, but it can still be finished. This is said once at most. |
+
+### Errors
+
+These change nothing, and the connection stays open:
+
+| `ERR …` | Why |
+|-|-|
+| `sheet-exists`, `no-such-sheet`, `sheet-closed` | A sheet's name is used once, and it takes reports only until it's closed. |
+| `empty-sheet` | It has no contours. |
+| `contours-touch a b` | These contours touch or cross, or one does that to itself. |
+| `no-owner step`, `not-an-outline step` | An outline has no `PART` line, or a hole has one. |
+| `too-deep step` | The part has more than 32 contours around it. |
+| `next-report-is n` | The report is a repeat, or one before it is missing. |
+| `no-such-step`, `laser-is-at step` | The report doesn't fit the program, or the laser's position. |
+| `latest-notice-is number` | `SUBSCRIBE` named a notice that there hasn't been. |
+
+These close the connection:
+
+| `ERR …` | Why |
+|-|-|
+| `bad-token`, `too-many-tries` | The sign-in failed. |
+| `bad-command`, `bad-name`, `bad-number`, `bad-point`, `too-few-points` | The line is malformed, or isn't one that this client may send. A coordinate has to be within a billion of zero. |
+| `out-of-order`, `duplicate-part` | A `CONTOUR` isn't the next, or a `PART` comes before its contour, or repeats a step or a customer's name for a part. |
+| `too-large` | A sheet may have 20,000 steps and 500,000 points, and a line of it 1 MiB. |
+| `down` | The broker is full, or its disk failed. A change may or may not have been saved, so send it again. |
+
+## What's proved
+
+These are about one report on one sheet:
+- A step counts as cut once the laser has run through it, in no other way, and for good.
+- A report is applied only if it has the next number and fits the laser's position. One that's refused changes nothing.
+- A part is called finished only when its outline and all of its holes are cut, and then at once, unless it was spoiled. Finished and spoiled never change.
+- A part is spoiled or delayed exactly as the table above says, given the list of cuts that would set it loose. Making that list is only tested.
+- Each change of status makes one notice, addressed to that part's owner, and there are no other notices.
+
+And these are about the steps before and after:
+- Each outline makes one part, with the owner and name that the shop gave it, and its holes are exactly the contours found directly inside it. Finding what's inside what is only tested.
+- Delivering a notice adds it to the end of its owner's inbox, and changes nobody else's. Reading an inbox gives that customer's notices, in order and without gaps. This assumes that the store's tables work as documented.
+
+## What's checked at run time
+
+The store refuses any change that would alter or remove a notice, undo a finished or spoiled part, or reopen a closed sheet.
+
+## What's only tested
+
+- The geometry, against a slow model on random sheets, and everything from a sheet's lines to the inboxes, against a model of the cutting bed.
+- Parsing and sign-in, that only the shop can publish or report, and that each connection is sent its own customer's inbox and nothing else.
+- Clients that act at once, crashes, power failures and a full disk, in simulation.
+- The largest sheets, 200 subscribers and a kill, on the built program. The hardest such sheet takes about 2 seconds and 65 MB.
+
+## The code
+
+A sheet goes from `drawing` (its lines) through `nesting` (what's inside what) to `layout` (its parts). A report goes through `laser` (what's cut) and `progress` (what that means for each part) to `inboxes`. `state` joins those in the store. `session` and `sign_in` hand each connection to `shop` or `subscriber`. NOTES.md has the rules, and the questions that the spec leaves open.
