@@ -111,7 +111,7 @@ These close the connection:
 
 These are about one report on one sheet:
 - A step counts as cut once the laser has run through it, in no other way, and for good.
-- A report is applied only if it has the next number and fits the laser's position. One that's refused changes nothing.
+- A report is applied exactly when it has the next number and fits the laser's position. One that's refused changes nothing.
 - A part is called finished only when its outline and all of its holes are cut, and then at once, unless it was spoiled. Finished and spoiled never change.
 - A part is spoiled or delayed exactly as the table above says, given the list of cuts that would set it loose. Making that list is only tested.
 - Each change of status makes one notice, addressed to that part's owner, and there are no other notices.

@@ -26,13 +26,13 @@ pub fn Inboxes.deliver(edit self, notice: Notice) {
   claim @count(notice.owner) == number
   claim @entries.row((notice.owner, number)) == Entry { part: notice.part, status: notice.status }
 
-  // Nobody else's inbox shows any trace of it.
+  // Nobody else's inbox shows any trace of it, and the owner's other notices stay as they were.
   claim every other: Name {
     if other != notice.owner { @count(other) == (old self).count(other) }
   }
 
   claim every key: (Name, Int) {
-    if key.0 != notice.owner { @entries.row(key) == (old @entries).row(key) }
+    if key.0 != notice.owner or key.1 != number { @entries.row(key) == (old @entries).row(key) }
   }
 
   next = @count(notice.owner) + 1

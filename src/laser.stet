@@ -29,31 +29,33 @@ pub fn Laser.has_cut(self, step: Step) -> Bool {
   @cut.get(step) is some(true)
 }
 
-pub fn Laser.follow(edit self, report: Report) {
-  // A step is cut once the laser has run through it, in no other way, and for good.
-  claim @cut.size == old @cut.size
-  claim if succeeds {
-    every step in 0..@cut.size {
-      @cut[step] == ((old @cut)[step] or (report is :reached(to) and old @position <= step < to))
-    }
-  }
-
-  claim if succeeds {
-    @position == match report {
-      :reached(step) | :restart(step) => step
-      :skip(_, last) => last + 1
-      :close => old @position
-    }
-  }
-
-  // A report that doesn't fit the laser's position is refused, and changes nothing.
-  claim succeeds == match report {
-    :reached(step) => old @position <= step <= @cut.size
-    :skip(first, last) => first == old @position and first <= last < @cut.size
-    :restart(step) => step <= old @position and step < @cut.size
+pub spec fn Report.fits(self, laser: Laser) -> Bool {
+  match self {
+    :reached(step) => laser.position <= step <= laser.cut.size
+    :skip(first, last) => first == laser.position and first <= last < laser.cut.size
+    :restart(step) => step <= laser.position and step < laser.cut.size
     :close => true
   }
+}
 
+// A step is cut once the laser has run through it, in no other way, and for good.
+pub spec fn Report.leads(self, before: Laser, after: Laser) -> Bool {
+  position: Int = match self {
+    :reached(step) | :restart(step) => step
+    :skip(_, last) => last + 1
+    :close => before.position
+  }
+
+  after.position == position
+    and after.cut.size == before.cut.size
+    and every step, was_cut in before.cut {
+      after.cut[step] == (was_cut or (self is :reached(to) and before.position <= step < to))
+    }
+}
+
+pub fn Laser.follow(edit self, report: Report) {
+  claim succeeds == report.fits(old self)
+  claim if succeeds { report.leads(old self, self) }
   claim if fails { self == old self }
 
   match report {

@@ -19,6 +19,9 @@ pub type Progress {
 pub Progress is store.Row
 
 pub fn Progress.new(plan: Layout) -> Progress {
+  claim every is_cut in result.laser.cut { not is_cut }
+  claim every status in result.statuses { status is :waiting }
+
   Progress { laser: Laser(plan.step_count), statuses: List.filled(plan.parts.size, Status.waiting) }
 }
 
@@ -43,8 +46,9 @@ spec fn was_passed_over(part: Part, laser: Laser) -> Bool {
 pub fn Progress.apply(edit self, parts: [Part], number: Size, report: Report) -> List<Notice> {
   require parts.size == @statuses.size
 
-  // No report is applied twice, or ahead of an earlier one.
-  claim if succeeds { number == old @report_count + 1 and @report_count == number }
+  // A report that fits is applied in its turn, and never twice or ahead of an earlier one.
+  claim succeeds == (number == old @report_count + 1 and report.fits(old @laser))
+  claim if succeeds { @report_count == number and report.leads(old @laser, @laser) }
   claim if fails { self == old self }
 
   // Finished and spoiled are final.

@@ -44,6 +44,7 @@ pub State is saved_state.Stored {
       },
     )
     tx.guard_rule("finished and spoiled are final", stays_final)
+    tx.guard_rule("a sheet stays closed", after.closed.all_old_rows(before.closed, _ => false))
   }
 }
 

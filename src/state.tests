@@ -26,3 +26,17 @@ test "the store refuses a change that would let a part be finished again" {
   saved_state.run_rules(before, after, edit tx)
   expect tx.broken_rule is not none
 }
+
+test "the store refuses a change that would reopen a closed sheet" {
+  var before = finished_sheet()
+  before.record("s", 2, :close)
+  var after = copy before, tx = saved_state.fake_tx("", Moment.epoch())
+  if each(true, false) {
+    after.progress.put("s", Progress(sample_layout()))
+  } else {
+    after.closed.remove("s")
+  }
+
+  saved_state.run_rules(before, after, edit tx)
+  expect tx.broken_rule is not none
+}
