@@ -14,9 +14,18 @@ pub data Part {
   freed_by: List<Step>,  // Cutting any of these lets the part come loose from the sheet.
 }
 
+// The part can't come loose until the laser has been past all of its steps.
+pub spec fn Part.is_freed_last(self) -> Bool {
+  every cut in @freed_by { comes_last(cut, @outline, @holes) }
+}
+
 pub data Layout { step_count: Size, parts: List<Part> }
 
 pub fn of(drawing: Drawing) -> Layout {
+  claim if succeeds {
+    every part in result.parts { part.is_freed_last() }
+  }
+
   if drawing.contours.is_empty() { fail Refusal.empty_sheet }
   placements = nesting.place(drawing.contours)
   Layout { step_count: placements.size, parts: find_parts(placements, drawing.labels) }
@@ -35,6 +44,13 @@ fn find_parts(placements: [Placement], labels: Map<Step, Label>) -> List<Part> {
   // Its holes are exactly the contours directly inside that outline.
   claim if succeeds {
     every part in result { lists_inside(part.holes, placements, part.outline) }
+  }
+
+  // It's freed by just those of its outline and the contours around it that don't come too early.
+  claim if succeeds {
+    every part in result {
+      lists_freeing(part.freed_by, placements, part.outline, part.holes)
+    }
   }
 
   // Every outline makes one part, and no more.
@@ -86,11 +102,38 @@ fn contours_inside(placements: [Placement]) -> List<List<Step>> {
   inside
 }
 
+pub spec fn comes_last(cut: Int, outline: Int, holes: [Step]) -> Bool {
+  outline <= cut and every hole in holes { hole <= cut }
+}
+
+// The contours around this one, from the nearest outward, as far as `levels` of them.
+spec fn contours_around(placements: [Placement], step: Int, levels: Int) -> [Step] {
+  claim result.size <= max(levels, 0)
+
+  if levels <= 0 { return [] }
+  parent = placements.get(step)?.parent else return []
+  [parent] + contours_around(placements, parent, levels - 1)
+}
+
+spec fn lists_freeing(cuts: [Step], placements: [Placement], outline: Step, holes: [Step]) -> Bool {
+  outer = contours_around(placements, outline, max_depth + 1)
+  outer.size <= max_depth and every cut: Step {
+    cuts.has(cut) == ((cut == outline or outer.has(cut)) and comes_last(cut, outline, holes))
+  }
+}
+
 // A part comes loose when its outline, or any contour around that, is cut. But where the program
 // means to make such a cut before it has finished the part, the piece must be held by tabs.
 fn freeing_steps(placements: [Placement], outline: Step, holes: [Step]) -> List<Step> {
+  claim if succeeds { lists_freeing(result, placements, outline, holes) }
+  claim fails == (contours_around(placements, outline, max_depth + 1).size > max_depth)
+
   var around = List<Step>(), step = outline
   while placements[step].parent is some(parent) {
+    invariant around.size <= max_depth
+    invariant contours_around(placements, outline, max_depth + 1)
+      == around + contours_around(placements, step, max_depth + 1 - around.size)
+
     if around.size == max_depth { fail Refusal.too_deep(outline) }
     around.push(parent)
     step = parent
