@@ -21,6 +21,7 @@ pub Progress is store.Row
 pub fn Progress.new(plan: Layout) -> Progress {
   claim every is_cut in result.laser.cut { not is_cut }
   claim every status in result.statuses { status is :waiting }
+  claim result.is_up_to_date(plan.parts)
 
   Progress { laser: Laser(plan.step_count), statuses: List.filled(plan.parts.size, Status.waiting) }
 }
@@ -37,6 +38,21 @@ spec fn is_loose(part: Part, laser: Laser) -> Bool {
 
 spec fn was_passed_over(part: Part, laser: Laser) -> Bool {
   any step in part.holes + [part.outline] { step < laser.position and not laser.has_cut(step) }
+}
+
+// No part is finished too soon, and none is still waiting to hear of what the laser has done.
+pub spec fn Progress.is_up_to_date(self, parts: [Part]) -> Bool {
+  @statuses.size == parts.size and every i, part in parts { @statuses[i].suits(part, @laser) }
+}
+
+spec fn Status.suits(self, part: Part, laser: Laser) -> Bool {
+  is_open = not is_fully_cut(part, laser) and not is_loose(part, laser)
+  match self {
+    :waiting => is_open and not was_passed_over(part, laser)
+    :delayed => is_open
+    :finished => is_fully_cut(part, laser)
+    :spoiled => true
+  }
 }
 
 // Applies the sheet's next report, and returns a notice for each part whose status it changed.
@@ -74,6 +90,8 @@ pub fn Progress.apply(edit self, parts: [Part], number: Size, report: Report) ->
       }
     }
   }
+
+  claim if (old self).is_up_to_date(parts) { @is_up_to_date(parts) }
 
   // There's one notice for each change of status, addressed to that part's owner, and no other.
   claim if succeeds { result == changes(parts, old @statuses, @statuses) }
@@ -115,8 +133,7 @@ fn changes(parts: [Part], before: [Status], after: [Status]) -> List<Notice> {
   notices
 }
 
-// `laser` has already followed the report. It's enough to look once per report, since the laser
-// cuts in order, and nothing that frees a part comes before that part's own steps.
+// `laser` has already followed the report.
 fn next_status(status: Status, part: Part, laser: Laser, report: Report) -> Status {
   if status.is_final() { return status }
 
@@ -127,4 +144,35 @@ fn next_status(status: Status, part: Part, laser: Laser, report: Report) -> Stat
 
 fn first_uncut_step(part: Part, laser: Laser) -> Step? {
   (part.holes + [part.outline]).filter(step => not laser.has_cut(step)).min()
+}
+
+// Proves that it's enough to look at each part once per report. Had the shop also reported any step
+// on the way, each part would have made the same one change, or none. So a part that comes loose
+// too soon can't pass for finished because the rest of it is in the same report. Nothing calls
+// this.
+pub fn one_look_is_enough(
+  start: Progress,
+  parts: [Part],
+  middle: Step,
+  end: Step,
+) -> ProofOnly<Bool> {
+  proved require start.is_up_to_date(parts) and every part in parts { part.is_freed_last() }
+  proved require start.laser.position <= middle <= end <= start.laser.cut.size
+  claim succeeds and result
+
+  var direct = copy start
+  _ = direct.apply(parts, start.report_count + 1, :reached(end))
+
+  var halfway = copy start
+  _ = halfway.apply(parts, start.report_count + 1, :reached(middle))
+  var split = copy halfway
+  _ = split.apply(parts, start.report_count + 2, :reached(end))
+
+  proof_only(
+    split.laser == direct.laser and every i,
+    status in direct.statuses {
+      split.statuses[i] == status
+        and (halfway.statuses[i] == start.statuses[i] or halfway.statuses[i] == status)
+    },
+  )
 }
