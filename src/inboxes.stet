@@ -20,7 +20,45 @@ pub fn Inboxes.new() -> Inboxes { Inboxes {} }
 // This is also the number of the customer's latest notice.
 pub fn Inboxes.count(self, customer: Name) -> Size { @counts.get(customer) else 0 }
 
-pub fn Inboxes.deliver(edit self, notice: Notice) {
+// What's stored under each of a customer's numbers, from the first to the latest.
+pub spec fn Inboxes.inbox(self, customer: Name) -> [Entry?] {
+  range_list(0, @count(customer)).map(index => @entries.row((customer, index + 1)))
+}
+
+// Each customer has a notice under every number up to their latest, and under no other.
+pub spec fn Inboxes.has_no_gaps(self) -> Bool {
+  every key: (Name, Int) {
+    (@entries.row(key) is not none) == (1 <= key.1 <= @count(key.0))
+  }
+}
+
+// Each inbox is what it was, followed by its owner's share of these notices, once each and in
+// order.
+pub spec fn Inboxes.has_gained(self, before: Inboxes, notices: [Notice]) -> Bool {
+  every customer: Name {
+    @inbox(customer) == before.inbox(customer) + share_of(customer, notices)
+  }
+}
+
+pub spec fn share_of(customer: Name, notices: [Notice]) -> [Entry?] {
+  notices
+    .filter(notice => notice.owner == customer)
+    .map(notice => some(Entry { part: notice.part, status: notice.status }))
+}
+
+pub fn Inboxes.deliver_all(edit self, notices: [Notice]) {
+  claim @has_gained(old self, notices)
+  claim if (old self).has_no_gaps() { @has_no_gaps() }
+
+  for at, notice in notices {
+    invariant @has_gained(old self, notices[..at])
+    invariant if (old self).has_no_gaps() { @has_no_gaps() }
+
+    @deliver(notice)
+  }
+}
+
+fn Inboxes.deliver(edit self, notice: Notice) {
   // The notice goes at the end of its owner's inbox.
   spec number = old @count(notice.owner) + 1
   claim @count(notice.owner) == number
@@ -34,6 +72,8 @@ pub fn Inboxes.deliver(edit self, notice: Notice) {
   claim every key: (Name, Int) {
     if key.0 != notice.owner or key.1 != number { @entries.row(key) == (old @entries).row(key) }
   }
+
+  claim @has_gained(old self, [notice])
 
   next = @count(notice.owner) + 1
   @entries.insert((notice.owner, next), Entry { part: notice.part, status: notice.status })

@@ -19,6 +19,8 @@ pub type Progress {
 pub Progress is store.Row
 
 pub fn Progress.new(plan: Layout) -> Progress {
+  claim result.report_count == 0 and result.laser.position == 0
+  claim result.laser.cut.size == plan.step_count
   claim every is_cut in result.laser.cut { not is_cut }
   claim every status in result.statuses { status is :waiting }
   claim result.is_up_to_date(plan.parts)
@@ -115,6 +117,18 @@ pub fn Progress.apply(edit self, parts: [Part], number: Size, report: Report) ->
   notices = changes(parts, @statuses, statuses)
   @statuses = statuses
   notices
+}
+
+// What `apply` leaves and returns, in a form that claims can call.
+pub fn Progress.after(
+  self,
+  parts: [Part],
+  number: Size,
+  report: Report,
+) -> (Progress, List<Notice>) {
+  var next = copy self
+  notices = next.apply(parts, number, report)
+  (next, notices)
 }
 
 fn changes(parts: [Part], before: [Status], after: [Status]) -> List<Notice> {

@@ -56,7 +56,29 @@ fn keeps_final_statuses(before: Progress, after: Progress) -> Bool {
   true
 }
 
+spec fn State.has_same_other_sheets(self, before: State, sheet: Name) -> Bool {
+  every other: Name {
+    if other != sheet {
+      @layouts.row(other) == before.layouts.row(other)
+        and @progress.row(other) == before.progress.row(other)
+        and @closed.row(other) == before.closed.row(other)
+    }
+  }
+}
+
 pub fn State.publish(edit self, sheet: Name, plan: Frozen<Layout>) {
+  // A sheet is accepted exactly if its name is new. One that's refused changes nothing.
+  claim succeeds == ((old @layouts).row(sheet) is none and (old @closed).row(sheet) is none)
+  claim if fails { identical(self, old self) }
+
+  // It's kept as it was given, with nothing cut, and nobody is told of it.
+  claim if succeeds {
+    @layouts.row(sheet) == plan and @progress.row(sheet) == Progress(plan)
+  }
+
+  claim identical(@inboxes, old @inboxes) and identical(@closed, old @closed)
+  claim @has_same_other_sheets(old self, sheet)
+
   if @layouts.has(sheet) or @closed.has(sheet) { fail Refusal.sheet_exists }
   @progress.insert(sheet, Progress(plan))
   @layouts.insert(sheet, plan)
@@ -69,9 +91,33 @@ pub fn State.progress_of(self, sheet: Name) -> Progress {
 
 // A report and its notices are one change, so a crash can't keep one without the other.
 pub fn State.record(edit self, sheet: Name, number: Size, report: Report) {
+  // A report is accepted exactly if it's an open sheet's next, and fits. Any other changes nothing.
+  claim succeeds
+    == ((old @progress).row(sheet) is some(start)
+      and number == start.report_count + 1
+      and report.fits(start.laser))
+  claim if fails { identical(self, old self) }
+
+  // Each of its notices is delivered once, and the new progress is kept while the sheet is open.
+  claim if succeeds {
+    (old @progress).row(sheet) is some(start) and (old @layouts).row(sheet) is some(published) and {
+      (next, notices) = start.after(published.parts, number, report)
+      @inboxes.has_gained(old @inboxes, notices)
+        and (report is :close or @progress.row(sheet) == next)
+    }
+  }
+
+  claim if succeeds and report is :close {
+    @layouts.row(sheet) is none and @progress.row(sheet) is none and @closed.row(sheet) is not none
+  } else {
+    identical(@layouts, old @layouts) and identical(@closed, old @closed)
+  }
+
+  claim @has_same_other_sheets(old self, sheet)
+
   var current = @progress_of(sheet)
   plan = @layouts.get(sheet) else panic("an open sheet has a layout")
-  for notice in current.apply(plan.parts, number, report) { @inboxes.deliver(notice) }
+  @inboxes.deliver_all(current.apply(plan.parts, number, report))
 
   if report is :close {
     @layouts.remove(sheet)
