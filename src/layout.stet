@@ -1,4 +1,5 @@
 // Groups a sheet's contours into parts. A layout never changes once it's published.
+import server/store
 import ./drawing { Drawing, Label }
 import ./nesting { Placement }
 import ./refusal { Refusal }
@@ -14,18 +15,17 @@ pub data Part {
   freed_by: List<Step>,  // Cutting any of these lets the part come loose from the sheet.
 }
 
-// The part can't come loose until the laser has been past all of its steps.
+// Nothing that frees the part comes before any of its own steps.
 pub spec fn Part.is_freed_last(self) -> Bool {
   every cut in @freed_by { comes_last(cut, @outline, @holes) }
 }
 
-pub data Layout { step_count: Size, parts: List<Part> }
+pub type Layout { pub readonly step_count: Size, pub readonly parts: List<Part> }
+  claim every part in @parts { part.is_freed_last() }
+
+pub Layout is store.Row
 
 pub fn of(drawing: Drawing) -> Layout {
-  claim if succeeds {
-    every part in result.parts { part.is_freed_last() }
-  }
-
   if drawing.contours.is_empty() { fail Refusal.empty_sheet }
   placements = nesting.place(drawing.contours)
   Layout { step_count: placements.size, parts: find_parts(placements, drawing.labels) }

@@ -166,21 +166,21 @@ fn first_uncut_step(part: Part, laser: Laser) -> Step? {
 // this.
 pub fn one_look_is_enough(
   start: Progress,
-  parts: [Part],
+  plan: Layout,
   middle: Step,
   end: Step,
 ) -> ProofOnly<Bool> {
-  proved require start.is_up_to_date(parts) and every part in parts { part.is_freed_last() }
+  proved require start.is_up_to_date(plan.parts)
   proved require start.laser.position <= middle <= end <= start.laser.cut.size
   claim succeeds and result
 
   var direct = copy start
-  _ = direct.apply(parts, start.report_count + 1, :reached(end))
+  _ = direct.apply(plan.parts, start.report_count + 1, :reached(end))
 
   var halfway = copy start
-  _ = halfway.apply(parts, start.report_count + 1, :reached(middle))
+  _ = halfway.apply(plan.parts, start.report_count + 1, :reached(middle))
   var split = copy halfway
-  _ = split.apply(parts, start.report_count + 2, :reached(end))
+  _ = split.apply(plan.parts, start.report_count + 2, :reached(end))
 
   proof_only(
     split.laser == direct.laser and every i,

@@ -27,13 +27,29 @@ pub const database = saved_state.Database<State>.new()
 
 pub fn State.new() -> State { State {} }
 
+// What's true of a new store, and after every change.
+pub spec fn State.is_valid(self) -> Bool {
+  @inboxes.has_no_gaps() and every sheet: Name { @is_valid_sheet(sheet) }
+}
+
+spec fn State.is_valid_sheet(self, sheet: Name) -> Bool {
+  match (@layouts.row(sheet), @progress.row(sheet)) {
+    (none, none) => true
+    (some(plan), some(current)) => @closed.row(sheet) is none and current.is_up_to_date(plan.parts)
+    else => false
+  }
+}
+
+pub proof fn new_state_is_valid() { claim State().is_valid() }
+
 pub State is saved_state.Stored {
   // This runs after every change, and nothing is saved if a rule is broken.
   fn rules(before: State, after: State, edit tx: saved_state.Tx) {
-    tx.guard_rule(
+    kept_notices = tx.keeps_rule(
       "a notice is never changed or removed",
       after.inboxes.keeps_all_of(before.inboxes),
     )
+    proved require kept_notices
 
     stays_final = after.progress.all_changes(
       before.progress,
@@ -43,8 +59,16 @@ pub State is saved_state.Stored {
         (some(first), some(second)) => keeps_final_statuses(first, second)
       },
     )
-    tx.guard_rule("finished and spoiled are final", stays_final)
-    tx.guard_rule("a sheet stays closed", after.closed.all_old_rows(before.closed, _ => false))
+    kept_final = tx.keeps_rule("finished and spoiled are final", stays_final)
+    proved require kept_final
+
+    kept_closed =
+      tx.keeps_rule("a sheet stays closed", after.closed.all_old_rows(before.closed, _ => false))
+    proved require kept_closed
+
+    if not tx.skips_proof {
+      proved require if before.is_valid() { after.is_valid() }
+    }
   }
 }
 
@@ -78,6 +102,7 @@ pub fn State.publish(edit self, sheet: Name, plan: Frozen<Layout>) {
 
   claim identical(@inboxes, old @inboxes) and identical(@closed, old @closed)
   claim @has_same_other_sheets(old self, sheet)
+  claim if (old self).is_valid() { @is_valid() }
 
   if @layouts.has(sheet) or @closed.has(sheet) { fail Refusal.sheet_exists }
   @progress.insert(sheet, Progress(plan))
@@ -114,6 +139,7 @@ pub fn State.record(edit self, sheet: Name, number: Size, report: Report) {
   }
 
   claim @has_same_other_sheets(old self, sheet)
+  claim if (old self).is_valid() { @is_valid() }
 
   var current = @progress_of(sheet)
   plan = @layouts.get(sheet) else panic("an open sheet has a layout")
