@@ -3,6 +3,7 @@ import tasks
 import server/scenarios {
   checkpoint, close, power_loss, send_sigterm, set_disk_fault, start, wait, write_bytes,
 }
+import ./neighbors
 import ./samples { frame_and_washer }
 
 with scenarios
@@ -212,6 +213,104 @@ test "the broker won't start if a customer has the shop's token, or an impossibl
     start(["CUSTOMER_TOKENS={each("ann:{token_of("shop")}", "a/b:{token_of("ann")}")}"])
     expect since.exit_codes() == [2]
   })
+}
+
+// ## Privacy
+
+type StepCount = Int where 1 <= it <= 6
+type NoticeNumber = Int where 0 <= it <= 8
+
+type Event =
+  | cut(StepCount)
+  | skip(StepCount)
+  | restart(StepCount)
+  | next_sheet
+  | resubscribe(NoticeNumber)
+  | pry
+  | power_failure
+
+type Events = List<Event> where it.size <= 10
+
+// Sends the shop's lines, which all have to be accepted.
+fn tell_broker(lines: Str) {
+  if lines.is_empty() { return }
+  replies = send("shop", lines.trim_end()).lines()
+  expect not replies.is_empty() and replies.all(reply => reply.starts_with("OK"))
+}
+
+// Ann subscribes on a new connection, and starts from the beginning if that's refused.
+fn resubscribe(after: Int) -> Text {
+  close("ann")
+  reply = send("ann", "HELLO {token_of("ann")}\nSUBSCRIBE {after}")
+  if reply.contains("ERR") { "{reply}\n{send("ann", "SUBSCRIBE 0")}" } else { reply }
+}
+
+// Returns all that Ann is sent as a result.
+fn play(event: Event, edit shop: neighbors.Shop) -> Text {
+  match event {
+    :cut(count) => tell_broker(shop.advance(count, is_skip: false))
+    :skip(count) => tell_broker(shop.advance(count, is_skip: true))
+    :restart(count) => tell_broker(shop.restart(count))
+    :next_sheet => tell_broker(shop.close() + shop.publish())
+    :resubscribe(after) => return resubscribe(after)
+    :pry => return "{send("ann", "STATUS s1")}\n{resubscribe(0)}"
+    :power_failure => {
+      power_loss()
+      start([])
+      connect("shop")
+      return resubscribe(0)
+    }
+  }
+
+  send("ann", "PING")
+}
+
+fn all_that_ann_hears(events: [Event], take shop: neighbors.Shop) -> List<Text> {
+  var heard = List<Text>()
+  with_broker(() => {
+    connect("shop")
+    if shop.has_neighbors { expect subscribe("bob") == "OK latest 0" }
+    heard.push(subscribe("ann"))
+    tell_broker(shop.publish())
+    for event in events { heard.push(play(event, edit shop)) }
+
+    heard.push(receive("ann"))
+  })
+
+  heard
+}
+
+test "a customer is sent the same, whoever else's parts share her sheets" (
+  events: Events,
+  seed: Int,
+) {
+  // However few the events, both runs end with notices, a refusal and the whole inbox.
+  all = events + [Event.next_sheet, :resubscribe(8), :pry]
+  expect all_that_ann_hears(all, neighbors.Shop.crowded(seed))
+    == all_that_ann_hears(all, neighbors.Shop.alone())
+}
+
+test "among other customers' parts, her numbers, order and refusals are her own" (seed: Int) {
+  events = [Event.skip(1), :cut(4), :restart(2), :resubscribe(5), :next_sheet]
+  expect all_that_ann_hears(events, neighbors.Shop.crowded(seed)).join("\n").trim_end() == """
+    OK latest 0
+    NOTICE 1 delayed frame
+    OK
+    NOTICE 2 finished clip
+    NOTICE 3 spoiled frame
+    OK
+    NOTICE 4 delayed tag
+    OK
+    OK customer ann
+    ERR latest-notice-is 4
+    OK latest 4
+    NOTICE 1 delayed frame
+    NOTICE 2 finished clip
+    NOTICE 3 spoiled frame
+    NOTICE 4 delayed tag
+    NOTICE 5 spoiled tag
+    OK
+    """
 }
 
 // ## Races and failures
