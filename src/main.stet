@@ -9,6 +9,7 @@ import tasks
 import server/listener
 import server/saved_state
 import server/saved_state_disk
+import ./privacy
 import ./session
 import ./sign_in
 import ./state { database }

@@ -2,21 +2,39 @@
 // nobody, and hears only what's safely on disk.
 import server/listener
 import server/store
-import ./refusal { Refusal, Violation }
+import ./feed
+import ./inboxes { Inboxes }
+import ./refusal { Violation }
 import ./sign_in { Customer }
-import ./state { database }
+import ./state { database, State }
 import ./words
 
 const max_line_size = 256
-const batch_size = 100
 
 pub fn serve(edit connection: listener.Connection, customer: Customer) {
+  // Apart from two fixed replies, it sends only what feed.stet has returned for this customer.
+  claim before listener.Connection.send(_, bytes) {
+    bytes == "OK customer {customer.name}\n"
+      or bytes == "OK\n"
+      or (any feed.answer_subscription(_, name, _) returned answer {
+        name == customer.name and bytes == answer.line
+      })
+      or (any feed.next_lines(_, name, _) returned lines {
+        name == customer.name and bytes == lines.join("")
+      })
+  }
+
+  // Nor can anyone else's data decide what it sends or refuses, since it reads none.
+  claim before Inboxes.count(_, name) { name == customer.name }
+  claim before Inboxes.read(_, name, _, _) { name == customer.name }
+  claim never uses State.progress_of
+
   connection.send("OK customer {customer.name}\n")
   var last_sent = read_subscription(edit connection, customer)
   loop {
     send_backlog(edit connection, customer, edit last_sent)
 
-    news = database.watch(state => state.inboxes.count(customer.name) > last_sent)
+    news = database.watch(state => feed.has_news(state.inboxes, customer.name, last_sent))
     connection.mark_idle()
     line = connection.read_line_or(max_line_size, news.key, () => news.is_due()) else continue
     if words.split(line) is not ["PING"] { fail Violation.bad_command }
@@ -31,30 +49,21 @@ fn read_subscription(edit connection: listener.Connection, customer: Customer) -
     line = connection.read_line(max_line_size)
     ["SUBSCRIBE", number] = words.split(line) else fail Violation.bad_command
     after = words.number(number)
-    latest = database.state().inboxes.count(customer.name)
-    if after <= latest {
-      connection.send("OK latest {latest}\n")
-      return after
-    }
-
-    connection.send("{Refusal.latest_notice_is(latest).reply()}\n")
+    answer = feed.answer_subscription(database.state().inboxes, customer.name, after)
+    connection.send(answer.line)
+    if answer.is_accepted { return after }
   }
 }
 
 fn send_backlog(edit connection: listener.Connection, customer: Customer, edit last_sent: Size) {
   loop {
-    entries = store.read_state(
+    lines = store.read_state(
       database.state(),
-      state => state.inboxes.read(customer.name, last_sent, batch_size),
+      state => feed.next_lines(state.inboxes, customer.name, last_sent),
     )
-    if entries.is_empty() { return }
+    if lines.is_empty() { return }
 
-    var lines = ""
-    for entry in entries {
-      last_sent += 1
-      lines.add("NOTICE {last_sent} {entry.status.name} {entry.part}\n")
-    }
-
-    connection.send(lines)
+    last_sent += lines.size
+    connection.send(lines.join(""))
   }
 }
