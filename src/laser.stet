@@ -79,3 +79,10 @@ pub fn Laser.follow(edit self, report: Report) {
     :close => {}
   }
 }
+
+// What `follow` leaves, in a form that claims can call.
+pub fn Laser.after(self, report: Report) -> Laser {
+  var next = copy self
+  next.follow(report)
+  next
+}

@@ -1,7 +1,13 @@
 // Proves that what a customer is told doesn't depend on anyone else's parts. Each function does the
 // same thing in two stores, which may differ in all that isn't this customer's. Nothing calls them.
+part proofs/privacy
+
 import ./feed
-import ./inboxes { Inboxes }
+import ./inboxes { Entry, Inboxes, share_of }
+import ./laser { Laser, Report }
+import ./layout { Layout, Part }
+import ./progress { due_status, Notice, notices_of_changes, Status }
+import ./state { State }
 import ./terms { Name }
 
 // Given the same inbox, a customer gets the same refusal or acceptance, and the same lines.
@@ -15,4 +21,64 @@ pub fn feed_hides_others(a: Inboxes, b: Inboxes, customer: Name, after: Size) ->
     and feed.has_news(a, customer, after) == feed.has_news(b, customer, after)
     and (not answer.is_accepted
       or feed.next_lines(a, customer, after) == feed.next_lines(b, customer, after))
+}
+
+// All of an open sheet that's a customer's business: what the laser has done, and their own parts.
+spec data Stake { laser: Laser, report_count: Int, parts: List<(Part, Status)> }
+
+spec fn own_parts(customer: Name, parts: [Part], statuses: [Status]) -> [(Part, Status)] {
+  part = parts.last() else return []
+  status = statuses.last() else return []
+  earlier = own_parts(customer, parts[..parts.size - 1], statuses[..statuses.size - 1])
+  if part.owner == customer { earlier + [(part, status)] } else { earlier }
+}
+
+// It's none alike for a sheet that doesn't exist, is closed, or has only other people's parts.
+spec fn stake(state: State, sheet: Name, customer: Name) -> Stake? {
+  (plan, current) = try state.open_sheet(sheet)
+  parts = own_parts(customer, plan.parts, current.statuses)
+  if parts.size == 0 { return none }
+  Stake { laser: current.laser, report_count: current.report_count, parts }
+}
+
+spec fn look_alike(a: State, b: State, customer: Name) -> Bool {
+  a.inboxes.inbox(customer) == b.inboxes.inbox(customer)
+    and every sheet: Name { stake(a, sheet, customer) == stake(b, sheet, customer) }
+}
+
+// Two stores that look alike to a customer still do after a report, even if only one accepts it.
+pub fn report_hides_others(
+  edit a: State,
+  edit b: State,
+  customer: Name,
+  sheet: Name,
+  number: Size,
+  report: Report,
+) fails nothing {
+  proved require look_alike(a, b, customer)
+  claim look_alike(a, b, customer)
+
+  record_or_refuse(edit a, customer, sheet, number, report)
+  record_or_refuse(edit b, customer, sheet, number, report)
+}
+
+// So they do after each is given its own version of a sheet, in which only others' parts differ. If
+// the customer has no part on it, only one of them need accept it.
+pub fn sheet_hides_others(
+  edit a: State,
+  edit b: State,
+  customer: Name,
+  sheet: Name,
+  plan_a: Frozen<Layout>,
+  plan_b: Frozen<Layout>,
+) fails nothing {
+  spec own = plan_a.parts.filter(part => part.owner == customer)
+  proved require look_alike(a, b, customer)
+    and own == plan_b.parts.filter(part => part.owner == customer)
+  proved require own.size == 0
+    or (plan_a.step_count == plan_b.step_count and a.is_new(sheet) == b.is_new(sheet))
+  claim look_alike(a, b, customer)
+
+  publish_or_refuse(edit a, customer, sheet, plan_a)
+  publish_or_refuse(edit b, customer, sheet, plan_b)
 }

@@ -42,6 +42,23 @@ spec fn was_passed_over(part: Part, laser: Laser) -> Bool {
   any step in part.holes + [part.outline] { step < laser.position and not laser.has_cut(step) }
 }
 
+// The status that a part is to have, once `laser` has followed the report.
+pub spec fn due_status(status: Status, part: Part, laser: Laser, report: Report) -> Status {
+  opaque
+
+  if status is :finished | :spoiled {
+    status
+  } else if is_fully_cut(part, laser) {
+    :finished
+  } else if report is :close or is_loose(part, laser) {
+    :spoiled
+  } else if report is :restart(_) or was_passed_over(part, laser) {
+    :delayed
+  } else {
+    status
+  }
+}
+
 // No part is finished too soon, and none is still waiting to hear of what the laser has done.
 pub spec fn Progress.is_up_to_date(self, parts: [Part]) -> Bool {
   @statuses.size == parts.size and every i, part in parts { @statuses[i].suits(part, @laser) }
@@ -78,25 +95,16 @@ pub fn Progress.apply(edit self, parts: [Part], number: Size, report: Report) ->
   // Any other part changes as soon as there's reason to, and only then.
   claim if succeeds {
     every i, status in old @statuses {
-      if status is :waiting | :delayed {
-        @statuses[i]
-          == if is_fully_cut(parts[i], @laser) {
-            :finished
-          } else if report is :close or is_loose(parts[i], @laser) {
-            :spoiled
-          } else if report is :restart(_) or was_passed_over(parts[i], @laser) {
-            :delayed
-          } else {
-            status
-          }
-      }
+      @statuses[i] == due_status(status, parts[i], @laser, report)
     }
   }
 
   claim if (old self).is_up_to_date(parts) { @is_up_to_date(parts) }
 
   // There's one notice for each change of status, addressed to that part's owner, and no other.
-  claim if succeeds { result == changes(parts, old @statuses, @statuses) }
+  claim if succeeds {
+    result == notices_of_changes(parts, old @statuses, @statuses)
+  }
 
   // Nobody is told that an incomplete part is finished.
   claim if succeeds {
@@ -131,11 +139,17 @@ pub fn Progress.after(
   (next, notices)
 }
 
-fn changes(parts: [Part], before: [Status], after: [Status]) -> List<Notice> {
+pub spec fn notices_of_changes(parts: [Part], before: [Status], after: [Status]) -> [Notice] {
   require before.size == parts.size and after.size == parts.size
-  claim result == range_list(0, parts.size)
+
+  range_list(0, parts.size)
     .filter(i => after[i] != before[i])
     .map(i => Notice { owner: parts[i].owner, part: parts[i].name, status: after[i] })
+}
+
+fn changes(parts: [Part], before: [Status], after: [Status]) -> List<Notice> {
+  require before.size == parts.size and after.size == parts.size
+  claim result == notices_of_changes(parts, before, after)
 
   var notices = List<Notice>()
   for i, part in parts {

@@ -27,6 +27,10 @@ pub const database = saved_state.Database<State>.new()
 
 pub fn State.new() -> State { State {} }
 
+pub spec fn State.open_sheet(self, sheet: Name) -> (Frozen<Layout>, Progress)? {
+  (try @layouts.row(sheet), try @progress.row(sheet))
+}
+
 // What's true of a new store, and after every change.
 pub spec fn State.is_valid(self) -> Bool {
   @inboxes.has_no_gaps() and every sheet: Name { @is_valid_sheet(sheet) }
@@ -90,9 +94,13 @@ spec fn State.has_same_other_sheets(self, before: State, sheet: Name) -> Bool {
   }
 }
 
+pub spec fn State.is_new(self, sheet: Name) -> Bool {
+  @layouts.row(sheet) is none and @closed.row(sheet) is none
+}
+
 pub fn State.publish(edit self, sheet: Name, plan: Frozen<Layout>) {
   // A sheet is accepted exactly if its name is new. One that's refused changes nothing.
-  claim succeeds == ((old @layouts).row(sheet) is none and (old @closed).row(sheet) is none)
+  claim succeeds == (old self).is_new(sheet)
   claim if fails { identical(self, old self) }
 
   // It's kept as it was given, with nothing cut, and nobody is told of it.
