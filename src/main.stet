@@ -11,8 +11,14 @@ import server/saved_state
 import server/saved_state_disk
 import ./privacy
 import ./session
+import ./shop
 import ./sign_in
-import ./state { database }
+import ./state { database, State }
+
+// Only the shop can publish a sheet, report on one or ask about one.
+claim never uses State.publish except [shop.serve]
+claim never uses State.record except [shop.serve]
+claim never uses State.progress_of except [shop.serve]
 
 data Options is cli.Cli {
   listen: net.Address,  // where the shop and its customers connect

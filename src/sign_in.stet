@@ -32,6 +32,16 @@ pub fn read_tokens() -> Tokens {
 }
 
 pub fn read_hello(edit connection: listener.Connection, tokens: Tokens) -> Caller {
+  // A caller is the shop only by the shop's token, and a customer only by that customer's.
+  claim if succeeds {
+    any auth_throttle.verify_token_text(_, _, known) returned :valid(holder) {
+      match result {
+        :shop(_) => identical(known, tokens.shop)
+        :customer(customer) => identical(known, tokens.customers) and customer.name == holder
+      }
+    }
+  }
+
   connection.mark_idle()
   line = connection.read_line(max_line_size)
   ["HELLO", token] = words.split(line) else fail Violation.bad_command
