@@ -20,9 +20,20 @@ pub fn contour_through(take points: List<Point>) -> Contour? {
 
 pub type Turn = left | straight | right
 
+// Twice the triangle's area, which is positive if its corners go counterclockwise.
+pub spec fn signed_area(a: Point, b: Point, c: Point) -> Int {
+  opaque
+
+  claim if c == a or c == b { result == 0 }
+
+  a.x * (b.y - c.y) + b.x * (c.y - a.y) + c.x * (a.y - b.y)
+}
+
 // Which way a path from `a` to `b` has to turn to reach `c`.
 pub fn turn(a: Point, b: Point, c: Point) -> Turn {
   claim never panics
+  claim (result is :left) == (signed_area(a, b, c) > 0)
+  claim (result is :right) == (signed_area(a, b, c) < 0)
 
   cross = (b.x - a.x) * (c.y - a.y) - (b.y - a.y) * (c.x - a.x)
   if cross > 0 { :left } else if cross < 0 { :right } else { :straight }

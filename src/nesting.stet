@@ -5,8 +5,10 @@
 // the edge just below a contour's first corner shows what's around that contour. Corners with the
 // same x are met from the bottom up, as if the line leaned a little, so vertical edges need no
 // special case.
+part proofs/corners, proofs/edge_order, proofs/sweep_line
+
 import ./block_list { BlockList }
-import ./geometry { Contour, Point, turn }
+import ./geometry { Contour, Point, signed_area, turn }
 import ./refusal { Refusal }
 import ./terms { Step }
 
@@ -20,11 +22,50 @@ data Edge { start: Point, end: Point, contour: Step }  // The sweep meets `start
 
 type Sweep { edges: BlockList<Edge> = BlockList(), placements: List<Placement?> }
 
+spec fn all_edges(contours: [Contour]) -> [Edge] {
+  require contours.size <= 1 << 48  // as any real list is, so that an index is a Step
+
+  points = contours.last() else return []
+  last = contours.size - 1
+  all_edges(contours[..last]) + sides(points, last)
+}
+
+spec fn sides(points: Contour, contour: Step) -> [Edge] {
+  range_list(0, points.size).map(index => side(points, contour, index))
+}
+
+// The edge from this corner to the next.
+spec fn side(points: Contour, contour: Step, index: Int) -> Edge {
+  require 0 <= index < points.size
+
+  (from, to) = (points[index], points.get(index + 1) else points[0])
+  Edge { start: min(from, to), end: max(from, to), contour }
+}
+
 // Returns a placement for each contour.
 pub fn place(contours: [Contour]) -> List<Placement> {
+  claim if succeeds { result.size == contours.size }
+
   var sweep = Sweep { placements: List.filled(contours.size, none) }
-  for corner in sorted_corners(contours) {
-    sweep.pass(corner, edges_at(corner, contours[corner.contour]))
+  corners = sorted_corners(contours)
+  for at, corner in corners {
+    invariant sweep.placements.size == contours.size
+    invariant is_line(sweep.edges.items(), all_edges(contours), time_before(corners, at))
+
+    own_edges = edges_at(corner, contours[corner.contour])
+    spec before = sweep
+    spec now = time_before(corners, at)
+    proof corner_is_next(contours, corners, at)
+    proof line_splits(before.edges.items(), all_edges(contours), now, corner, own_edges)
+    sweep.pass(corner, own_edges)
+    proof line_moves_on(
+      before.edges.items(),
+      sweep.edges.items(),
+      all_edges(contours),
+      now,
+      corner,
+      own_edges,
+    )
   }
 
   sweep.placements.map(placement => placement else panic("every contour has a corner"))
@@ -32,13 +73,34 @@ pub fn place(contours: [Contour]) -> List<Placement> {
 
 // Fails if two corners are at the same point.
 fn sorted_corners(contours: [Contour]) -> List<Corner> {
+  claim if succeeds { lists_corners(result, contours) }
+
   var corners = List<Corner>()
   for contour, points in contours {
-    for index, point in points { corners.push(Corner { point, contour, index }) }
+    invariant every corner in corners { corner.is_of(contours) }
+    invariant every corner: Corner {
+      if corner.is_of(contours) and corner.contour < contour { corners.has(corner) }
+    }
+
+    for index, point in points {
+      invariant every corner in corners { corner.is_of(contours) }
+      invariant every corner: Corner {
+        if corner.is_of(contours)
+            and (corner.contour < contour or (corner.contour == contour and corner.index < index)) {
+          corners.has(corner)
+        }
+      }
+
+      corners.push(Corner { point, contour, index })
+    }
   }
 
   corners.sort_by(corner => corner.point)
   for at in 1..corners.size {
+    invariant every j in 0..min(at, corners.size) {
+      every i in 0..j { time_of(corners[i].point) < time_of(corners[j].point) }
+    }
+
     (previous, corner) = (corners[at - 1], corners[at])
     if previous.point == corner.point { fail touching(previous.contour, corner.contour) }
   }
@@ -47,6 +109,13 @@ fn sorted_corners(contours: [Contour]) -> List<Corner> {
 }
 
 fn edges_at(corner: Corner, contour: Contour) -> List<Edge> {
+  proved require corner.index < contour.size and contour[corner.index] == corner.point
+  claim result == sides_at(contour, corner)
+
+  prove (corner.index - 1).floor_mod(contour.size)
+    == if corner.index == 0 { contour.size - 1 } else { corner.index - 1 }
+  prove (corner.index + 1).floor_mod(contour.size)
+    == if corner.index + 1 == contour.size { 0 } else { corner.index + 1 }
   [corner.index - 1, corner.index + 1].map(index => {
     neighbor = contour[index.floor_mod(contour.size)]
     (start, end) = (min(corner.point, neighbor), max(corner.point, neighbor))
@@ -56,26 +125,49 @@ fn edges_at(corner: Corner, contour: Contour) -> List<Edge> {
 
 // Moves the line past a corner, where `own_edges` meet.
 fn Sweep.pass(edit self, corner: Corner, own_edges: [Edge]) {
+  spec before = (old @edges).items()
+  proved require is_split(before, corner.point)
+  claim if succeeds { has_passed(before, @edges.items(), corner.point, own_edges) }
+  claim @placements.size == old @placements.size
+
+  spec (below, ending, above) = (
+    edges_below(before, corner.point),
+    edges_through(before, corner.point),
+    edges_above(before, corner.point),
+  )
   at = @edges.partition_point(edge => edge.side_of(corner.point) is :left)
+  proof split_sides(before, corner.point)
+  prove at == below.size
   if @placements[corner.contour] is none { @placements[corner.contour] = @placement_above(at) }
 
   // Only the corner's own edges may reach it, and they end here.
+  spec var removed = 0
   while @edges.get(at) is some(edge) and edge.side_of(corner.point) is :straight {
+    invariant 0 <= removed <= ending.size and @edges.items() == below + ending[removed..] + above
+    invariant every i in 0..removed { ending[i].end == corner.point }
+
+    prove removed < ending.size and edge == ending[removed]
     if edge.end != corner.point { fail touching(edge.contour, corner.contour) }
     @edges.remove(at)
+    spec removed += 1
   }
 
+  prove removed == ending.size
   starting = lowest_first(own_edges.filter(edge => edge.start == corner.point))
-  for offset, edge in starting { @edges.insert(at + offset, edge) }
+  for offset, edge in starting {
+    invariant @edges.items() == below + starting[..offset] + above
+
+    @edges.insert(at + offset, edge)
+  }
 
   @check_neighbors(at)
   @check_neighbors(at + starting.size)
 }
 
 // Places a contour whose first corner has this many edges below it.
-fn Sweep.placement_above(self, edges_below: Size) -> Placement {
-  is_hole = edges_below % 2 == 1
-  nearest = @edges.get(edges_below - 1)?.contour else return Placement { parent: none, is_hole }
+fn Sweep.placement_above(self, count_below: Size) -> Placement {
+  is_hole = count_below % 2 == 1
+  nearest = @edges.get(count_below - 1)?.contour else return Placement { parent: none, is_hole }
   neighbor = @placements[nearest] else panic("a contour is placed before its edges are added")
 
   // The new contour is beside the nearest one if they're of a kind, and otherwise inside it.
@@ -84,6 +176,10 @@ fn Sweep.placement_above(self, edges_below: Size) -> Placement {
 
 // Orders the edges that start at one corner.
 fn lowest_first(take edges: List<Edge>) -> List<Edge> {
+  proved require if edges is [a, b] { a.start == b.start }
+  claim if succeeds { result == from_the_bottom(old edges) }
+  claim if succeeds and result is [lower, upper] { lower.lift(upper.end) > 0 }
+
   [first, second] = edges else return edges
   match first.side_of(second.end) {
     :left => [first, second]
@@ -94,6 +190,8 @@ fn lowest_first(take edges: List<Edge>) -> List<Edge> {
 
 // Fails if the edge at this index crosses the one below it.
 fn Sweep.check_neighbors(self, index: Int) {
+  claim fails == cross_at(@edges.items(), index)
+
   lower = @edges.get(index - 1) else return
   upper = @edges.get(index) else return
   if lower.separates(upper) and upper.separates(lower) {
