@@ -5,7 +5,7 @@
 // the edge just below a contour's first corner shows what's around that contour. Corners with the
 // same x are met from the bottom up, as if the line leaned a little, so vertical edges need no
 // special case.
-part proofs/corners, proofs/edge_order, proofs/sweep_line
+part inside, proofs/corners, proofs/edge_order, proofs/placements, proofs/sweep_line
 
 import ./block_list { BlockList }
 import ./geometry { Contour, Point, signed_area, turn }
@@ -22,53 +22,31 @@ data Edge { start: Point, end: Point, contour: Step }  // The sweep meets `start
 
 type Sweep { edges: BlockList<Edge> = BlockList(), placements: List<Placement?> }
 
-spec fn all_edges(contours: [Contour]) -> [Edge] {
-  require contours.size <= 1 << 48  // as any real list is, so that an index is a Step
-
-  points = contours.last() else return []
-  last = contours.size - 1
-  all_edges(contours[..last]) + sides(points, last)
-}
-
-spec fn sides(points: Contour, contour: Step) -> [Edge] {
-  range_list(0, points.size).map(index => side(points, contour, index))
-}
-
-// The edge from this corner to the next.
-spec fn side(points: Contour, contour: Step, index: Int) -> Edge {
-  require 0 <= index < points.size
-
-  (from, to) = (points[index], points.get(index + 1) else points[0])
-  Edge { start: min(from, to), end: max(from, to), contour }
-}
-
 // Returns a placement for each contour.
 pub fn place(contours: [Contour]) -> List<Placement> {
-  claim if succeeds { result.size == contours.size }
+  claim if succeeds { is_nesting(result, contours) and corners_agree(contours) }
 
   var sweep = Sweep { placements: List.filled(contours.size, none) }
   corners = sorted_corners(contours)
   for at, corner in corners {
-    invariant sweep.placements.size == contours.size
-    invariant is_line(sweep.edges.items(), all_edges(contours), time_before(corners, at))
+    invariant is_swept(sweep.edges.items(), sweep.placements, contours, time_before(corners, at))
 
-    own_edges = edges_at(corner, contours[corner.contour])
     spec before = sweep
-    spec now = time_before(corners, at)
     proof corner_is_next(contours, corners, at)
-    proof line_splits(before.edges.items(), all_edges(contours), now, corner, own_edges)
-    sweep.pass(corner, own_edges)
-    proof line_moves_on(
-      before.edges.items(),
+    proof line_splits(
       sweep.edges.items(),
       all_edges(contours),
-      now,
+      time_before(corners, at),
       corner,
-      own_edges,
+      sides_at(contours[corner.contour], corner),
     )
+    sweep.pass(corner, edges_at(corner, contours[corner.contour]))
+    proof sweep_moves_on(before, sweep, contours, corners, at)
   }
 
-  sweep.placements.map(placement => placement else panic("every contour has a corner"))
+  placements = sweep.placements.map(placement => placement else panic("every contour has a corner"))
+  proof sweep_is_done(sweep, contours, corners, placements)
+  placements
 }
 
 // Fails if two corners are at the same point.
@@ -128,7 +106,8 @@ fn Sweep.pass(edit self, corner: Corner, own_edges: [Edge]) {
   spec before = (old @edges).items()
   proved require is_split(before, corner.point)
   claim if succeeds { has_passed(before, @edges.items(), corner.point, own_edges) }
-  claim @placements.size == old @placements.size
+  claim @placements
+    == with_placed(old @placements, corner.contour, edges_below(before, corner.point))
 
   spec (below, ending, above) = (
     edges_below(before, corner.point),
@@ -137,7 +116,7 @@ fn Sweep.pass(edit self, corner: Corner, own_edges: [Edge]) {
   )
   at = @edges.partition_point(edge => edge.side_of(corner.point) is :left)
   proof split_sides(before, corner.point)
-  prove at == below.size
+  prove at == below.size and before[..at] == below
   if @placements[corner.contour] is none { @placements[corner.contour] = @placement_above(at) }
 
   // Only the corner's own edges may reach it, and they end here.
@@ -166,6 +145,9 @@ fn Sweep.pass(edit self, corner: Corner, own_edges: [Edge]) {
 
 // Places a contour whose first corner has this many edges below it.
 fn Sweep.placement_above(self, count_below: Size) -> Placement {
+  proved require count_below <= @edges.items().size
+  claim result == placed_above(@edges.items()[..count_below], @placements)
+
   is_hole = count_below % 2 == 1
   nearest = @edges.get(count_below - 1)?.contour else return Placement { parent: none, is_hole }
   neighbor = @placements[nearest] else panic("a contour is placed before its edges are added")
