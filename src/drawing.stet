@@ -17,6 +17,12 @@ pub type Drawing {
   used_labels: Set<Label> = Set(),
   point_count: Size = 0,
 }
+  // Each label is on a contour, and no two are the same.
+  claim every step, label in @labels {
+    step < @contours.size
+      and @used_labels.has(label)
+      and every other_step, other in @labels { other_step == step or other != label }
+  }
 
 pub fn Drawing.new() -> Drawing { Drawing {} }
 

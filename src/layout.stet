@@ -1,7 +1,10 @@
 // Groups a sheet's contours into parts. A layout never changes once it's published.
+part proofs/layout
+
 import server/store
 import ./drawing { Drawing, Label }
-import ./nesting { Placement }
+import ./geometry { Contour }
+import ./nesting { is_directly_inside, is_inside, is_nesting, Placement }
 import ./refusal { Refusal }
 import ./terms { Name, Step }
 
@@ -26,9 +29,55 @@ pub type Layout { pub readonly step_count: Size, pub readonly parts: List<Part> 
 pub Layout is store.Row
 
 pub fn of(drawing: Drawing) -> Layout {
+  spec contours = drawing.contours
+  claim if succeeds { result.step_count == contours.size }
+
+  // The parts are the ones that the shop named, once each, in the order of their outlines.
+  claim if succeeds {
+    (every part in result.parts { drawing.labels.get(part.outline) == part.label() })
+      and (every step, _ in drawing.labels {
+        any part in result.parts { part.outline == step }
+      })
+      and every i, part in result.parts {
+        every earlier in result.parts[..i] {
+          earlier.outline < part.outline and earlier.label() != part.label()
+        }
+      }
+  }
+
+  // Each contour is either a part's outline or one of a part's holes.
+  claim if succeeds {
+    every step in 0..contours.size {
+      (any part in result.parts { part.outline == step })
+        != (any part in result.parts { part.holes.has(step) })
+    }
+  }
+
+  claim if succeeds {
+    every part in result.parts { part.fits(contours) }
+  }
+
   if drawing.contours.is_empty() { fail Refusal.empty_sheet }
   placements = nesting.place(drawing.contours)
-  Layout { step_count: placements.size, parts: find_parts(placements, drawing.labels) }
+  parts = find_parts(placements, drawing.labels)
+  prove every part in parts { part.fits(contours) } by { part_fits(part, placements, contours) }
+  proof outlines_in_order(parts, placements)
+  proof outline_or_hole(parts, placements, contours)
+  Layout { step_count: placements.size, parts }
+}
+
+spec fn Part.label(self) -> Label { Label { owner: @owner, name: @name } }
+
+// Its holes are exactly the contours directly inside its outline. It's freed by that outline and by
+// each contour around it, except for those that the program cuts before the part's last step.
+spec fn Part.fits(self, contours: [Contour]) -> Bool {
+  (every step in @holes + @freed_by { step < contours.size }) and every step: Step {
+    if step < contours.size {
+      holds_it = step == @outline or is_inside(contours, @outline, step)
+      @holes.has(step) == is_directly_inside(contours, step, @outline)
+        and @freed_by.has(step) == (holds_it and comes_last(step, @outline, @holes))
+    }
+  }
 }
 
 fn find_parts(placements: [Placement], labels: Map<Step, Label>) -> List<Part> {
@@ -57,6 +106,12 @@ fn find_parts(placements: [Placement], labels: Map<Step, Label>) -> List<Part> {
   claim if succeeds {
     result.map(part => Int(part.outline))
       == range_list(0, placements.size).filter(step => not placements[step].is_hole)
+  }
+
+  // A sheet is refused only for a missing or misplaced label, or a part that's too deep.
+  claim fails == any step, placement in placements {
+    labels.has(step) == placement.is_hole
+      or (not placement.is_hole and is_too_deep(placements, step))
   }
 
   inside = contours_inside(placements)
@@ -115,6 +170,10 @@ spec fn contours_around(placements: [Placement], step: Int, levels: Int) -> [Ste
   [parent] + contours_around(placements, parent, levels - 1)
 }
 
+spec fn is_too_deep(placements: [Placement], outline: Int) -> Bool {
+  contours_around(placements, outline, max_depth + 1).size > max_depth
+}
+
 spec fn lists_freeing(cuts: [Step], placements: [Placement], outline: Step, holes: [Step]) -> Bool {
   outer = contours_around(placements, outline, max_depth + 1)
   outer.size <= max_depth and every cut: Step {
@@ -126,7 +185,7 @@ spec fn lists_freeing(cuts: [Step], placements: [Placement], outline: Step, hole
 // means to make such a cut before it has finished the part, the piece must be held by tabs.
 fn freeing_steps(placements: [Placement], outline: Step, holes: [Step]) -> List<Step> {
   claim if succeeds { lists_freeing(result, placements, outline, holes) }
-  claim fails == (contours_around(placements, outline, max_depth + 1).size > max_depth)
+  claim fails == is_too_deep(placements, outline)
 
   var around = List<Step>(), step = outline
   while placements[step].parent is some(parent) {
