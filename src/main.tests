@@ -382,6 +382,28 @@ test "whatever fails, what was confirmed or heard is kept, and a retry counts no
   })
 }
 
+test "a subscriber who stops reading is dropped, and carries on where she left off" {
+  with_broker(() => {
+    var sheet = "", notices = List<Text>()
+    for step in 1..=1000 {  // That's ten batches, and more than a connection can hold.
+      (x, part) = (3 * step, step.zero_pad(64))
+      sheet.add("CONTOUR {step} {x},0 {x + 2},0 {x},2\nPART {step} ann {part}\n")
+      notices.push("NOTICE {step} finished {part}")
+    }
+
+    connect("shop")
+    expect subscribe("ann") == "OK latest 0"
+    expect send("shop", "SHEET s\n{sheet}END\nREACHED s 1 1001") == "OK steps 1000 parts 1000\nOK"
+    wait(70s, jumps: 10)
+
+    unread = write_bytes("ann", "", 1s)
+    expect unread.is_closed()
+    count = unread.bytes().count(byte => byte == '\n')
+    expect count < 1000 and notices.join("\n").bytes.starts_with(unread.bytes())
+    expect subscribe("ann", after: count) == "OK latest 1000\n{notices[count..].join("\n")}"
+  })
+}
+
 test "a shutdown doesn't wait for idle clients" {
   with_sheet(() => {
     expect subscribe("bob") == "OK latest 0"
