@@ -22,7 +22,6 @@ pub fn BlockList.get(self, index: Int) -> T? {
   claim identical(result, @items().get(index))
 
   (block, offset) = try @locate(index)
-  proof split_at_block(@blocks, block)
   @blocks[block][offset]
 }
 
@@ -56,13 +55,11 @@ pub fn BlockList.insert(edit self, index: Size, take item: T) {
 
   @blocks[block].insert(previous + 1, item)
   proof replace_block(old @blocks, @blocks, block, 1)
-  prove identical(joined(@blocks), before[..index] + [old item] + before[index..])
   spec unsplit = @blocks
   if @blocks[block].size > @max_block_size {
     upper_half = @blocks[block].split_off(@max_block_size / 2)
     @blocks.insert(block + 1, upper_half)
     proof replace_block(unsplit, @blocks, block, 2)
-    prove identical(joined(@blocks[block..block + 2]), unsplit[block])
   }
 }
 
@@ -87,10 +84,6 @@ fn BlockList.locate(self, index: Int) -> (Int, Int)? {
 
   var offset = index
   for block, items in @blocks {
-    invariant offset == index - joined(@blocks[..block]).size and (index < 0 or offset >= 0)
-
-    proof around_block(@blocks, block)
-    proof around_block(@blocks, block + 1)
     if 0 <= offset < items.size { return (block, offset) }
     offset -= items.size
   }

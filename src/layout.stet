@@ -190,8 +190,6 @@ fn freeing_steps(placements: [Placement], outline: Step, holes: [Step]) -> List<
   var around = List<Step>(), step = outline
   while placements[step].parent is some(parent) {
     invariant around.size <= max_depth
-    invariant contours_around(placements, outline, max_depth + 1)
-      == around + contours_around(placements, step, max_depth + 1 - around.size)
 
     if around.size == max_depth { fail Refusal.too_deep(outline) }
     around.push(parent)

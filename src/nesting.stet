@@ -29,17 +29,11 @@ pub fn place(contours: [Contour]) -> List<Placement> {
   var sweep = Sweep { placements: List.filled(contours.size, none) }
   corners = sorted_corners(contours)
   for at, corner in corners {
+    // The list has the edges that the line crosses, in order, and what's been placed is right.
     invariant is_swept(sweep.edges.items(), sweep.placements, contours, time_before(corners, at))
 
     spec before = sweep
-    proof corner_is_next(contours, corners, at)
-    proof line_splits(
-      sweep.edges.items(),
-      all_edges(contours),
-      time_before(corners, at),
-      corner,
-      sides_at(contours[corner.contour], corner),
-    )
+    proof sweep_is_ready(sweep, contours, corners, at)
     sweep.pass(corner, edges_at(corner, contours[corner.contour]))
     proof sweep_moves_on(before, sweep, contours, corners, at)
   }
@@ -55,19 +49,12 @@ fn sorted_corners(contours: [Contour]) -> List<Corner> {
 
   var corners = List<Corner>()
   for contour, points in contours {
-    invariant every corner in corners { corner.is_of(contours) }
     invariant every corner: Corner {
       if corner.is_of(contours) and corner.contour < contour { corners.has(corner) }
     }
 
     for index, point in points {
       invariant every corner in corners { corner.is_of(contours) }
-      invariant every corner: Corner {
-        if corner.is_of(contours)
-            and (corner.contour < contour or (corner.contour == contour and corner.index < index)) {
-          corners.has(corner)
-        }
-      }
 
       corners.push(Corner { point, contour, index })
     }
@@ -75,10 +62,6 @@ fn sorted_corners(contours: [Contour]) -> List<Corner> {
 
   corners.sort_by(corner => corner.point)
   for at in 1..corners.size {
-    invariant every j in 0..min(at, corners.size) {
-      every i in 0..j { time_of(corners[i].point) < time_of(corners[j].point) }
-    }
-
     (previous, corner) = (corners[at - 1], corners[at])
     if previous.point == corner.point { fail touching(previous.contour, corner.contour) }
   }
@@ -90,10 +73,6 @@ fn edges_at(corner: Corner, contour: Contour) -> List<Edge> {
   proved require corner.index < contour.size and contour[corner.index] == corner.point
   claim result == sides_at(contour, corner)
 
-  prove (corner.index - 1).floor_mod(contour.size)
-    == if corner.index == 0 { contour.size - 1 } else { corner.index - 1 }
-  prove (corner.index + 1).floor_mod(contour.size)
-    == if corner.index + 1 == contour.size { 0 } else { corner.index + 1 }
   [corner.index - 1, corner.index + 1].map(index => {
     neighbor = contour[index.floor_mod(contour.size)]
     (start, end) = (min(corner.point, neighbor), max(corner.point, neighbor))

@@ -23,7 +23,7 @@ pub fn feed_hides_others(a: Inboxes, b: Inboxes, customer: Name, after: Size) ->
       or feed.next_lines(a, customer, after) == feed.next_lines(b, customer, after))
 }
 
-// All of an open sheet that's a customer's business: what the laser has done, and their own parts.
+// All of an open sheet that bears on a customer: what the laser has done, and their own parts.
 spec data Stake { laser: Laser, report_count: Int, parts: List<(Part, Status)> }
 
 spec fn own_parts(customer: Name, parts: [Part], statuses: [Status]) -> [(Part, Status)] {
@@ -33,7 +33,7 @@ spec fn own_parts(customer: Name, parts: [Part], statuses: [Status]) -> [(Part, 
   if part.owner == customer { earlier + [(part, status)] } else { earlier }
 }
 
-// It's none alike for a sheet that doesn't exist, is closed, or has only other people's parts.
+// Returns none if the sheet doesn't exist, is closed, or has only other people's parts.
 spec fn stake(state: State, sheet: Name, customer: Name) -> Stake? {
   (plan, current) = try state.open_sheet(sheet)
   parts = own_parts(customer, plan.parts, current.statuses)

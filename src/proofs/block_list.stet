@@ -1,16 +1,6 @@
 // How a block's items lie among all the others.
 part of block_list
 
-proof fn split_at_block<T: Exact>(blocks: [List<T>], block: Int) {
-  require 0 <= block < blocks.size
-  claim identical(
-    joined(blocks),
-    joined(blocks[..block]) + blocks[block] + joined(blocks[block + 1..]),
-  )
-
-  prove identical(blocks, blocks[..block] + [blocks[block]] + blocks[block + 1..])
-}
-
 // Finds the items on each side of the start of a block, or of the end of the last.
 proof fn around_block<T: Exact>(blocks: [List<T>], block: Int) {
   require 0 <= block <= blocks.size
@@ -30,9 +20,6 @@ proof fn around_block<T: Exact>(blocks: [List<T>], block: Int) {
   } else {
     start == all.size
   }
-
-  if block > 0 { split_at_block(blocks, block - 1) }
-  if block < blocks.size { split_at_block(blocks, block) }
 }
 
 // `after` has `count` blocks in the place of one of those in `before`.
@@ -44,7 +31,4 @@ proof fn replace_block<T: Exact>(before: [List<T>], after: [List<T>], block: Int
   spec (lower, upper) = (joined(before[..block]), joined(before[block + 1..]))
   claim identical(joined(before), lower + before[block] + upper)
   claim identical(joined(after), lower + joined(after[block..block + count]) + upper)
-
-  split_at_block(before, block)
-  prove identical(after, before[..block] + after[block..block + count] + before[block + 1..])
 }

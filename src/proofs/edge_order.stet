@@ -50,15 +50,7 @@ proof fn gap_is_steady(lower: Edge, upper: Edge, first: Point, second: Point) {
   claim if gap_rate(lower, upper) <= 0 { change <= 0 }
   claim if gap_rate(lower, upper) > 0 and time_of(first) < time_of(second) { change > 0 }
 
-  prove change == gap_rate(lower, upper) * (time_of(second) - time_of(first)) by {
-    unfold gap(lower, upper, first)
-    unfold gap(lower, upper, second)
-    unfold gap_rate(lower, upper)
-    unfold signed_area(lower.start, lower.end, first)
-    unfold signed_area(lower.start, lower.end, second)
-    unfold signed_area(upper.start, upper.end, first)
-    unfold signed_area(upper.start, upper.end, second)
-  }
+  prove change == gap_rate(lower, upper) * (time_of(second) - time_of(first))
 }
 
 proof fn gap_sign(lower: Edge, upper: Edge, point: Point) {
@@ -74,8 +66,6 @@ proof fn gap_sign(lower: Edge, upper: Edge, point: Point) {
   }
 
   claim if over_lower == 0 and over_upper == 0 { gap(lower, upper, point) == 0 }
-
-  unfold gap(lower, upper, point)
 }
 
 // If the gap is open here and later closes, then it's open at both starts and closed at both ends,
@@ -99,10 +89,6 @@ proof fn neighbors_stay_in_order(lower: Edge, upper: Edge, here: Point) {
     gap_is_steady(lower, upper, upper.start, here)
     gap_is_steady(lower, upper, point, lower.end)
     gap_is_steady(lower, upper, point, upper.end)
-    gap_sign(lower, upper, lower.start)
-    gap_sign(lower, upper, upper.start)
-    gap_sign(lower, upper, lower.end)
-    gap_sign(lower, upper, upper.end)
   }
 }
 
@@ -115,10 +101,10 @@ proof fn fork_stays_in_order(lower: Edge, upper: Edge) {
   prove every point: Point {
     if time_of(lower.start) < time_of(point) { in_order_at(lower, upper, point) }
   } by {
-    gap_sign(lower, upper, lower.start)
-    gap_sign(lower, upper, upper.end)
-    gap_sign(lower, upper, point)
+    // There's no gap at the corner, and there is one at the upper edge's end, so it's growing.
     gap_is_steady(lower, upper, lower.start, upper.end)
+    gap_sign(lower, upper, lower.start)
+    gap_sign(lower, upper, point)
     gap_is_steady(lower, upper, lower.start, point)
   }
 }

@@ -65,9 +65,7 @@ proof fn part_fits(part: Part, placements: [Placement], contours: [Contour]) {
       placements[step].parent == part.outline
     }
   } by {
-    prove is_inside(contours, step, part.outline)
     if placements[step].parent is some(parent) {
-      prove is_inside(contours, step, parent)
       inside_is_transitive(placements, contours, parent, part.outline, parent)
     }
   }
@@ -91,7 +89,6 @@ proof fn outlines_in_order(parts: [Part], placements: [Placement]) {
   claim lists_outlines(parts, placements)
 
   prove every i, part in parts { part.outline == outlines[i] }
-  prove every step, placement in placements { placement.is_hole != outlines.has(step) }
 }
 
 proof fn outline_or_hole(parts: [Part], placements: [Placement], contours: [Contour]) {

@@ -104,6 +104,19 @@ spec fn placed_above(below: [Edge], placements: [Placement?]) -> Placement {
   Placement { parent: nearest, is_hole: is_odd }
 }
 
+proof fn sweep_is_ready(sweep: Sweep, contours: [Contour], corners: [Corner], at: Int) {
+  require contours.size <= 1 << 48 and lists_corners(corners, contours) and 0 <= at < corners.size
+
+  spec (edges, corner, now) = (sweep.edges.items(), corners[at], time_before(corners, at))
+
+  require is_line(edges, all_edges(contours), now)
+
+  claim is_split(edges, corner.point)
+
+  corner_is_next(contours, corners, at)
+  line_splits(edges, all_edges(contours), now, corner, sides_at(contours[corner.contour], corner))
+}
+
 proof fn sweep_moves_on(
   before: Sweep,
   after: Sweep,
@@ -146,6 +159,7 @@ proof fn sweep_moves_on(
   }
 }
 
+// The edges below a corner in the list are those that a ray from it would cross.
 proof fn line_has_the_ray(edges: [Edge], all: [Edge], now: Int, corner: Corner, own: [Edge]) {
   require is_line(edges, all, now) and is_next(all, now, corner, own)
 
@@ -155,12 +169,8 @@ proof fn line_has_the_ray(edges: [Edge], all: [Edge], now: Int, corner: Corner, 
   }
 
   under = edges_under(all, corner.point)
-  prove every edge: Edge { below.count_of(edge) == under.count_of(edge) } by {
-    prove all.count_of(edge) == 0 or all.has(edge)
-  }
 
   prove is_permutation(below, under)
-  prove every group: Group { group.count_in(below) == group.count_in(under) }
 }
 
 proof fn parities_are_kept(
@@ -251,9 +261,7 @@ proof fn placed_right(below: [Edge], placements: [Placement?], contours: [Contou
 
   claim placed_above(below, placements).is_right(contours, step)
 
-  prove every edge in below { Group.all_but(step).has(edge.contour) }
   prove Group.all_but(step).count_in(below) == below.size and Group.only(step).count_in(below) == 0
-  prove is_hole(contours, step) == Group.all_but(step).is_odd_in(below)
   prove every outer in 0..contours.size {
     is_inside(contours, step, outer) == Group.only(outer).is_odd_in(below)
   } by {
@@ -262,24 +270,16 @@ proof fn placed_right(below: [Edge], placements: [Placement?], contours: [Contou
 
   if below.last() is some(nearest) {
     (rest, neighbor) = (below[..below.size - 1], nearest.contour)
-    prove below == rest + [nearest]
-    all_of_one(rest, [nearest], neighbor)
     prove every group: Group {
       group.has(neighbor) or group.is_odd_in(below) == group.is_around(contours, neighbor)
-    } by {
-      prove group.has(neighbor)
-        or group.is_odd_in(rest) == group.is_odd_under(all_edges(contours), nearest.start)
     }
 
     prove every outer in 0..contours.size {
       outer == neighbor or is_inside(contours, step, outer) == is_inside(contours, neighbor, outer)
-    } by {
-      inside_is_odd(contours, outer, contours[neighbor][0])
     }
 
     prove Group.only(neighbor).count_in(below) + Group.all_but(neighbor).count_in(below)
       == below.size
-    prove is_hole(contours, neighbor) == Group.all_but(neighbor).is_odd_in(below)
     prove is_inside(contours, step, neighbor)
       == (is_hole(contours, step) != is_hole(contours, neighbor))
     prove placements[neighbor] is some(placement) and placement.is_right(contours, neighbor)
@@ -289,9 +289,6 @@ proof fn placed_right(below: [Edge], placements: [Placement?], contours: [Contou
 proof fn inside_is_odd(contours: [Contour], outer: Int, point: Point) {
   claim surrounds(contours, outer, point)
     == Group.only(outer).is_odd_under(all_edges(contours), point)
-
-  unfold surrounds(contours, outer, point)
-  unfold Group.only(outer).is_odd_under(all_edges(contours), point)
 }
 
 proof fn sweep_is_done(
@@ -359,7 +356,5 @@ proof fn same_all_around(contours: [Contour], step: Step, index: Int) {
     same_all_around(contours, step, index - 1)
     edge = sides(points, step)[index - 1]
     counted_in_its_contour(contours, edge)
-    prove all.has(edge)
-    prove edge.ends_as_it_started(all)
   }
 }

@@ -31,7 +31,6 @@ fn record_or_refuse(edit state: State, customer: Name, sheet: Name, number: Size
   proof {
     if opened is some((plan, start)) {
       (next, notices) = start.after(plan.parts, number, report)
-      prove next.laser == start.laser.after(report)
       changes_are_own(customer, plan.parts, start.statuses, next.statuses, next.laser, report)
     }
   }
@@ -118,7 +117,6 @@ fn publish_or_refuse(edit state: State, customer: Name, sheet: Name, plan: Froze
   state.publish(sheet, plan) catch _ { return }
   proof {
     if state.open_sheet(sheet) is some((_, start)) {
-      prove start.laser == Laser(plan.step_count)
       all_waiting(customer, plan.parts, start.statuses)
     }
   }
@@ -131,6 +129,5 @@ proof fn all_waiting(customer: Name, parts: [Part], statuses: [Status]) {
 
   if parts.size > 0 {
     all_waiting(customer, parts[..parts.size - 1], statuses[..parts.size - 1])
-    prove parts == parts[..parts.size - 1] + [parts[parts.size - 1]]
   }
 }

@@ -68,10 +68,6 @@ proof fn line_splits(edges: [Edge], all: [Edge], now: Int, corner: Corner, own: 
 
   prove every edge in edges {
     all.has(edge) and time_of(edge.start) < time_of(corner.point) <= time_of(edge.end)
-  } by {
-    prove edges.count_of(edge) > 0
-    prove all.count_of(edge) > 0
-    prove all.has(edge)
   }
 
   ordered_edges_split(edges, corner.point)
@@ -88,8 +84,6 @@ proof fn ordered_edges_split(edges: [Edge], point: Point) {
   if edges.last() is some(top) {
     rest = edges[..edges.size - 1]
     ordered_edges_split(rest, point)
-    prove edges == rest + [top]
-    prove if rest.last() is some(previous) { in_order_at(previous, top, point) }
   }
 }
 
@@ -177,23 +171,7 @@ proof fn line_moves_on(
       == before.count_of(edge) - ending.count_of(edge) + starting.count_of(edge)
   }
 
-  ends_stay_ordered(below, ending, above, now, time_of(point))
   order_is_kept(below, starting, above, point)
-}
-
-proof fn ends_stay_ordered(below: [Edge], ending: [Edge], above: [Edge], now: Int, next: Int) {
-  require is_ordered(below + ending + above, now) and now <= next
-  claim is_ordered(below, next) and is_ordered(above, next)
-
-  edges = below + ending + above
-  prove every i in 1..below.size { stay_in_order(below[i - 1], below[i], next) } by {
-    prove stay_in_order(edges[i - 1], edges[i], now)
-  }
-
-  prove every i in 1..above.size { stay_in_order(above[i - 1], above[i], next) } by {
-    at = below.size + ending.size + i
-    prove stay_in_order(edges[at - 1], edges[at], now)
-  }
 }
 
 proof fn order_is_kept(below: [Edge], starting: [Edge], above: [Edge], point: Point) {
@@ -210,13 +188,9 @@ proof fn order_is_kept(below: [Edge], starting: [Edge], above: [Edge], point: Po
 
   top = below.size + starting.size
   prove every i in 1..edges.size { stay_in_order(edges[i - 1], edges[i], now) } by {
-    if i < below.size {
-      prove stay_in_order(below[i - 1], below[i], now)
-    } else if i > top {
-      prove stay_in_order(above[i - top - 1], above[i - top], now)
-    } else if i == below.size or i == top {
+    if i == below.size or i == top {
       neighbors_stay_in_order(edges[i - 1], edges[i], point)
-    } else {
+    } else if below.size < i < top {
       fork_stays_in_order(starting[0], starting[1])
     }
   }
