@@ -9,12 +9,13 @@ SPEC.md leaves these open. Each is followed by what the broker does today.
 - **What delays a part?** A skip over one of its uncut steps, or any restart while it's unfinished. Its owner is told of the first delay only.
 - **Is a restart on the same metal?** Yes, so what was cut stays cut. Fresh metal is published as a new sheet.
 - **May parts share an edge, or a step cut an open line?** No. Each step cuts one closed contour, and a sheet whose contours touch or cross is refused, since what's inside what would be a guess.
+- **May a notice hint at what else is on the sheet?** Two things can. When a notice arrives depends on how long the laser spends on other parts. And a skipped part is spoiled when a contour around it is cut, even another customer's. A notice never gives a reason.
 - **Is a part's name unique beyond its sheet?** No, so that a spoiled part can be made again under its name. A name that's finished on two sheets is two parts, and gets two notices.
 
 ## Rules that must always hold
 1. I'm told that my part is finished only when its outline and all of its holes have been cut.
 2. No part of mine is counted twice, whatever is run or sent again. Finished and spoiled are final.
-3. I receive nothing that names or describes another customer's parts.
+3. I receive nothing that names or describes another customer's parts, even by a number, an order or a refusal.
 4. A hole belongs to the outline directly around it. A part inside that hole is a part of its own.
 5. I hear when my part is finished, spoiled or delayed, in order, even if I was away or the broker crashed.
 6. Only the shop can publish a sheet or say what the laser did.

@@ -109,28 +109,49 @@ These close the connection:
 
 ## What's proved
 
-These are about one report on one sheet:
+The proofs are about calls that don't panic, and assume that the store's tables work as documented. Each group says where it stops.
+
+**From a sheet's contours to its parts.** One contour is inside another if a ray from any of its corners crosses an odd number of the other's edges (src/inside.stet). On any sheet that's accepted:
+- The parts are those that the shop named, once each, and every contour is either a part's outline or a part's hole.
+- A part's holes are exactly the contours directly inside its outline.
+- The cuts that set a part loose are exactly its outline and the contours around it, less those that the program makes before the part's last step.
+
+Reading the sheet's lines is only tested. So is that a sheet is refused for touching contours exactly when they touch.
+
+**From a report to notices.**
 - A step counts as cut once the laser has run through it, in no other way, and for good.
-- A report is applied exactly when it has the next number and fits the laser's position. One that's refused changes nothing.
 - A part is called finished only when its outline and all of its holes are cut, and then at once, unless it was spoiled. Finished and spoiled never change.
-- A part is spoiled or delayed exactly as the table above says, given the list of cuts that would set it loose. Making that list is only tested.
+- A part is spoiled or delayed exactly as the table above says. A `REACHED` that covers many steps changes each part just as two shorter ones would.
 - Each change of status makes one notice, addressed to that part's owner, and there are no other notices.
 
-And these are about the steps before and after:
-- Each outline makes one part, with the owner and name that the shop gave it, and its holes are exactly the contours found directly inside it. Finding what's inside what is only tested.
-- Delivering a notice adds it to the end of its owner's inbox, and changes nobody else's. Reading an inbox gives that customer's notices, in order and without gaps. This assumes that the store's tables work as documented.
+**In the store.**
+- A sheet whose parts have been worked out is stored exactly when its name is new. A report is applied exactly when its sheet is open, it has the next number, and it fits the laser's position. A refusal changes nothing.
+- A report adds each of its notices to the end of its owner's inbox, once and in order, and adds nothing else to any inbox. Its new progress is kept, or after `CLOSE`, just the sheet's name. Neither a sheet nor a report changes another sheet.
+- No change that the broker makes alters or removes a notice, leaves a gap in an inbox, undoes a finished or spoiled part, or reopens a closed sheet.
 
-## What's checked at run time
+That a line becomes the right change, and that `OK` comes only once that's on disk, are only tested.
+
+**Privacy** (src/privacy.stet).
+- What's added to a customer's inbox depends only on their own parts and on what the laser does on those parts' sheets. Other parts' names, owners and statuses, other sheets and other inboxes make no difference.
+- The reply to `SUBSCRIBE`, even a refusal, and each batch of notices, with its numbers and order, depend only on that customer's inbox. A batch has the notices that follow the number asked for, with just their statuses and parts' names.
+- A customer's connection reads no other inbox and no sheet's progress. Until an error closes it, it's sent only those replies, its greeting and `OK`.
+
+The first of those compares sheets on which the customer's parts have the same steps. That it doesn't matter when other parts' shapes move those steps is only tested, and so is that each batch starts where the last one ended. Nothing is proved or tested about how long a reply takes.
+
+**Who may do what.** Only a connection that passed the check of the shop's token can publish, report or ask for a `STATUS`. A customer gets the name that the check of their token returned. That check is the library's, and is only tested here.
+
+## What's also checked at run time
 
 The store refuses any change that would alter or remove a notice, undo a finished or spoiled part, or reopen a closed sheet.
 
-## What's only tested
+## What's tested
 
 - The geometry, against a slow model on random sheets, and everything from a sheet's lines to the inboxes, against a model of the cutting bed.
-- Parsing and sign-in, that only the shop can publish or report, and that each connection is sent its own customer's inbox and nothing else.
+- That all that a customer's connections are sent is the same whether her parts are cut alone or among random others: beside hers, inside them and around them, with other shapes, owners, names and notices.
+- Parsing, sign-in, and a subscriber who stops reading.
 - Clients that act at once, crashes, power failures and a full disk, in simulation.
 - The largest sheets, 200 subscribers and a kill, on the built program. The hardest such sheet takes about 2 seconds and 65 MB.
 
 ## The code
 
-A sheet goes from `drawing` (its lines) through `nesting` (what's inside what) to `layout` (its parts). A report goes through `laser` (what's cut) and `progress` (what that means for each part) to `inboxes`. `state` joins those in the store. `session` and `sign_in` hand each connection to `shop` or `subscriber`. NOTES.md has the rules, and the questions that the spec leaves open.
+A sheet goes from `drawing` (its lines) through `nesting` (what's inside what) to `layout` (its parts). A report goes through `laser` (what's cut) and `progress` (what that means for each part) to `inboxes`. `state` joins those in the store. `session` and `sign_in` hand each connection to `shop` or `subscriber`, which gets its replies from `feed`. The longer proofs' steps are in src/proofs/. NOTES.md has the rules, and the questions that the spec leaves open.
