@@ -2,6 +2,7 @@
 """Tries the built broker on what a simulation can't show: the largest sheets, many real
 connections, and a kill. It runs in an empty folder, with PROGRAM and PORT set."""
 import os
+import resource
 import socket
 import subprocess
 import time
@@ -9,6 +10,7 @@ import time
 PORT = int(os.environ["PORT"])
 MAX_STEPS = 20_000
 MAX_POINTS = 500_000
+MAX_FILES = 512  # for the broker, so that it has few enough connections for a test to use them up
 CROWD = [f"customer-{i}" for i in range(200)]
 
 
@@ -22,6 +24,7 @@ def start_broker():
         [os.environ["PROGRAM"], "--listen", f"127.0.0.1:{PORT}"],
         env={**os.environ, "SHOP_TOKEN": token_of("shop"), "CUSTOMER_TOKENS": customers},
         stdout=subprocess.PIPE,
+        preexec_fn=lambda: resource.setrlimit(resource.RLIMIT_NOFILE, (MAX_FILES, MAX_FILES)),
     )
     assert broker.stdout.readline().startswith(b"listening on")
     return broker
@@ -131,6 +134,20 @@ def after_a_kill():
     ann.expect(f"NOTICE {MAX_STEPS} finished {long_name(MAX_STEPS)}")
 
 
+def leaked_connections():
+    """Ann's program signs in over and over, and never closes a connection."""
+    leaked = []
+    for _ in range(MAX_FILES):
+        connection = socket.create_connection(("127.0.0.1", PORT), timeout=50)
+        connection.sendall(f"HELLO {token_of('ann')}\n".encode())
+        if not connection.recv(100).startswith(b"OK"):
+            break
+        leaked.append(connection)
+
+    Client("shop").ask("STATUS combs", "ERR sheet-closed")
+    Client("customer-0").ask("SUBSCRIBE 1", "OK latest 1")
+
+
 def run_and_kill(checks):
     broker = start_broker()
     try:
@@ -144,4 +161,4 @@ def run_and_kill(checks):
 
 
 run_and_kill([most_points, over_the_other_limits, most_notices, deepest_nesting, many_subscribers])
-run_and_kill([after_a_kill])
+run_and_kill([after_a_kill, leaked_connections])
