@@ -215,6 +215,69 @@ test "the broker won't start if a customer has the shop's token, or an impossibl
   })
 }
 
+// ## Sharing the connections
+
+type Sharer = ann | bob | shop
+type BurstSize = Int where 1 <= it <= 40
+
+// What a user does with a number of connections.
+type Usage = sign_in | sign_in_and_subscribe | hang_up | break_protocol
+type Bursts = List<(Sharer, Usage, BurstSize)> where it.size <= 6
+
+const max_per_customer = 32
+
+// Tries one more connection, which has to get in exactly if its user has room for it.
+fn add_connection(user: Sharer, name: Text, edit open: List<Text>) -> Bool {
+  reply = write_bytes(name, "HELLO {token_of(user.name)}\n", 1s)
+  if user is not :shop and open.size == max_per_customer {
+    expect reply.bytes() == "ERR too-many-connections\n" and reply.is_closed()
+    close(name)
+    return false
+  }
+
+  expect reply.bytes() == if user is :shop { "OK shop\n" } else { "OK customer {user.name}\n" }
+  open.push(name)
+  true
+}
+
+test "a customer can hold 32 connections and no more, whatever anyone has done" (bursts: Bursts) {
+  one_too_many = Sharer.all.map(user => (user, Usage.sign_in, BurstSize(max_per_customer + 1)))
+  with_broker(() => {
+    var open = List.filled(Sharer.all.size, List<Text>()), count = 0
+    for (user, usage, size) in bursts + one_too_many {
+      edit own = open[Int(user)]
+      for _ in 0..size {
+        count += 1
+        name = "{user.name}-{count}"
+        match usage {
+          :sign_in => _ = add_connection(user, name, edit own)
+          :sign_in_and_subscribe => if add_connection(user, name, edit own) and user is not :shop {
+            expect send(name, "SUBSCRIBE 0") == "OK latest 0"
+          }
+          :hang_up => if own.pop() is some(last) { close(last) }
+          :break_protocol => if own.pop() is some(last) {
+            expect send(last, "NONSENSE") == "ERR bad-command"
+          }
+        }
+      }
+    }
+  })
+}
+
+test "of a customer's connections that sign in at once, 32 get in, and all of those hear" {
+  with_sheet(() => {
+    names = List.filled_by(max_per_customer + 3, i => "bob-{i}")
+    replies = simulate(only: [], () => {
+      tasks.map(names, name => (name, send(name, "HELLO {token_of("bob")}\nSUBSCRIBE 0")))
+    })
+
+    admitted = replies.filter(it => it.1 != "ERR too-many-connections").map(it => it.0)
+    expect admitted.size == max_per_customer
+    expect send("shop", "REACHED s 1 3") == "OK"
+    for name in admitted { expect receive(name) == "NOTICE 1 finished washer" }
+  })
+}
+
 // ## Privacy
 
 type StepCount = Int where 1 <= it <= 6
