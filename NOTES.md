@@ -11,6 +11,7 @@ SPEC.md leaves these open. Each is followed by what the broker does today.
 - **May parts share an edge, or a step cut an open line?** No. Each step cuts one closed contour, and a sheet whose contours touch or cross is refused, since what's inside what would be a guess.
 - **May a notice hint at what else is on the sheet?** Two things can. When a notice arrives depends on how long the laser spends on other parts. And a skipped part is spoiled when a contour around it is cut, even another customer's. A notice never gives a reason.
 - **Is a part's name unique beyond its sheet?** No, so that a spoiled part can be made again under its name. A name that's finished on two sheets is two parts, and gets two notices.
+- **How many connections may one customer hold?** 32, so that one who leaks them can't shut out the shop. Their next is refused, and the older ones stay. Nothing is reserved for the shop, so many customers together can still fill the broker, which has about 700 connections under a limit of 1,024 open files.
 
 ## Rules that must always hold
 1. I'm told that my part is finished only when its outline and all of its holes have been cut.

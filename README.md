@@ -102,6 +102,7 @@ These close the connection:
 | `ERR …` | Why |
 |-|-|
 | `bad-token`, `too-many-tries` | The sign-in failed. |
+| `too-many-connections` | This customer already has 32 connections open. |
 | `bad-command`, `bad-name`, `bad-number`, `bad-point`, `too-few-points` | The line is malformed, or isn't one that this client may send. A coordinate has to be within a billion of zero. |
 | `out-of-order`, `duplicate-part` | A `CONTOUR` isn't the next, or a `PART` comes before its contour, or repeats a step or a customer's name for a part. |
 | `too-large` | A sheet may have 20,000 steps and 500,000 points, and a line of it 1 MiB. |

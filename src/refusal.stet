@@ -34,15 +34,16 @@ pub fn Refusal.reply(self) -> Text {
 }
 
 // The client broke the protocol. Its later lines could be misread, so the connection is closed.
-pub table Violation | reply: Str {
-  bad_command       | "ERR bad-command"
-  bad_token         | "ERR bad-token"
-  too_many_tries    | "ERR too-many-tries"
-  bad_name          | "ERR bad-name"
-  bad_number        | "ERR bad-number"
-  bad_point         | "ERR bad-point"
-  too_few_points    | "ERR too-few-points"
-  out_of_order      | "ERR out-of-order"
-  duplicate_part    | "ERR duplicate-part"
-  too_large         | "ERR too-large"
+pub table Violation    | reply: Str {
+  bad_command          | "ERR bad-command"
+  bad_token            | "ERR bad-token"
+  too_many_tries       | "ERR too-many-tries"
+  too_many_connections | "ERR too-many-connections"
+  bad_name             | "ERR bad-name"
+  bad_number           | "ERR bad-number"
+  bad_point            | "ERR bad-point"
+  too_few_points       | "ERR too-few-points"
+  out_of_order         | "ERR out-of-order"
+  duplicate_part       | "ERR duplicate-part"
+  too_large            | "ERR too-large"
 }

@@ -2,6 +2,7 @@
 import error
 import net
 import server/listener
+import server/slots
 import ./refusal { Violation }
 import ./shop
 import ./sign_in
@@ -15,6 +16,9 @@ pub const options: listener.Options = listener.Options {
   files_per_connection: 0,
   memory_per_connection: 64 << 10,  // for a batch of notices
 }
+
+// A customer may keep a connection for good, so without this one of them could take them all.
+const customer_share = slots.Limit { name: "customer connections", max_per_key: 32 }
 
 pub fn handle_connection(edit connection: listener.Connection, tokens: sign_in.Tokens) {
   serve(edit connection, tokens) catch e {
@@ -34,7 +38,11 @@ fn serve(edit connection: listener.Connection, tokens: sign_in.Tokens) {
   connection.idle_timeout = forever  // A laser may stand still all night.
   match caller {
     :shop(signed_in) => shop.serve(edit connection, signed_in)
-    :customer(customer) => subscriber.serve(edit connection, customer)
+    :customer(customer) => slots.try_run(
+      customer_share,
+      customer.name,
+      () => subscriber.serve(edit connection, customer),
+    ) else fail Violation.too_many_connections
   }
 }
 
