@@ -1,4 +1,5 @@
 // These tests run the real main on a simulated network, disk and clock.
+import net
 import tasks
 import server/scenarios {
   checkpoint, close, power_loss, send_sigterm, set_disk_fault, start, wait, write_bytes,
@@ -213,6 +214,45 @@ test "the broker won't start if a customer has the shop's token, or an impossibl
     start(["CUSTOMER_TOKENS={each("ann:{token_of("shop")}", "a/b:{token_of("ann")}")}"])
     expect since.exit_codes() == [2]
   })
+}
+
+// ## Tokens
+
+// The simulated network is private, and wrong tokens are only counted at a public address.
+type PublicPeer {}
+
+PublicPeer is Net {
+  fn peer_key(self, _c: net.Conn) -> net.PeerKey? {
+    net.PeerKey { network: 1, subnet: 1, is_public: true }
+  }
+
+  forward listen, listen_as, accept, connect, connect_public, read, write, write_pieces
+  forward write_counted, read_some, peek, write_some, wait_for_any, wait_for_close, bytes_written
+  forward unacked_bytes, cancel_on_close, shutdown, cancel_holder, close, reset_on_close, is_open
+  forward keep_open, attach_to_task
+}
+
+fn with_tokens(shop: Str, ann: Str, scenario: fn()) {
+  scenarios.run(
+    main,
+    settings: ["--listen", "127.0.0.1:8090", "SHOP_TOKEN={shop}", "CUSTOMER_TOKENS=ann:{ann}"],
+    scenario,
+  )
+}
+
+// Returns the reply to HELLO on a new connection.
+fn try_token(token: Str) -> Text {
+  reply = send("caller", "HELLO {token}")
+  close("caller")
+  reply
+}
+
+test "the shop can sign in again and again with a short token" {
+  with Net = PublicPeer {} {
+    with_tokens(shop: "short", ann: "brief", () => {
+      for _ in 0..40 { expect try_token("short") == "OK shop" }
+    })
+  }
 }
 
 // ## Sharing the connections
