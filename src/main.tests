@@ -255,6 +255,38 @@ test "the shop can sign in again and again with a short token" {
   }
 }
 
+type Visitor = shop | ann | guesser
+type Visits = List<Visitor> where it.size <= 29
+
+test "each wrong token uses one of an address's 30 tries, and a right one uses none" (
+  visits: Visits,
+  is_shop_long: Bool,
+) {
+  (shop, ann) = if is_shop_long { (token_of("shop"), "brief") } else { ("short", token_of("ann")) }
+  guesses_left = 29 - visits.count(it => it is :guesser)
+  with Net = PublicPeer {} {
+    with_tokens(shop, ann, () => {
+      began = checkpoint().at
+      for visitor in visits + List.filled(guesses_left, Visitor.guesser) + [Visitor.shop, :ann] {
+        match visitor {
+          :shop => expect try_token(shop) == "OK shop"
+          :ann => expect try_token(ann) == "OK customer ann"
+          :guesser => expect try_token("guess") == "ERR bad-token"
+        }
+      }
+
+      // It gains a try every 2 seconds. Once it has none left, only a long token gets in.
+      var guesses = 29
+      while try_token("guess") == "ERR bad-token" {
+        guesses += 1
+        expect guesses <= 30 + (checkpoint().at - began) / 2000
+      }
+
+      expect try_token(if is_shop_long { shop } else { ann }).starts_with("OK")
+    })
+  }
+}
+
 // ## Sharing the connections
 
 type Sharer = ann | bob | shop
