@@ -1,5 +1,6 @@
 // Finds out who is on a connection, from the token in its first line.
 import settings
+import server/auth
 import server/auth_throttle
 import server/config
 import server/listener
@@ -14,6 +15,9 @@ pub check Shop {}
 pub check Customer { pub name: Name }
 
 pub type Caller = shop(Shop) | customer(Customer)
+
+// Whose token it is. The throttle can't pass on a Caller, since a `check` can't be kept.
+type Holder = shop | customer(Name)
 
 pub type Tokens { shop: config.Tokens, customers: config.Tokens }
 
@@ -34,10 +38,10 @@ pub fn read_tokens() -> Tokens {
 pub fn read_hello(edit connection: listener.Connection, tokens: Tokens) -> Caller {
   // A caller is the shop only by the shop's token, and a customer only by that customer's.
   claim if succeeds {
-    any auth_throttle.verify_token_text(_, _, known) returned :valid(holder) {
+    any auth.verify_token_text(_, known) returned some(proof) {
       match result {
         :shop(_) => identical(known, tokens.shop)
-        :customer(customer) => identical(known, tokens.customers) and customer.name == holder
+        :customer(customer) => identical(known, tokens.customers) and customer.name == proof.id
       }
     }
   }
@@ -45,18 +49,19 @@ pub fn read_hello(edit connection: listener.Connection, tokens: Tokens) -> Calle
   connection.mark_idle()
   line = connection.read_line(max_line_size)
   ["HELLO", token] = words.split(line) else fail Violation.bad_command
-  if holder_of(token, tokens.customers, connection) is some(name) {
-    return :customer(Customer { name: Name.of(name) else panic("names are checked at startup") })
-  }
 
-  if holder_of(token, tokens.shop, connection) is none { fail Violation.bad_token }
-  :shop(Shop {})
-}
-
-fn holder_of(token: Str, tokens: config.Tokens, connection: listener.Connection) -> Text? {
-  match auth_throttle.verify_token_text(connection.socket, token, tokens) {
-    :valid(name) => name
-    :invalid => none
+  // Looking in both lists is one try, or a right token would count as a wrong one for the other.
+  source = auth_throttle.from_conn(connection.socket).unless_long_token_text(token)
+  match auth_throttle.attempt(source, () => holder_of(token, tokens)) {
+    :valid(:shop) => :shop(Shop {})
+    :valid(:customer(name)) => :customer(Customer { name })
+    :invalid => fail Violation.bad_token
     :try_later => fail Violation.too_many_tries
   }
+}
+
+fn holder_of(token: Str, tokens: Tokens) -> Holder? {
+  if auth.verify_token_text(token, tokens.shop) is not none { return :shop }
+  name = (try auth.verify_token_text(token, tokens.customers)).id
+  :customer(Name.of(name) else panic("names are checked at startup"))
 }
