@@ -255,6 +255,12 @@ test "the shop can sign in again and again with a short token" {
   }
 }
 
+test "a token may have spaces in it" {
+  with_tokens(shop: "correct horse battery staple", ann: token_of("ann"), () => {
+    expect try_token("correct horse battery staple") == "OK shop"
+  })
+}
+
 type Visitor = shop | ann | guesser
 type Visits = List<Visitor> where it.size <= 29
 
