@@ -261,6 +261,30 @@ test "a token may have spaces in it" {
   })
 }
 
+table TokenPiece | text: Str {
+  letter         | "x"
+  space          | " "
+  tab            | "\t"
+  symbols        | "+/=:"
+  accent         | "é"
+  command        | "HELLO"
+}
+
+type TokenPieces = List<TokenPiece> where it.size <= 10
+
+test "any token that the broker starts with signs in, and only as a whole" (
+  pieces: TokenPieces,
+  is_longest: Bool,
+) {
+  middle = pieces.map(piece => piece.text).join("")
+  body = if is_longest { middle + "x".repeat(16_384 - 2 - middle.size) } else { middle }
+  with_tokens(shop: "s{body}s", ann: "a{body}a", () => {
+    expect try_token("s{body}s") == "OK shop"
+    expect try_token("a{body}a") == "OK customer ann"
+    expect try_token("s{body}a") == "ERR bad-token"
+  })
+}
+
 type Visitor = shop | ann | guesser
 type Visits = List<Visitor> where it.size <= 29
 
