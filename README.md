@@ -50,7 +50,7 @@ Bob connects afterward. Had he been there, he'd have had each notice as it arose
 
 ## The protocol
 
-It's lines of words over TCP, and begins with `HELLO token`. A name is 1 to 64 of `A-Z a-z 0-9 - _ .`, and case matters.
+It's lines of words over TCP, and begins with `HELLO token`, where the token is the rest of the line. A name is 1 to 64 of `A-Z a-z 0-9 - _ .`, and case matters.
 
 ### The shop
 

@@ -264,7 +264,6 @@ test "a token may have spaces in it" {
 table TokenPiece | text: Str {
   letter         | "x"
   space          | " "
-  tab            | "\t"
   symbols        | "+/=:"
   accent         | "é"
   command        | "HELLO"

@@ -8,7 +8,7 @@ import ./refusal { Violation }
 import ./terms { Name }
 import ./words
 
-const max_line_size = 1024
+const max_line_size = "HELLO ".size + 16_384  // for the longest token that `config` accepts
 
 // Only this module can make these, so whoever holds one has shown the token for it.
 pub check Shop {}
@@ -48,7 +48,7 @@ pub fn read_hello(edit connection: listener.Connection, tokens: Tokens) -> Calle
 
   connection.mark_idle()
   line = connection.read_line(max_line_size)
-  ["HELLO", token] = words.split(line) else fail Violation.bad_command
+  some(("HELLO", token)) = words.first_and_rest(line) else fail Violation.bad_command
 
   // Looking in both lists is one try, or a right token would count as a wrong one for the other.
   source = auth_throttle.from_conn(connection.socket).unless_long_token_text(token)

@@ -8,6 +8,13 @@ pub fn split(line: [u8]) -> List<Str> {
   text.words().list()
 }
 
+// Returns a line's first word and all that follows it, or none if nothing does.
+pub fn first_and_rest(line: [u8]) -> (Str, Str)? {
+  text = (try line.utf8()).trim()
+  [first, _, ..] = text.words().list() else return none
+  (first, text[first.size..].trim())
+}
+
 pub fn name(word: Str) -> Name { Name.of(word) else fail Violation.bad_name }
 
 pub fn number(word: Str) -> Size {
