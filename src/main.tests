@@ -529,6 +529,27 @@ test "nobody hears of a report that couldn't be saved" {
   })
 }
 
+// The shop takes the refusal of a repeat to mean that the first one was saved.
+test "a repeat isn't refused until the first one is on disk" {
+  with_sheet(() => {
+    (request, refusal) = each(
+      (upload("t"), "ERR sheet-exists"),
+      ("REACHED s 1 3", "ERR next-report-is 2"),
+      ("CLOSE s 1", "ERR sheet-closed"),
+    )
+    connect("shop-2")
+    set_disk_fault(:slow(2s))
+    expect write_bytes("shop", "{request}\n", 200ms).bytes() == ""
+    expect send("shop-2", request) == refusal
+
+    power_loss()
+    set_disk_fault(:ok)
+    start([])
+    connect("shop")
+    expect send("shop", request) == refusal
+  })
+}
+
 test "whatever fails, what was confirmed or heard is kept, and a retry counts nothing twice" {
   with_sheet(() => {
     expect subscribe("bob") == "OK latest 0"
