@@ -24,6 +24,13 @@ pub fn serve(edit connection: listener.Connection, customer: Customer) {
       })
   }
 
+  // It has no other way to write. A read may send what `send` has held back.
+  claim never uses Net.write except [
+    listener.Connection.send,
+    listener.Connection.read_line,
+    listener.Connection.read_line_or,
+  ]
+
   // Nor can anyone else's data decide what it sends or refuses, since it reads none.
   claim before Inboxes.count(_, name) { name == customer.name }
   claim before Inboxes.read(_, name, _, _) { name == customer.name }
