@@ -5,13 +5,16 @@ SPEC.md leaves these open. Each is followed by what the broker does today.
 
 - **Has a step been cut once the laser has "reached" it?** No, only the steps before it have. The shop reports the end of a program as the step after the last.
 - **What spoils a part?** Coming loose while it's incomplete: one of its steps was skipped, and then its outline, or any contour around it, is cut. That's final, even if a restart later runs the missing step, because a loose part may have moved. Closing a sheet spoils its unfinished parts too.
-- **What if the program itself cuts an outline before a hole in it,** or a hole before the part inside it? The broker takes it that tabs hold such a piece, so that cut doesn't spoil the part.
+- **What if the program itself cuts an outline before a hole in it,** or a hole before the part inside it? The broker takes it that tabs hold such a piece, so that cut doesn't spoil the part. But each part is judged alone, so the same cut does spoil a skipped part inside that piece whose own steps all came earlier.
 - **What delays a part?** A skip over one of its uncut steps, or any restart while it's unfinished. Its owner is told of the first delay only.
 - **Is a restart on the same metal?** Yes, so what was cut stays cut. Fresh metal is published as a new sheet.
 - **May parts share an edge, or a step cut an open line?** No. Each step cuts one closed contour, and a sheet whose contours touch or cross is refused, since what's inside what would be a guess.
-- **May a notice hint at what else is on the sheet?** Two things can. When a notice arrives depends on how long the laser spends on other parts. And a skipped part is spoiled when a contour around it is cut, even another customer's. A notice never gives a reason.
-- **Is a part's name unique beyond its sheet?** No, so that a spoiled part can be made again under its name. A name that's finished on two sheets is two parts, and gets two notices.
-- **How many connections may one customer hold?** 32, so that one who leaks them can't shut out the shop. Their next is refused, and the older ones stay. Nothing is reserved for the shop, so many customers together can still fill the broker, which has about 700 connections under a limit of 1,024 open files.
+- **May a notice hint at what else is on the sheet?** Two things can. When a notice arrives depends on how long the laser spends on other parts. And a skipped part is spoiled when a contour around it is cut, even another customer's. A notice never gives a reason. A reply may also come a little later while the broker saves a large sheet's changes.
+- **Is a part's name unique beyond its sheet?** No, so that a spoiled part can be made again under its name. A name that's finished on two sheets is two parts, and gets two notices. So with `bracket` on two sheets, a customer may hear `finished bracket` and then `spoiled bracket`, and can't tell which is which.
+- **How many connections may one customer hold?** 32, so that one who leaks them can't shut out the shop. Their next is refused, and the older ones stay. Nothing is reserved for the shop, so many customers together can still fill the broker, which has about 700 connections under a limit of 1,024 open files. So can strangers who flood it from a private address, such as a proxy's, for as long as they keep that up.
+- **How many sheets may be open?** As many as fit in memory, and the largest take about 10 MB each. Once it's nearly full, a report may get `ERR down` too, and closing a large sheet may drop the connection with nothing saved. The way out is to close small sheets, or to restart with a higher `STET_MEMORY`.
+- **What if a different sheet or report is sent under a name or number that's been used?** It's refused just as a repeat is, and the first one stands. So a shop that sends a corrected sheet under the old name mustn't take `ERR sheet-exists` to mean that it was saved.
+- **What if the data folder goes back in time,** as when a backup is restored? The lost notices' numbers are used again. A customer who had them is told `ERR latest-notice-is` until their inbox has grown back, and after that would miss the new notices under those numbers.
 
 ## Rules that must always hold
 1. I'm told that my part is finished only when its outline and all of its holes have been cut.

@@ -11,7 +11,7 @@ The shop publishes each sheet's contours, cutting order and part owners, and the
     export CUSTOMER_TOKENS=ann:example-token-for-ann,bob:example-token-for-bob
     tmp/main --listen 127.0.0.1:7000 --data data
 
-Make each real token from 16 random bytes or more. To add or withdraw one, restart the broker, which keeps its sheets and notices in the data folder. It doesn't speak TLS, so put a TLS proxy in front of it for customers outside your network.
+Make each real token from 16 random bytes or more. To add or withdraw one, restart the broker, which keeps its sheets and notices in the data folder. It doesn't speak TLS, so put a TLS proxy in front of it for customers outside your network. Have the proxy limit each address's connections, since the broker sees only the proxy's address.
 
 ## An example
 
@@ -79,8 +79,8 @@ Each report on a sheet has a number `n`, which counts from 1. The laser starts a
 | Status | When |
 |-|-|
 | `finished` | The part's outline and all of its holes have been cut. This is final. |
-| `spoiled` | It was cut loose, by its outline or a contour around it, while one of its steps was still skipped. Or its sheet was closed first. This is final. |
-| `delayed` | One of its steps was skipped, or the laser restarted, but it can still be finished. This is said once at most. |
+| `spoiled` | It was cut loose, by its outline or a contour around it, while one of its steps was still skipped. Or its sheet was closed first. This is final. A cut that the program makes before the part's last step doesn't set it loose, since tabs must be holding it. |
+| `delayed` | One of its uncut steps was skipped, or the laser restarted, but it can still be finished. This is said once at most. |
 
 ### Errors
 
@@ -110,7 +110,7 @@ These close the connection:
 
 ## What's proved
 
-The proofs are about calls that don't panic, and assume that the store's tables work as documented. Each group says where it stops.
+The proofs are about calls that don't panic. They assume that the store's tables work as documented, and that memory and disk don't run out. Each group says where it stops.
 
 **From a sheet's contours to its parts.** One contour is inside another if a ray from any of its corners crosses an odd number of the other's edges (src/inside.stet). On any sheet that's accepted:
 - The parts are those that the shop named, once each, and every contour is either a part's outline or a part's hole.
@@ -137,9 +137,9 @@ That a line becomes the right change, and that `OK` comes only once that's on di
 - The reply to `SUBSCRIBE`, even a refusal, and each batch of notices, with its numbers and order, depend only on that customer's inbox. A batch has the notices that follow the number asked for, with just their statuses and parts' names.
 - A customer's connection reads no other inbox and no sheet's progress. Until an error closes it, it's sent only those replies, its greeting and `OK`.
 
-The first of those compares sheets on which the customer's parts have the same steps. That it doesn't matter when other parts' shapes move those steps is only tested, and so is that each batch starts where the last one ended. Nothing is proved or tested about how long a reply takes.
+The first of those compares sheets on which the customer's parts have the same steps. That it doesn't matter when other parts' shapes move those steps is only tested, and so are that each batch starts where the last one ended, and that a subscriber is sent a new notice without asking. Nothing is proved or tested about how long a reply takes.
 
-**Who may do what.** Only a connection that passed the check of the shop's token can publish, report or ask for a `STATUS`. A customer gets the name that the check of their token returned. That check is the library's, and is only tested here.
+**Who may do what.** Only a connection that passed the check of the shop's token can publish, report or ask for a `STATUS`. A customer gets the name that the check of their token returned. That check is the library's. It's only tested here, as are reading the tokens and the limits on wrong tries and on connections.
 
 ## What's also checked at run time
 
@@ -149,9 +149,9 @@ The store refuses any change that would alter or remove a notice, undo a finishe
 
 - The geometry, against a slow model on random sheets, and everything from a sheet's lines to the inboxes, against a model of the cutting bed.
 - That all that a customer's connections are sent is the same whether her parts are cut alone or among random others: beside hers, inside them and around them, with other shapes, owners, names and notices.
-- Parsing, sign-in, and a subscriber who stops reading.
+- Parsing, sign-in, each customer's share of the connections, and a subscriber who stops reading.
 - Clients that act at once, crashes, power failures and a full disk, in simulation.
-- The largest sheets, 200 subscribers and a kill, on the built program. The hardest such sheet takes about 2 seconds and 65 MB.
+- The largest sheets, 200 subscribers, a customer who leaks connections and a kill, on the built program. The hardest such sheet takes about 2 seconds and 65 MB.
 
 ## The code
 
