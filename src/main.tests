@@ -12,7 +12,7 @@ with scenarios
 fn token_of(user: Str) -> Text { "the-test-token-of-{user}" }
 
 fn with_broker(scenario: fn()) {
-  customers = ["ann", "bob", "cy"].map(name => "{name}:{token_of(name)}").join(",")
+  customers = ["ann", "bob", "cat", "cy"].map(name => "{name}:{token_of(name)}").join(",")
   scenarios.run(
     main,
     settings: [
@@ -213,6 +213,64 @@ test "the broker won't start if a customer has the shop's token, or an impossibl
     since = checkpoint()
     start(["CUSTOMER_TOKENS={each("ann:{token_of("shop")}", "a/b:{token_of("ann")}")}"])
     expect since.exit_codes() == [2]
+  })
+}
+
+// ## Repeats, and what only looks like one
+
+fn square(x: Int, y: Int, side: Int) -> Text {
+  "{x},{y} {x + side},{y} {x + side},{y + side} {x},{y + side}"
+}
+
+// Each of `parts` is a step, an owner and a name.
+fn sheet_of(name: Str, contours: [Text], parts: [Text]) -> Text {
+  var lines = "SHEET {name}\n"
+  for index, points in contours { lines.add("CONTOUR {index + 1} {points}\n") }
+  for part in parts { lines.add("PART {part}\n") }
+
+  lines + "END"
+}
+
+// The shop gets this one reply, loses its connection and signs in again.
+fn expect_cut_off(lines: Str, error: Str) {
+  reply = write_bytes("shop", "{lines}\n", 10s)
+  expect reply.bytes().utf8_lossy() == "{error}\n"
+  expect reply.is_closed()
+  connect("shop")
+}
+
+test "a corrected sheet isn't taken for a repeat, and the report behind it isn't run" {
+  with_broker(() => {
+    connect("shop")
+    squares = [square(0, 0, 10), square(20, 0, 10)]
+    original = sheet_of("a", squares, ["1 ann plate", "2 bob shim"])
+    expect send("shop", original) == "OK steps 2 parts 2"
+    expect send("shop", original) == "ERR sheet-exists"
+    moved = sheet_of("a", [square(100, 0, 10), square(120, 0, 10)], ["2 bob shim", "1 ann plate"])
+    expect send("shop", moved) == "ERR sheet-exists"
+
+    swapped = sheet_of("a", squares.reversed(), ["1 bob shim", "2 ann plate"])
+    expect_cut_off("{swapped}\nREACHED a 1 2", "ERR sheet-differs")
+    expect send("shop", "STATUS a")
+      == "OK step 1 next-report 1 waiting 2 delayed 0 finished 0 spoiled 0"
+    for name in ["ann", "bob", "cat"] { expect subscribe(name) == "OK latest 0" }
+
+    expect_cut_off(original.replace("plate", "Plate"), "ERR sheet-differs")
+    expect send("shop", sheet_of("a", squares, ["1 ann plate"])) == "ERR no-owner 2"
+  })
+}
+
+fn sheet_with_hole_at(x: Int, y: Int) -> Text {
+  contours = [square(x, y, 2), square(0, 0, 10), square(20, 0, 10)]
+  sheet_of("h", contours, ["2 ann left", "3 bob right"])
+}
+
+test "in a repeat, a hole may move within its part but not to another" {
+  with_broker(() => {
+    connect("shop")
+    expect send("shop", sheet_with_hole_at(4, 4)) == "OK steps 3 parts 2"
+    expect send("shop", sheet_with_hole_at(3, 3)) == "ERR sheet-exists"
+    expect_cut_off(sheet_with_hole_at(24, 4), "ERR sheet-differs")
   })
 }
 
