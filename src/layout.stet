@@ -28,6 +28,20 @@ pub type Layout { pub readonly step_count: Size, pub readonly parts: List<Part> 
 
 pub Layout is store.Row
 
+// Two sheets are the same if they have as many steps and the same parts. `of` puts any sheet's
+// parts in the order of their outlines, so they can be compared in pairs.
+pub spec fn Layout.is_same_as(self, other: Layout) -> Bool {
+  @step_count == other.step_count
+    and @parts.size == other.parts.size
+    and every i, part in @parts { part.is_same_as(other.parts[i]) }
+}
+
+spec fn Part.is_same_as(self, other: Part) -> Bool {
+  @owner == other.owner and @name == other.name and @outline == other.outline and every step: Step {
+    @holes.has(step) == other.holes.has(step) and @freed_by.has(step) == other.freed_by.has(step)
+  }
+}
+
 pub fn of(drawing: Drawing) -> Layout {
   spec contours = drawing.contours
   claim if succeeds { result.step_count == contours.size }

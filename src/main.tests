@@ -139,7 +139,9 @@ test "a closed sheet takes no more reports, and can't be published again" {
   with_sheet(() => {
     expect send("shop", "CLOSE s 1") == "OK"
     expect send("shop", "CLOSE s 1\nSTATUS s") == "ERR sheet-closed\nERR sheet-closed"
-    expect send("shop", upload("s")) == "ERR sheet-exists"
+    expect send("shop", upload("s")) == "ERR sheet-closed"
+    expect send("shop", upload("s").replace("washer", "shim")) == "ERR sheet-closed"
+    expect send("shop", upload("s").replace("PART 6 ann tag\n", "")) == "ERR no-owner 6"
   })
 }
 
@@ -271,6 +273,29 @@ test "in a repeat, a hole may move within its part but not to another" {
     expect send("shop", sheet_with_hole_at(4, 4)) == "OK steps 3 parts 2"
     expect send("shop", sheet_with_hole_at(3, 3)) == "ERR sheet-exists"
     expect_cut_off(sheet_with_hole_at(24, 4), "ERR sheet-differs")
+  })
+}
+
+// Bob's disc lies in the window of one of Ann's frames, which lies in the window of the other. Each
+// frame's bolt hole is cut last, so tabs hold both, and neither shows which of them is outside.
+fn disc_in_frames(first_size: Int, second_size: Int, disc_at: Int = 0) -> Text {
+  var contours: List<Text> = [square(disc_at, 0, 2)]
+  for size in [first_size, second_size] {
+    contours.push(square(10 - size, 10 - size, 2 * size - 20))
+    contours.push(square(-size, -size, 2 * size))
+  }
+
+  for size in [first_size, second_size] { contours.push(square(size - 6, 0, 2)) }
+
+  sheet_of("d", contours, ["1 bob disc", "3 ann first", "5 ann second"])
+}
+
+test "a repeat has the same cuts that set a part loose, however those nest" {
+  with_broker(() => {
+    connect("shop")
+    expect send("shop", disc_in_frames(20, 40)) == "OK steps 7 parts 3"
+    expect send("shop", disc_in_frames(40, 20)) == "ERR sheet-exists"
+    expect_cut_off(disc_in_frames(20, 40, disc_at: 24), "ERR sheet-differs")
   })
 }
 

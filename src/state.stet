@@ -103,6 +103,11 @@ pub fn State.publish(edit self, sheet: Name, plan: Frozen<Layout>) {
   claim succeeds == (old self).is_new(sheet)
   claim if fails { identical(self, old self) }
 
+  // The shop takes this refusal to mean "already saved". Every repeat gets it, and nothing else
+  // does.
+  claim (fails Refusal.sheet_exists)
+    == ((old @layouts).row(sheet) is some(stored) and stored.is_same_as(plan))
+
   // It's kept as it was given, with nothing cut, and nobody is told of it.
   claim if succeeds {
     @layouts.row(sheet) == plan and @progress.row(sheet) == Progress(plan)
