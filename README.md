@@ -88,7 +88,8 @@ These change nothing, and the connection stays open:
 
 | `ERR …` | Why |
 |-|-|
-| `sheet-exists`, `no-such-sheet`, `sheet-closed` | A sheet's name is used once, and it takes reports only until it's closed. |
+| `sheet-exists` | The same sheet is already open under this name. |
+| `no-such-sheet`, `sheet-closed` | No sheet has this name, or a closed one has. That takes no more reports, and its name can't be used again. |
 | `empty-sheet` | It has no contours. |
 | `contours-touch a b` | These contours touch or cross, or one does that to itself. |
 | `no-owner step`, `not-an-outline step` | An outline has no `PART` line, or a hole has one. |
@@ -106,6 +107,7 @@ These close the connection:
 | `bad-command`, `bad-name`, `bad-number`, `bad-point`, `too-few-points` | The line is malformed, or isn't one that this client may send. A coordinate has to be within a billion of zero. |
 | `out-of-order`, `duplicate-part` | A `CONTOUR` isn't the next, or a `PART` comes before its contour, or repeats a step or a customer's name for a part. |
 | `too-large` | A sheet may have 20,000 steps and 500,000 points, and a line of it 1 MiB. |
+| `sheet-differs` | A different sheet is open under this name. Nothing is changed. |
 | `down` | The broker is full, or its disk failed. A change may or may not have been saved, so send it again. |
 
 ## What's proved

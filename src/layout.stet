@@ -42,6 +42,28 @@ spec fn Part.is_same_as(self, other: Part) -> Bool {
   }
 }
 
+pub fn Layout.matches(self, other: Layout) -> Bool {
+  claim result == @is_same_as(other)
+
+  if @step_count != other.step_count or @parts.size != other.parts.size { return false }
+  for i, part in @parts {
+    if not part.matches(other.parts[i]) { return false }
+  }
+
+  true
+}
+
+// `==` won't do, since the order of `freed_by` depends on how the contours around the part nest.
+fn Part.matches(self, other: Part) -> Bool {
+  claim result == @is_same_as(other)
+
+  @owner == other.owner
+    and @name == other.name
+    and @outline == other.outline
+    and Set.of(@holes) == Set.of(other.holes)
+    and Set.of(@freed_by) == Set.of(other.freed_by)
+}
+
 pub fn of(drawing: Drawing) -> Layout {
   spec contours = drawing.contours
   claim if succeeds { result.step_count == contours.size }

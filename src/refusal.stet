@@ -33,7 +33,8 @@ pub fn Refusal.reply(self) -> Text {
   }
 }
 
-// The client broke the protocol. Its later lines could be misread, so the connection is closed.
+// The client broke the protocol, or contradicted what's saved. Its later lines could be
+// misread, so the connection is closed.
 pub table Violation    | reply: Str {
   bad_command          | "ERR bad-command"
   bad_token            | "ERR bad-token"
@@ -46,4 +47,5 @@ pub table Violation    | reply: Str {
   out_of_order         | "ERR out-of-order"
   duplicate_part       | "ERR duplicate-part"
   too_large            | "ERR too-large"
+  sheet_differs        | "ERR sheet-differs"
 }

@@ -5,7 +5,7 @@ import ./inboxes { Inboxes }
 import ./laser { Report }
 import ./layout { Layout }
 import ./progress { Progress }
-import ./refusal { Refusal }
+import ./refusal { Refusal, Violation }
 import ./terms { Name }
 
 // Only the name of a closed sheet is kept. It stops the same sheet from being published, and its
@@ -108,6 +108,12 @@ pub fn State.publish(edit self, sheet: Name, plan: Frozen<Layout>) {
   claim (fails Refusal.sheet_exists)
     == ((old @layouts).row(sheet) is some(stored) and stored.is_same_as(plan))
 
+  // Any other sheet under a used name is told why it wasn't saved.
+  claim (fails Violation(:sheet_differs))
+    == ((old @layouts).row(sheet) is some(stored) and not stored.is_same_as(plan))
+  claim (fails Refusal.sheet_closed)
+    == ((old @layouts).row(sheet) is none and (old @closed).row(sheet) is not none)
+
   // It's kept as it was given, with nothing cut, and nobody is told of it.
   claim if succeeds {
     @layouts.row(sheet) == plan and @progress.row(sheet) == Progress(plan)
@@ -117,7 +123,12 @@ pub fn State.publish(edit self, sheet: Name, plan: Frozen<Layout>) {
   claim @has_same_other_sheets(old self, sheet)
   claim if (old self).is_valid() { @is_valid() }
 
-  if @layouts.has(sheet) or @closed.has(sheet) { fail Refusal.sheet_exists }
+  if @layouts.get(sheet) is some(stored) {
+    if stored.matches(plan) { fail Refusal.sheet_exists }
+    fail Violation.sheet_differs
+  }
+
+  if @closed.has(sheet) { fail Refusal.sheet_closed }
   @progress.insert(sheet, Progress(plan))
   @layouts.insert(sheet, plan)
 }
