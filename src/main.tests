@@ -2,7 +2,7 @@
 import net
 import tasks
 import server/scenarios {
-  checkpoint, close, power_loss, send_sigterm, set_disk_fault, start, wait, write_bytes,
+  checkpoint, close, kill, power_loss, send_sigterm, set_disk_fault, start, wait, write_bytes,
 }
 import ./neighbors
 import ./samples { frame_and_washer }
@@ -296,6 +296,36 @@ test "a repeat has the same cuts that set a part loose, however those nest" {
     expect send("shop", disc_in_frames(20, 40)) == "OK steps 7 parts 3"
     expect send("shop", disc_in_frames(40, 20)) == "ERR sheet-exists"
     expect_cut_off(disc_in_frames(20, 40, disc_at: 24), "ERR sheet-differs")
+  })
+}
+
+test "a different report isn't taken for a repeat, and the report behind it isn't run" {
+  with_broker(() => {
+    connect("shop")
+    ring = sheet_of("r", [square(4, 4, 2), square(0, 0, 10)], ["2 cat ring"])
+    expect send("shop", ring) == "OK steps 2 parts 1"
+    expect send("shop", "REACHED r 1 1") == "OK"
+    expect send("shop", "REACHED r 1 1") == "ERR next-report-is 2"
+    expect_cut_off("SKIP r 1 1 1\nREACHED r 2 3", "ERR report-differs")
+    expect subscribe("cat") == "OK latest 0"
+
+    expect send("shop", "SKIP r 2 1 1\nRESTART r 3 1\nREACHED r 4 3") == "OK\nOK\nOK"
+    kill()
+    start([])
+    connect("shop")
+    for line in ["REACHED r 1 1", "SKIP r 2 1 1", "REACHED r 9 3"] {
+      expect send("shop", line) == "ERR next-report-is 5"
+    }
+
+    for line in ["SKIP r 2 1 2", "REACHED r 3 1", "REACHED r 4 99", "CLOSE r 4"] {
+      expect_cut_off(line, "ERR report-differs")
+    }
+
+    expect subscribe("cat") == "OK latest 2\nNOTICE 1 delayed ring\nNOTICE 2 finished ring"
+
+    expect send("shop", "CLOSE r 5") == "OK"
+    expect send("shop", "CLOSE r 5\nSKIP r 1 1 1\n{ring}\nSTATUS r").lines()
+      == List.filled(4, "ERR sheet-closed")
   })
 }
 
