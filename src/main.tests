@@ -329,6 +329,68 @@ test "a different report isn't taken for a repeat, and the report behind it isn'
   })
 }
 
+type Verb = reached | skip | restart | close
+type SmallStep = Int where 1 <= it <= 8  // The sample has 6, so some of these don't fit.
+
+// A report that the shop tries as the next on one of two sheets.
+data Attempt { is_on_first: Bool, verb: Verb, step: SmallStep, last: SmallStep }
+
+type Attempts = List<Attempt> where it.size <= 6
+
+fn Attempt.line(self, sheet: Str, number: Int) -> Text {
+  match @verb {
+    :reached => "REACHED {sheet} {number} {@step}"
+    :skip => "SKIP {sheet} {number} {@step} {@last}"
+    :restart => "RESTART {sheet} {number} {@step}"
+    :close => "CLOSE {sheet} {number}"
+  }
+}
+
+// The shop's own record of the lines that got OK.
+data Logbook { sheet: Text, accepted: List<Text> = [] }
+
+fn Logbook.expect_refusal(self, attempt: Attempt, number: Int) {
+  line = attempt.line(@sheet, number)
+  if @accepted.any(it => it.starts_with("CLOSE")) {
+    expect send("shop", line) == "ERR sheet-closed"
+  } else if 1 <= number <= @accepted.size and not @accepted.has(line) {
+    expect_cut_off(line, "ERR report-differs")
+  } else {
+    expect send("shop", line) == "ERR next-report-is {@accepted.size + 1}"
+  }
+}
+
+test "under a used number, just the line that got OK is refused as a repeat" (
+  attempts: Attempts,
+  has_crash: Bool,
+) {
+  // Few random skips fit, so each run begins with one that does.
+  all = [Attempt { is_on_first: false, verb: :skip, step: 1, last: 2 }] + attempts
+  with_sheet(() => {
+    expect send("shop", upload("s2")) == published
+    var books = [Logbook { sheet: "s" }, Logbook { sheet: "s2" }]
+    for attempt in all {
+      edit book = books[if attempt.is_on_first { 0 } else { 1 }]
+      line = attempt.line(book.sheet, book.accepted.size + 1)
+      if send("shop", line) == "OK" { book.accepted.push(line) }
+    }
+
+    if has_crash {
+      power_loss()
+      start([])
+      connect("shop")
+    }
+
+    for book in books {
+      next = book.accepted.size + 1
+      for attempt in all {
+        for number in 0..next { book.expect_refusal(attempt, number) }
+        book.expect_refusal(attempt, next + 1)
+      }
+    }
+  })
+}
+
 // ## Tokens
 
 // The simulated network is private, and wrong tokens are only counted at a public address.
@@ -677,6 +739,28 @@ test "whatever fails, what was confirmed or heard is kept, and a retry counts no
     start([])
     expect subscribe("bob") == "OK latest 1\nNOTICE 1 finished washer"
     expect subscribe("ann") == "OK latest 2\nNOTICE 1 finished frame\nNOTICE 2 finished tag"
+  })
+}
+
+test "whatever fails, of two rival requests only the one that's kept is called saved" {
+  with_sheet(() => {
+    (first, second, repeat, differs) = each(
+      (upload("t"), upload("t").replace("washer", "shim"), "ERR sheet-exists", "ERR sheet-differs"),
+      ("REACHED s 1 3", "SKIP s 1 1 2", "ERR next-report-is 2", "ERR report-differs"),
+    )
+    requests = [("shop-1", first), ("shop-2", first), ("shop-3", second)]
+    for (name, _) in requests { connect(name) }
+    replies = simulate(() => tasks.map(requests, ((name, lines)) => (lines, send(name, lines))))
+
+    power_loss()
+    start([])
+    for (lines, reply) in replies {
+      if reply.starts_with("OK") or reply == repeat {
+        connect("shop")
+        expect send("shop", lines) == repeat
+        expect_cut_off(if lines == first { second } else { first }, differs)
+      }
+    }
   })
 }
 
