@@ -94,7 +94,7 @@ These change nothing, and the connection stays open:
 | `contours-touch a b` | These contours touch or cross, or one does that to itself. |
 | `no-owner step`, `not-an-outline step` | An outline has no `PART` line, or a hole has one. |
 | `too-deep step` | The part has more than 32 contours around it. |
-| `next-report-is n` | The report is a repeat, or one before it is missing. |
+| `next-report-is n` | The report is a repeat, or its number is neither used nor the next. |
 | `no-such-step`, `laser-is-at step` | The report doesn't fit the program, or the laser's position. |
 | `latest-notice-is number` | `SUBSCRIBE` named a notice that there hasn't been. |
 
@@ -108,6 +108,7 @@ These close the connection:
 | `out-of-order`, `duplicate-part` | A `CONTOUR` isn't the next, or a `PART` comes before its contour, or repeats a step or a customer's name for a part. |
 | `too-large` | A sheet may have 20,000 steps and 500,000 points, and a line of it 1 MiB. |
 | `sheet-differs` | A different sheet is open under this name. Nothing is changed. |
+| `report-differs` | A different report was accepted under this number. Nothing is changed. |
 | `down` | The broker is full, or its disk failed. A change may or may not have been saved, so send it again. |
 
 ## What's proved

@@ -48,4 +48,5 @@ pub table Violation    | reply: Str {
   duplicate_part       | "ERR duplicate-part"
   too_large            | "ERR too-large"
   sheet_differs        | "ERR sheet-differs"
+  report_differs       | "ERR report-differs"
 }

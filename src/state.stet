@@ -1,6 +1,7 @@
 // The stored data, and the changes that the shop can make to it.
 import server/saved_state
 import server/store
+import ./history { History }
 import ./inboxes { Inboxes }
 import ./laser { Report }
 import ./layout { Layout }
@@ -17,6 +18,7 @@ data Closed {}
 pub type State {
   layouts: store.Table<Name, Frozen<Layout>> = store.Table(),
   progress: store.Table<Name, Progress> = store.Table(),
+  history: History = History(),
   closed: store.Table<Name, Closed, store.OnDisk> = store.Table(),
   pub readonly inboxes: Inboxes = Inboxes(),
 }
@@ -33,7 +35,8 @@ pub spec fn State.open_sheet(self, sheet: Name) -> (Frozen<Layout>, Progress)? {
 
 // What's true of a new store, and after every change.
 pub spec fn State.is_valid(self) -> Bool {
-  @inboxes.has_no_gaps() and every sheet: Name { @is_valid_sheet(sheet) }
+  @inboxes.has_no_gaps()
+    and every sheet: Name { @is_valid_sheet(sheet) and @has_valid_history(sheet) }
 }
 
 spec fn State.is_valid_sheet(self, sheet: Name) -> Bool {
@@ -41,6 +44,15 @@ spec fn State.is_valid_sheet(self, sheet: Name) -> Bool {
     (none, none) => true
     (some(plan), some(current)) => @closed.row(sheet) is none and current.is_up_to_date(plan.parts)
     else => false
+  }
+}
+
+// Only an open sheet has reports, and only under the numbers that it has used.
+spec fn State.has_valid_history(self, sheet: Name) -> Bool {
+  every number: Size {
+    if @history.saved(sheet, number) is not none {
+      @progress.row(sheet) is some(current) and 1 <= number <= current.report_count
+    }
   }
 }
 
@@ -120,6 +132,7 @@ pub fn State.publish(edit self, sheet: Name, plan: Frozen<Layout>) {
   }
 
   claim identical(@inboxes, old @inboxes) and identical(@closed, old @closed)
+  claim identical(@history, old @history)
   claim @has_same_other_sheets(old self, sheet)
   claim if (old self).is_valid() { @is_valid() }
 
@@ -147,6 +160,34 @@ pub fn State.record(edit self, sheet: Name, number: Size, report: Report) {
       and report.fits(start.laser))
   claim if fails { identical(self, old self) }
 
+  // The shop takes `next_report_is` under a used number to mean "already saved". Every repeat gets
+  // it, and no report that differs from the saved one does.
+  claim match (old @progress).row(sheet) {
+    some(start) => if number <= start.report_count
+        and (old @history).saved(sheet, number) is some(accepted)
+        and accepted != report {
+      fails Violation(:report_differs)
+    } else if number != start.report_count + 1 {
+      fails Refusal.next_report_is(next) and next == start.report_count + 1
+    } else {
+      not (fails Violation(_)) and not (fails Refusal.next_report_is(_))
+    }
+    none => if (old @closed).row(sheet) is none {
+      fails Refusal.no_such_sheet
+    } else {
+      fails Refusal.sheet_closed
+    }
+  }
+
+  // An accepted report is kept until its sheet is closed, and no longer.
+  claim if succeeds {
+    if report is :close {
+      @history.has_lost(old @history, sheet)
+    } else {
+      @history.has_gained(old @history, sheet, number, report)
+    }
+  }
+
   // Each of its notices is delivered once, and the new progress is kept while the sheet is open.
   claim if succeeds {
     (old @progress).row(sheet) is some(start) and (old @layouts).row(sheet) is some(published) and {
@@ -166,14 +207,24 @@ pub fn State.record(edit self, sheet: Name, number: Size, report: Report) {
   claim if (old self).is_valid() { @is_valid() }
 
   var current = @progress_of(sheet)
+
+  // An older broker kept no history, so a used number may have no report to compare with.
+  if number <= current.report_count
+      and @history.find(sheet, number) is some(accepted)
+      and accepted != report {
+    fail Violation.report_differs
+  }
+
   plan = @layouts.get(sheet) else panic("an open sheet has a layout")
   @inboxes.deliver_all(current.apply(plan.parts, number, report))
 
   if report is :close {
     @layouts.remove(sheet)
     @progress.remove(sheet)
+    @history.forget(sheet)
     @closed.insert(sheet, Closed {})
   } else {
     @progress.put(sheet, current)
+    @history.add(sheet, number, report)
   }
 }

@@ -19,6 +19,30 @@ test "each customer's notices are kept apart, and can be read from any point" {
   expect state.inboxes.read("an", 0, 9).is_empty()
 }
 
+test "a report is compared however far back it was" {
+  var state = State()
+  state.publish("s", Frozen.of(sample_layout()))
+  cycle = [Report.restart(0), :reached(1), :skip(1, 2)]
+  for number in 1..=300 { state.record("s", number, cycle[number % 3]) }
+
+  for number in 1..=300 {
+    expect state.record("s", number, cycle[number % 3]) fails Refusal.next_report_is(301)
+    expect state.record("s", number, cycle[(number + 1) % 3]) fails Violation(:report_differs)
+  }
+}
+
+test "in data that has no history, the sheet and its later reports are still compared" {
+  var state = State { ..finished_sheet(), history: History() }
+  other = layout.of(drawing_of(frame_and_washer.replace("washer", "shim")))
+  expect state.publish("s", Frozen.of(sample_layout())) fails Refusal.sheet_exists
+  expect state.publish("s", Frozen.of(other)) fails Violation(:sheet_differs)
+
+  state.record("s", 2, :restart(0))
+  expect state.record("s", 1, each(Report.reached(6), :close)) fails Refusal.next_report_is(3)
+  expect state.record("s", 2, :restart(0)) fails Refusal.next_report_is(3)
+  expect state.record("s", 2, :restart(1)) fails Violation(:report_differs)
+}
+
 test "the store refuses a change that would let a part be finished again" {
   before = finished_sheet()
   var after = copy before, tx = saved_state.fake_tx("", Moment.epoch())
