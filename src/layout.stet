@@ -36,7 +36,7 @@ pub spec fn Layout.is_same_as(self, other: Layout) -> Bool {
     and every i, part in @parts { part.is_same_as(other.parts[i]) }
 }
 
-spec fn Part.is_same_as(self, other: Part) -> Bool {
+pub spec fn Part.is_same_as(self, other: Part) -> Bool {
   @owner == other.owner and @name == other.name and @outline == other.outline and every step: Step {
     @holes.has(step) == other.holes.has(step) and @freed_by.has(step) == other.freed_by.has(step)
   }

@@ -204,3 +204,35 @@ pub fn one_look_is_enough(
     },
   )
 }
+
+// Proves that it does no harm to take a sheet for a repeat of the stored one. Had it been stored
+// instead, any report would have led to the same progress and the same notices. Nothing calls this.
+pub fn repeat_gives_same_notices(
+  stored: Layout,
+  repeat: Layout,
+  start: Progress,
+  report: Report,
+) -> Bool {
+  proved require stored.is_same_as(repeat)
+  proved require start.statuses.size == stored.parts.size and report.fits(start.laser)
+  claim succeeds and result
+
+  number = start.report_count + 1
+  (first, first_notices) = start.after(stored.parts, number, report)
+  (second, second_notices) = start.after(repeat.parts, number, report)
+  prove first.laser == second.laser
+  prove every i, part in stored.parts {
+    due_status(start.statuses[i], part, first.laser, report)
+      == due_status(start.statuses[i], repeat.parts[i], first.laser, report)
+  } by {
+    same_due_status(start.statuses[i], part, repeat.parts[i], first.laser, report)
+  }
+
+  prove first.statuses == second.statuses
+  first == second and first_notices == second_notices
+}
+
+proof fn same_due_status(status: Status, a: Part, b: Part, laser: Laser, report: Report) {
+  require a.is_same_as(b)
+  claim due_status(status, a, laser, report) == due_status(status, b, laser, report)
+}
