@@ -4,6 +4,7 @@ connections, and a kill. It runs in an empty folder, with PROGRAM and PORT set."
 import os
 import resource
 import socket
+import statistics
 import subprocess
 import time
 
@@ -109,6 +110,9 @@ def deepest_nesting():
     labels = [(i + 1, "bob", long_name(i)) for i in range(len(nests)) if i % 33 % 2 == 0]
     shop = Client("shop")
     shop.ask(sheet("nests", nests, labels), f"OK steps {len(nests)} parts {len(labels)}")
+    shop.ask(sheet("nests", nests, labels[::-1]), "ERR sheet-exists")
+    corrected = labels[:-1] + [(len(nests), "bob", "renamed")]
+    Client("shop").ask(sheet("nests", nests, corrected), "ERR sheet-differs")
     shop.ask("RESTART nests 1 1", "OK")
     shop.ask("CLOSE nests 2", "OK")
     Client("bob").ask("SUBSCRIBE 0", f"OK latest {2 * len(labels)}")
@@ -127,11 +131,40 @@ def many_subscribers():
         client.ask("PING", "OK")
 
 
+def many_reports():
+    shop = Client("shop")
+
+    def time_report(name, number):
+        began = time.monotonic()
+        shop.ask(f"REACHED {name} {number} 1", "OK")
+        return time.monotonic() - began
+
+    for name in ["long", "short"]:
+        shop.ask(sheet(name, triangles(1), [(1, "shop", "offcut")]), "OK steps 1 parts 1")
+    for number in range(1, 20_001):
+        time_report("long", number)
+
+    # The two sheets take turns, so that a busy machine slows both alike.
+    times = [(time_report("long", 20_000 + n), time_report("short", n)) for n in range(1, 501)]
+    long, short = map(statistics.median, zip(*times))
+    assert long < 2 * short, f"a report takes {long} s after 20,000 others, and {short} s at first"
+
+
 def after_a_kill():
     Client("shop").ask("REACHED crowd 1 201", "ERR next-report-is 2")
     ann = Client("ann")
     ann.ask(f"SUBSCRIBE {MAX_STEPS - 1}", f"OK latest {MAX_STEPS}")
     ann.expect(f"NOTICE {MAX_STEPS} finished {long_name(MAX_STEPS)}")
+
+
+def reports_after_a_kill():
+    shop = Client("shop")
+    for number in [1, 10_000, 20_500]:
+        shop.ask(f"REACHED long {number} 1", "ERR next-report-is 20501")
+        rival = Client("shop")
+        rival.ask(f"RESTART long {number} 1" + "\nCLOSE long 20501" * 1000, "ERR report-differs")
+        assert rival.lines.read() == ""
+    shop.ask("CLOSE long 20501", "OK")
 
 
 def leaked_connections():
@@ -160,5 +193,8 @@ def run_and_kill(checks):
         broker.wait()
 
 
-run_and_kill([most_points, over_the_other_limits, most_notices, deepest_nesting, many_subscribers])
-run_and_kill([after_a_kill, leaked_connections])
+run_and_kill([
+    most_points, over_the_other_limits, most_notices, deepest_nesting, many_subscribers,
+    many_reports,
+])
+run_and_kill([after_a_kill, reports_after_a_kill, leaked_connections])
