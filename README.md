@@ -13,6 +13,10 @@ The shop publishes each sheet's contours, cutting order and part owners, and the
 
 Make each real token from 16 random bytes or more. To add or withdraw one, restart the broker, which keeps its sheets and notices in the data folder. It doesn't speak TLS, so put a TLS proxy in front of it for customers outside your network. Have the proxy limit each address's connections, since the broker sees only the proxy's address.
 
+**When memory is nearly full,** the log says so. Open sheets stay in memory, nothing limits their number, and the largest take about 10 MB each. Closing one briefly takes about 65 MB for each million reports that it has. Near the limit, sheets and reports may get `ERR down`, and closing a large sheet may drop the connection with nothing saved. Restart the broker with a higher limit, as in `STET_MEMORY=2G`. By default it has all of the machine's or the container's memory, so that may have to grow. Or have the shop close the sheets that it's done with, smallest first, but no others, since closing spoils any unfinished part. The shop then sends again whatever didn't get `OK`.
+
+**After you restore older data,** every customer must start again from `SUBSCRIBE 0`. The lost notices' numbers are used again, so a customer who carries on from their last number can miss new ones. The shop has to send again what was lost, and `STATUS` shows how far each sheet has got.
+
 ## An example
 
 Ann's frame has a window, and Bob's washer is cut from inside that. The laser skips the washer's bore, goes back for it, and then runs to the end. Lines marked `<` are the broker's. On the shop's connection:
@@ -70,7 +74,20 @@ Each report on a sheet has a number `n`, which counts from 1. The laser starts a
 | `RESTART sheet n step` | It has gone back to this step. What was cut stays cut. |
 | `CLOSE sheet n` | The sheet has left the machine. |
 
-`STATUS sheet` gives the laser's step, the next report's number and a count of the parts. `OK` means that a change is on disk. If no reply comes, it's safe to send the same sheet or report again, since a repeat is refused.
+`STATUS sheet` gives the laser's step, the next report's number and a count of the parts. `OK` means that a change is on disk.
+
+### Sending again
+
+If no reply comes, it's always safe to send the same sheet or report again. A repeat counts nothing twice, and is never called different. The shop may take just two refusals to mean "already saved":
+
+- `ERR sheet-exists`. The same sheet is open under that name: it has as many steps and the same parts, each with the same owner, name, outline step, hole steps and cuts that set it loose. Coordinates and the order of `PART` lines don't otherwise matter.
+- `ERR next-report-is n`, if the report's own number is at least 1 and less than `n`. A report with that number, verb and steps was accepted. With any other number, the report wasn't saved.
+
+There's one limit. Reports that were accepted by a version of the broker without `report-differs` weren't kept, and can't be compared. Any report under one of their numbers gets `ERR next-report-is n`.
+
+`ERR sheet-differs` and `ERR report-differs` mean that something else is saved under that name or number, and that it stands. They close the connection, so lines already sent behind them aren't run. Publish a corrected sheet under a new name.
+
+`ERR sheet-closed` doesn't mean "already saved". A closed sheet keeps only its name, so nothing is compared.
 
 ### A customer
 
@@ -130,10 +147,12 @@ Reading the sheet's lines is only tested. So is that a sheet is refused for touc
 
 **In the store.**
 - A sheet whose parts have been worked out is stored exactly when its name is new. A report is applied exactly when its sheet is open, it has the next number, and it fits the laser's position. A refusal changes nothing.
+- Once its parts have been worked out, a sheet gets `sheet-exists` exactly when the same one is open under its name, `sheet-differs` when another is, and `sheet-closed` when the name is a closed sheet's. Two sheets that count as the same give the same notices for any report.
+- Each report that's accepted is kept until its sheet is closed. On an open sheet, a report gets `report-differs` exactly when a different one is kept under its number, and otherwise `next-report-is` exactly when its number isn't the next.
 - A report adds each of its notices to the end of its owner's inbox, once and in order, and adds nothing else to any inbox. Its new progress is kept, or after `CLOSE`, just the sheet's name. Neither a sheet nor a report changes another sheet.
 - No change that the broker makes alters or removes a notice, leaves a gap in an inbox, undoes a finished or spoiled part, or reopens a closed sheet.
 
-That a line becomes the right change, and that `OK` comes only once that's on disk, are only tested.
+That a line becomes the right change and gets the right words in reply, that `OK` or the refusal of a repeat comes only once the change is on disk, and that an error closes the connection, are only tested.
 
 **Privacy** (src/privacy.stet).
 - What's added to a customer's inbox depends only on their own parts and on what the laser does on those parts' sheets. Other parts' names, owners and statuses, other sheets and other inboxes make no difference.
@@ -152,10 +171,11 @@ The store refuses any change that would alter or remove a notice, undo a finishe
 
 - The geometry, against a slow model on random sheets, and everything from a sheet's lines to the inboxes, against a model of the cutting bed.
 - That all that a customer's connections are sent is the same whether her parts are cut alone or among random others: beside hers, inside them and around them, with other shapes, owners, names and notices.
+- The reply to random reports under every number, against the shop's own record of what got `OK`.
 - Parsing, sign-in, each customer's share of the connections, and a subscriber who stops reading.
 - Clients that act at once, crashes, power failures and a full disk, in simulation.
-- The largest sheets, 200 subscribers, a customer who leaks connections and a kill, on the built program. The hardest such sheet takes about 2 seconds and 65 MB.
+- The largest sheets, the speed of a report after 20,000 others, 200 subscribers, a customer who leaks connections and a kill, on the built program. The hardest such sheet takes about 2 seconds and 65 MB.
 
 ## The code
 
-A sheet goes from `drawing` (its lines) through `nesting` (what's inside what) to `layout` (its parts). A report goes through `laser` (what's cut) and `progress` (what that means for each part) to `inboxes`. `state` joins those in the store. `session` and `sign_in` hand each connection to `shop` or `subscriber`, which gets its replies from `feed`. The longer proofs' steps are in src/proofs/. NOTES.md has the rules, and the questions that the spec leaves open.
+A sheet goes from `drawing` (its lines) through `nesting` (what's inside what) to `layout` (its parts). A report goes through `laser` (what's cut) and `progress` (what that means for each part) to `inboxes`. `state` joins those in the store, with `history` (each open sheet's reports). `session` and `sign_in` hand each connection to `shop` or `subscriber`, which gets its replies from `feed`. The longer proofs' steps are in src/proofs/. NOTES.md has the rules, and any open question.
