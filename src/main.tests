@@ -258,7 +258,25 @@ test "a corrected sheet isn't taken for a repeat, and the report behind it isn't
     for name in ["ann", "bob", "cat"] { expect subscribe(name) == "OK latest 0" }
 
     expect_cut_off(original.replace("plate", "Plate"), "ERR sheet-differs")
-    expect send("shop", sheet_of("a", squares, ["1 ann plate"])) == "ERR no-owner 2"
+    expect_cut_off(sheet_of("a", squares, ["1 ann plate"]), "ERR no-owner 2")
+  })
+}
+
+test "a faulty sheet closes the connection only under an open sheet's name" {
+  with_sheet(() => {
+    rings = List.filled_by(35, i => square(-i, -i, 2 * i + 1))
+    faults: List<(List<Text>, List<Text>, Text)> = [
+      ([], [], "ERR empty-sheet"),
+      ([square(0, 0, 9), square(5, 5, 9)], [], "ERR contours-touch 1 2"),
+      ([square(0, 0, 9)], [], "ERR no-owner 1"),
+      ([rings[0], rings[1]], ["1 ann pin"], "ERR not-an-outline 1"),
+      (rings, ["1 ann pin"], "ERR too-deep 1"),
+    ]
+    for (contours, parts, error) in faults {
+      expect_cut_off("{sheet_of("s", contours, parts)}\nREACHED s 1 7", error)
+      expect send("shop", "{sheet_of("new", contours, parts)}\nSTATUS s")
+        == "{error}\nOK step 1 next-report 1 waiting 3 delayed 0 finished 0 spoiled 0"
+    }
   })
 }
 
@@ -722,6 +740,25 @@ test "a repeat isn't refused until the first one is on disk" {
     start([])
     connect("shop")
     expect send("shop", request) == refusal
+  })
+}
+
+test "a faulty correction closes the connection even while the first sheet is being saved" {
+  with_broker(() => {
+    for name in ["shop", "shop-2"] { connect(name) }
+    set_disk_fault(:slow(2s))
+    expect write_bytes("shop-2", "{upload("s")}\n", 200ms).bytes() == ""
+    expect_cut_off("SHEET s\nEND\nREACHED s 1 7", "ERR empty-sheet")
+  })
+}
+
+test "a faulty sheet gets its usual error while the disk is full" {
+  with_sheet(() => {
+    set_disk_fault(:full)
+    expect send("shop", "REACHED s 1 3") == "ERR down"
+    connect("shop")
+    expect send("shop", "SHEET new\nEND") == "ERR empty-sheet"
+    expect_cut_off("SHEET s\nEND", "ERR empty-sheet")
   })
 }
 

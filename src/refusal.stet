@@ -1,4 +1,4 @@
-// The two ways in which a request is turned down. Each one's text follows `ERR` in the reply.
+// The ways in which a request is turned down. Each one's text follows `ERR` in the reply.
 import ./terms { Step, step_number }
 
 // The request was understood, and changed nothing. The connection stays open.
@@ -32,6 +32,10 @@ pub fn Refusal.reply(self) -> Text {
     :latest_notice_is(number) => "ERR latest-notice-is {number}"
   }
 }
+
+// A sheet was refused for this fault, under an open sheet's name. A report behind it would run on
+// the sheet that it was meant to correct, so the connection is closed.
+pub data FaultyCorrection { fault: Refusal }
 
 // The client broke the protocol, or contradicted what's saved. Its later lines could be
 // misread, so the connection is closed.

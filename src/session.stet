@@ -3,7 +3,7 @@ import error
 import net
 import server/listener
 import server/slots
-import ./refusal { Violation }
+import ./refusal { FaultyCorrection, Violation }
 import ./shop
 import ./sign_in
 import ./subscriber
@@ -25,6 +25,7 @@ pub fn handle_connection(edit connection: listener.Connection, tokens: sign_in.T
     match e {
       listener.EndReason(reason) => fail reason
       Violation(violation) => connection.send("{violation.reply}\n")
+      FaultyCorrection(correction) => connection.send("{correction.fault.reply()}\n")
       error.Error(failure) => {
         Log.line("can't serve a request: {failure}")
         connection.send("ERR down\n")

@@ -5,7 +5,7 @@ import server/rules
 import server/store
 import ./drawing { Drawing }
 import ./laser { Report }
-import ./layout
+import ./layout { Layout }
 import ./progress { Status }
 import ./refusal { Refusal, Violation }
 import ./sign_in
@@ -49,10 +49,19 @@ fn read_drawing(edit connection: listener.Connection) -> Drawing {
 }
 
 fn publish(sheet: Name, drawing: Drawing) -> Text {
-  // A large sheet takes a while, and the other connections shouldn't wait for it.
-  plan = cores.compute(() => Frozen.of(layout.of(drawing))) else fail listener.EndReason.aborted
+  plan = lay_out(drawing) catch Refusal(fault) {
+    // Unlike a read, a change also sees a sheet that's still on its way to the disk.
+    database.change(rules.no_caller(), (state, _) => state.refuse_if_open(sheet, fault))
+    fail fault
+  }
+
   database.change(rules.no_caller(), (state, _) => state.publish(sheet, plan))
   "OK steps {plan.step_count} parts {plan.parts.size}"
+}
+
+// A large sheet takes a while, and the other connections shouldn't wait for it.
+fn lay_out(drawing: Drawing) -> Frozen<Layout> {
+  cores.compute(() => Frozen.of(layout.of(drawing))) else fail listener.EndReason.aborted
 }
 
 fn record(sheet_word: Str, number_word: Str, report: Report) -> Text {

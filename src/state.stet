@@ -6,7 +6,7 @@ import ./inboxes { Inboxes }
 import ./laser { Report }
 import ./layout { Layout }
 import ./progress { Progress }
-import ./refusal { Refusal, Violation }
+import ./refusal { FaultyCorrection, Refusal, Violation }
 import ./terms { Name }
 
 // Only the name of a closed sheet is kept. It stops the same sheet from being published, and its
@@ -108,6 +108,16 @@ spec fn State.has_same_other_sheets(self, before: State, sheet: Name) -> Bool {
 
 pub spec fn State.is_new(self, sheet: Name) -> Bool {
   @layouts.row(sheet) is none and @closed.row(sheet) is none
+}
+
+// Call this before refusing a sheet for any fault of its own.
+pub fn State.refuse_if_open(self, sheet: Name, fault: Refusal) {
+  claim fails == (@layouts.row(sheet) is not none)
+  claim if fails {
+    fails FaultyCorrection(correction) and correction.fault == fault
+  }
+
+  if @layouts.has(sheet) { fail FaultyCorrection { fault } }
 }
 
 pub fn State.publish(edit self, sheet: Name, plan: Frozen<Layout>) {
