@@ -34,7 +34,7 @@ None.
 - No connections are reserved for the shop. Many customers together can fill the broker, which has about 700 under a limit of 1,024 open files. So can strangers who flood it from a private address, such as a proxy's, for as long as they keep that up.
 - There's no limit on open sheets or orders but memory and disk.
 - An order can't be changed or canceled, so `SHORTAGES` lists a mistaken one until it's cut.
-- An `ORDER` with several faults gets `bad-command` first, then `too-large`, and then the first other fault from the left. Any of those comes before `order-exists` and `order-differs`.
+- A malformed `ORDER` gets its own error, and not `order-differs`, even under a used name.
 - A customer who heard that a copy was delayed hears no more of it if other copies fill the item first.
 - Neither reports nor `SHORTAGES` slow down as complete orders gather, even if their sheets are left open.
 - If the data folder goes back in time, the lost notices' numbers are used again. A customer who had them is told `ERR latest-notice-is` only until their inbox has grown back.

@@ -15,14 +15,15 @@ import ./shop
 import ./sign_in
 import ./state { database, State }
 
-// Only the shop can publish a sheet, report on one or ask about one.
+// Only the shop can place an order, publish a sheet, report on one or ask about one.
+claim never uses State.place_order except [shop.serve]
 claim never uses State.publish except [shop.serve]
 claim never uses State.record except [shop.serve]
 claim never uses State.progress_of except [shop.serve]
 
 data Options is cli.Cli {
   listen: net.Address,  // where the shop and its customers connect
-  data: cli.File?,      // the folder for sheets and notices (data by default)
+  data: cli.File?,      // the folder for orders, sheets and notices (data by default)
 }
 
 fn run_listener(address: net.Address, tokens: sign_in.Tokens) {

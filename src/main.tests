@@ -199,7 +199,13 @@ test "a customer who was away catches up, across sheets and a power failure" {
 test "a customer can't use the shop's commands, or ask for another's notices" {
   with_sheet(() => {
     for command in [
-      "REACHED s 1 7", "CLOSE s 1", "STATUS s", "STATUS x", "SHEET x", "SUBSCRIBE bob 0",
+      "REACHED s 1 7",
+      "CLOSE s 1",
+      "STATUS s",
+      "STATUS x",
+      "SHEET x",
+      "SUBSCRIBE bob 0",
+      "ORDER ann po-7 lid 1",
     ] {
       connect("ann")
       expect send("ann", command) == "ERR bad-command"
@@ -406,6 +412,44 @@ test "under a used number, just the line that got OK is refused as a repeat" (
         book.expect_refusal(attempt, next + 1)
       }
     }
+  })
+}
+
+// ## Orders
+
+test "an order's name is used for good, and only the same items are a repeat" {
+  with_broker(() => {
+    connect("shop")
+    expect send("shop", "ORDER ann po-7 lid 1 bracket 3") == "OK"
+    power_loss()
+    start([])
+    connect("shop")
+    for items in ["lid 1", "lid 1 bracket 3 pin 1", "lid 3 bracket 1", "lid 1 Bracket 3"] {
+      expect_cut_off("ORDER ann po-7 {items}\nORDER ann behind lid 1", "ERR order-differs")
+    }
+
+    expect send("shop", "ORDER ann po-7 bracket 3 lid 1") == "ERR order-exists"
+    for names in ["bob po-7", "an po-7", "ann po-", "ann po-70", "ann behind"] {
+      expect send("shop", "ORDER {names} lid 2") == "OK"
+    }
+
+    expect subscribe("ann") == "OK latest 0"
+  })
+}
+
+test "a malformed order closes the connection, and doesn't use its name" {
+  with_broker(() => {
+    connect("shop")
+    for line in ["ORDER", "ORDER ann", "ORDER ann po-8", "ORDER ann po-8 lid 1 pin"] {
+      expect_cut_off(line, "ERR bad-command")
+    }
+
+    for line in ["ORDER a/b po-8 lid 1", "ORDER ann a/b lid 1"] {
+      expect_cut_off(line, "ERR bad-name")
+    }
+
+    expect_cut_off("ORDER ann po-8 lid 1 pin 0", "ERR bad-number")
+    expect send("shop", "ORDER ann po-8 lid 2") == "OK"
   })
 }
 
@@ -729,6 +773,7 @@ test "a repeat isn't refused until the first one is on disk" {
       (upload("t"), "ERR sheet-exists"),
       ("REACHED s 1 3", "ERR next-report-is 2"),
       ("CLOSE s 1", "ERR sheet-closed"),
+      ("ORDER ann po-7 lid 1", "ERR order-exists"),
     )
     connect("shop-2")
     set_disk_fault(:slow(2s))
@@ -784,6 +829,7 @@ test "whatever fails, of two rival requests only the one that's kept is called s
     (first, second, repeat, differs) = each(
       (upload("t"), upload("t").replace("washer", "shim"), "ERR sheet-exists", "ERR sheet-differs"),
       ("REACHED s 1 3", "SKIP s 1 1 2", "ERR next-report-is 2", "ERR report-differs"),
+      ("ORDER ann po-7 lid 1", "ORDER ann po-7 pin 1", "ERR order-exists", "ERR order-differs"),
     )
     requests = [("shop-1", first), ("shop-2", first), ("shop-3", second)]
     for (name, _) in requests { connect(name) }

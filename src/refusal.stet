@@ -3,6 +3,7 @@ import ./terms { Step, step_number }
 
 // The request was understood, and changed nothing. The connection stays open.
 pub type Refusal =
+  | order_exists
   | sheet_exists
   | no_such_sheet
   | sheet_closed
@@ -18,6 +19,7 @@ pub type Refusal =
 
 pub fn Refusal.reply(self) -> Text {
   match self {
+    :order_exists => "ERR order-exists"
     :sheet_exists => "ERR sheet-exists"
     :no_such_sheet => "ERR no-such-sheet"
     :sheet_closed => "ERR sheet-closed"
@@ -51,6 +53,7 @@ pub table Violation    | reply: Str {
   out_of_order         | "ERR out-of-order"
   duplicate_part       | "ERR duplicate-part"
   too_large            | "ERR too-large"
+  order_differs        | "ERR order-differs"
   sheet_differs        | "ERR sheet-differs"
   report_differs       | "ERR report-differs"
 }

@@ -10,7 +10,7 @@ import ./progress { Status }
 import ./refusal { Refusal, Violation }
 import ./sign_in
 import ./state { database }
-import ./terms { Name, step_number }
+import ./terms { Name, Quantity, step_number }
 import ./words
 
 const max_line_size = 1 << 20  // A contour is one line.
@@ -27,6 +27,7 @@ pub fn serve(edit connection: listener.Connection, _signed_in: sign_in.Shop) {
 
 fn respond(edit connection: listener.Connection, line: [Str]) -> Text {
   match line {
+    ["ORDER", customer, order, ..] => place_order(customer, order, words.quantities(line[3..]))
     ["SHEET", sheet] => publish(words.name(sheet), read_drawing(edit connection))
     ["REACHED", sheet, number, step] => record(sheet, number, :reached(words.step(step)))
     ["SKIP", sheet, number, first, last] =>
@@ -36,6 +37,12 @@ fn respond(edit connection: listener.Connection, line: [Str]) -> Text {
     ["STATUS", sheet] => summarize(words.name(sheet))
     else => fail Violation.bad_command
   }
+}
+
+fn place_order(customer_word: Str, order_word: Str, quantities: Map<Name, Quantity>) -> Text {
+  (customer, order) = (words.name(customer_word), words.name(order_word))
+  database.change(rules.no_caller(), (state, _) => state.place_order(customer, order, quantities))
+  "OK"
 }
 
 fn read_drawing(edit connection: listener.Connection) -> Drawing {

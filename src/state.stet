@@ -5,9 +5,10 @@ import ./history { History }
 import ./inboxes { Inboxes }
 import ./laser { Report }
 import ./layout { Layout }
+import ./orders { Orders }
 import ./progress { Progress }
 import ./refusal { FaultyCorrection, Refusal, Violation }
-import ./terms { Name }
+import ./terms { Name, Quantity }
 
 // Only the name of a closed sheet is kept. It stops the same sheet from being published, and its
 // parts counted, again.
@@ -21,6 +22,7 @@ pub type State {
   history: History = History(),
   closed: store.Table<Name, Closed, store.OnDisk> = store.Table(),
   pub readonly inboxes: Inboxes = Inboxes(),
+  pub readonly orders: Orders = Orders(),
 }
 
 pub State is store.Tables
@@ -108,6 +110,13 @@ spec fn State.has_same_other_sheets(self, before: State, sheet: Name) -> Bool {
 
 pub spec fn State.is_new(self, sheet: Name) -> Bool {
   @layouts.row(sheet) is none and @closed.row(sheet) is none
+}
+
+pub fn State.place_order(edit self, customer: Name, order: Name, quantities: Map<Name, Quantity>) {
+  // Nobody is told of it, and no sheet changes.
+  claim identical(self, State { ..old self, orders: @orders })
+
+  @orders.place(customer, order, quantities)
 }
 
 // Call this before refusing a sheet for any fault of its own.

@@ -1,7 +1,9 @@
 // Parses the words that the protocol's lines are made of.
 import ./geometry { Contour, Coordinate, Point }
 import ./refusal { Violation }
-import ./terms { Name, Step }
+import ./terms { Name, Quantity, Step }
+
+const max_items = 1000  // in one order
 
 pub fn split(line: [u8]) -> List<Str> {
   text = line.utf8() else fail Violation.bad_command
@@ -24,6 +26,21 @@ pub fn number(word: Str) -> Size {
 
 pub fn step(word: Str) -> Step {
   terms.step_with_number(number(word)) else fail Violation.bad_number
+}
+
+// Reads an order's pairs of a part and a quantity.
+pub fn quantities(item_words: [Str]) -> Map<Name, Quantity> {
+  if item_words.is_empty() or item_words.size % 2 != 0 { fail Violation.bad_command }
+  if item_words.size > 2 * max_items { fail Violation.too_large }
+
+  var by_part = Map<Name, Quantity>()
+  for pair in item_words.chunks(2) {
+    part = name(pair[0])
+    if by_part.has(part) { fail Violation.duplicate_part }
+    by_part[part] = Quantity.of(number(pair[1])) else fail Violation.bad_number
+  }
+
+  by_part
 }
 
 pub fn contour(point_words: [Str]) -> Contour {
