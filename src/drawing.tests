@@ -25,4 +25,14 @@ test "a contour has one label, and an owner can use a name only once" {
   expect drawing_of("{frame_and_washer}\nPART 3 cy frame").labels.size == 4
 }
 
+test "copies may share a name with any part, but not a contour" {
+  copies = "{frame_and_washer}\nPART 1 ann frame po-7\nPART 3 ann frame po-7"
+  expect drawing_of(copies).labels.size == 5
+  expect drawing_of("{copies}\nPART 4 ann pin po-7").labels.size == 6
+  expect drawing_of("{copies}\nPART 4 ann frame") fails :duplicate_part
+  expect drawing_of("{copies}\nPART {each(1, 2)} ann frame po-7") fails :duplicate_part
+  expect drawing_of("{copies}\nPART 4 ann frame a/b") fails :bad_name
+  expect drawing_of("{copies}\nPART 4 ann frame po-7 2") fails :bad_command
+}
+
 test "a label comes after its contour" { expect drawing_of("PART 1 ann tag") fails :out_of_order }

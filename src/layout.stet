@@ -6,17 +6,21 @@ import ./drawing { Drawing, Label }
 import ./geometry { Contour }
 import ./nesting { is_directly_inside, is_inside, is_nesting, Placement }
 import ./refusal { Refusal }
-import ./terms { Name, Step }
+import ./terms { Item, Name, Step }
 
 const max_depth = 32  // Each part lists the contours around it, so this limits a layout's size.
 
 pub data Part {
   owner: Name,
   name: Name,
+  order: Name? = none,
   outline: Step,
   holes: List<Step>,
   freed_by: List<Step>,  // Cutting any of these lets the part come loose from the sheet.
 }
+
+// The item that it's a copy of, if any.
+pub fn Part.item(self) -> Item? { (@owner, try @order, @name) }
 
 // Nothing that frees the part comes before any of its own steps.
 pub spec fn Part.is_freed_last(self) -> Bool {
@@ -37,7 +41,7 @@ pub spec fn Layout.is_same_as(self, other: Layout) -> Bool {
 }
 
 pub spec fn Part.is_same_as(self, other: Part) -> Bool {
-  @owner == other.owner and @name == other.name and @outline == other.outline and every step: Step {
+  @label() == other.label() and @outline == other.outline and every step: Step {
     @holes.has(step) == other.holes.has(step) and @freed_by.has(step) == other.freed_by.has(step)
   }
 }
@@ -59,6 +63,7 @@ fn Part.matches(self, other: Part) -> Bool {
 
   @owner == other.owner
     and @name == other.name
+    and @order == other.order
     and @outline == other.outline
     and Set.of(@holes) == Set.of(other.holes)
     and Set.of(@freed_by) == Set.of(other.freed_by)
@@ -76,7 +81,8 @@ pub fn of(drawing: Drawing) -> Layout {
       })
       and every i, part in result.parts {
         every earlier in result.parts[..i] {
-          earlier.outline < part.outline and earlier.label() != part.label()
+          earlier.outline < part.outline
+            and (part.order is not none or earlier.label() != part.label())
         }
       }
   }
@@ -102,7 +108,7 @@ pub fn of(drawing: Drawing) -> Layout {
   Layout { step_count: placements.size, parts }
 }
 
-spec fn Part.label(self) -> Label { Label { owner: @owner, name: @name } }
+spec fn Part.label(self) -> Label { Label { owner: @owner, name: @name, order: @order } }
 
 // Its holes are exactly the contours directly inside its outline. It's freed by that outline and by
 // each contour around it, except for those that the program cuts before the part's last step.
@@ -117,12 +123,12 @@ spec fn Part.fits(self, contours: [Contour]) -> Bool {
 }
 
 fn find_parts(placements: [Placement], labels: Map<Step, Label>) -> List<Part> {
-  // Each part is an outline, under the owner and the name that the shop gave it.
+  // Each part is an outline, under the owner, the name and the order that the shop gave it.
   claim if succeeds {
     every part in result {
       part.outline < placements.size
         and not placements[part.outline].is_hole
-        and labels.get(part.outline) == Label { owner: part.owner, name: part.name }
+        and labels.get(part.outline) == part.label()
     }
   }
 
@@ -162,6 +168,7 @@ fn find_parts(placements: [Placement], labels: Map<Step, Label>) -> List<Part> {
     parts.push(Part {
       owner: label.owner,
       name: label.name,
+      order: label.order,
       outline: step,
       holes: inside[step],
       freed_by: freeing_steps(placements, step, inside[step]),

@@ -453,6 +453,54 @@ test "a malformed order closes the connection, and doesn't use its name" {
   })
 }
 
+// The k-th part has its hole at step 2k-1 and its outline at step 2k. Each is given by the words
+// that follow the step in its PART line.
+fn row_of(name: Str, labels: [Str]) -> Text {
+  var contours = List<Text>(), parts = List<Text>()
+  for index, label in labels {
+    x = 20 * (index + 1)
+    contours += [square(x + 4, 4, 2), square(x, 0, 10)]
+    parts.push("{contours.size} {label}")
+  }
+
+  sheet_of(name, contours, parts.reversed())
+}
+
+// Starts the broker, with the shop connected and these orders placed.
+fn with_orders(orders: [Str], scenario: fn()) {
+  with_broker(() => {
+    connect("shop")
+    for order in orders { expect send("shop", "ORDER {order}") == "OK" }
+    scenario()
+  })
+}
+
+test "a copy has to be of an item that its own customer ordered" {
+  with_orders(["ann po-7 lid 1", "bob po-8 pin 1"], () => {
+    for label in ["bob lid po-7", "ann pin po-7", "ann pin po-8", "ann lid po-8"] {
+      expect send("shop", row_of("m", ["ann lid po-7", label, label])) == "ERR not-ordered 4"
+    }
+
+    ownerless = row_of("m", ["ann pin po-7", "ann tag"]).replace("PART 4 ann tag\n", "")
+    expect send("shop", ownerless) == "ERR no-owner 4"
+    expect send("shop", row_of("m", ["ann lid po-7", "ann lid po-7"])) == "OK steps 4 parts 2"
+  })
+}
+
+test "in a repeat, each part has the same order or none" {
+  with_orders(["ann po-7 lid 1", "ann po-8 lid 1"], () => {
+    expect send("shop", row_of("m", ["ann lid po-7"])) == "OK steps 2 parts 1"
+    expect send("shop", row_of("m", ["ann lid po-7"])) == "ERR sheet-exists"
+    expect_cut_off(row_of("m", ["ann lid po-8"]), "ERR sheet-differs")
+    expect_cut_off(row_of("m", ["ann lid"]), "ERR sheet-differs")
+    expect_cut_off("{row_of("m", ["ann lid po-9"])}\nCLOSE m 1", "ERR not-ordered 2")
+
+    expect send("shop", "CLOSE m 1") == "OK"
+    expect send("shop", row_of("m", ["ann lid po-9"])) == "ERR not-ordered 2"
+    expect send("shop", row_of("m", ["ann lid po-7"])) == "ERR sheet-closed"
+  })
+}
+
 // ## Tokens
 
 // The simulated network is private, and wrong tokens are only counted at a public address.

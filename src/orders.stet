@@ -1,7 +1,8 @@
 // What each customer has ordered.
 import server/store
+import ./layout { Part }
 import ./refusal { Refusal, Violation }
-import ./terms { Item, Name, Quantity }
+import ./terms { Item, Name, Quantity, Step }
 
 pub type Orders { items: store.Table<Item, Quantity, store.OnDisk> = store.Table() }
 
@@ -20,4 +21,16 @@ pub fn Orders.place(edit self, customer: Name, order: Name, quantities: Map<Name
   }
 
   for part, quantity in quantities { @items.insert((customer, order, part), quantity) }
+}
+
+// Returns the lowest outline that's a copy of an item that nobody ordered.
+pub fn Orders.first_unordered(self, parts: [Part]) -> Step? {
+  var lowest: Step? = none
+  for part in parts {
+    if part.item() is some(item) and not @items.has(item) {
+      lowest = min(lowest else part.outline, part.outline)
+    }
+  }
+
+  lowest
 }

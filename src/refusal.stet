@@ -12,6 +12,7 @@ pub type Refusal =
   | no_owner(Step)        // It's an outline, but no PART line names it.
   | not_an_outline(Step)  // A PART line names it, but it's a hole.
   | too_deep(Step)        // There are too many contours around it.
+  | not_ordered(Step)     // It's a copy of an item that isn't in any order.
   | no_such_step
   | laser_is_at(Step)       // The report doesn't follow from this position.
   | next_report_is(Int)     // The report is a repeat, or one before it is missing.
@@ -28,6 +29,7 @@ pub fn Refusal.reply(self) -> Text {
     :no_owner(step) => "ERR no-owner {step_number(step)}"
     :not_an_outline(step) => "ERR not-an-outline {step_number(step)}"
     :too_deep(step) => "ERR too-deep {step_number(step)}"
+    :not_ordered(step) => "ERR not-ordered {step_number(step)}"
     :no_such_step => "ERR no-such-step"
     :laser_is_at(step) => "ERR laser-is-at {step_number(step)}"
     :next_report_is(number) => "ERR next-report-is {number}"

@@ -155,6 +155,11 @@ pub fn State.publish(edit self, sheet: Name, plan: Frozen<Layout>) {
   claim @has_same_other_sheets(old self, sheet)
   claim if (old self).is_valid() { @is_valid() }
 
+  if @orders.first_unordered(plan.parts) is some(step) {
+    @refuse_if_open(sheet, :not_ordered(step))
+    fail Refusal.not_ordered(step)
+  }
+
   if @layouts.get(sheet) is some(stored) {
     if stored.matches(plan) { fail Refusal.sheet_exists }
     fail Violation.sheet_differs
