@@ -1,6 +1,6 @@
 // Everything that a customer's connection learns from the store. privacy.stet proves that none of
 // it depends on another customer's inbox, so add any new function there too.
-import ./inboxes { Entry, Inboxes }
+import ./inboxes { Inboxes }
 import ./refusal { Refusal }
 import ./terms { Name }
 
@@ -33,12 +33,9 @@ pub fn next_lines(inboxes: Inboxes, customer: Name, after: Size) -> List<Text> {
   claim result.size == min(unsent.size, batch_size)
   claim result.is_empty() == (unsent.size == 0)
   claim every i, line in result {
-    unsent[i] is some(entry) and line == "NOTICE {after + 1 + i} {entry.status.name} {entry.part}\n"
+    unsent[i] is some(message) and line == "NOTICE {after + 1 + i} {message.words()}\n"
   }
 
-  entries = inboxes.read(customer, after, batch_size)
-  List.filled_by(
-    entries.size,
-    i => "NOTICE {after + 1 + i} {entries[i].status.name} {entries[i].part}\n",
-  )
+  messages = inboxes.read(customer, after, batch_size)
+  List.filled_by(messages.size, i => "NOTICE {after + 1 + i} {messages[i].words()}\n")
 }

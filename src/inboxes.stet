@@ -1,12 +1,38 @@
 // Every customer's notices, in the order that they arose. Each customer's are numbered 1, 2, 3 and
 // so on, since gaps in a shared count would show how much was happening to other people's parts.
 import server/store
-import ./progress { Notice, Status }
+import ./progress { Change, Status }
 import ./terms { Name }
 
 // All that a customer is told. The sheet's name is left out, as a shop may name a sheet after the
 // customers on it. So are steps, which would show how much of the program is for other parts.
-pub data Entry { part: Name, status: Status }
+pub type Message = part(name: Name, status: Status)
+
+// The words that follow a notice's number.
+pub fn Message.words(self) -> Text {
+  match self {
+    :part(name, status) => "{status.name} {name}"
+  }
+}
+
+pub data Notice { owner: Name, message: Message }
+
+pub fn Notice.about(change: Change) -> Notice {
+  Notice { owner: change.owner, message: :part(change.part, change.status) }
+}
+
+// A row has to be a record to have a version.
+data Entry { message: Message }
+
+pub Entry is store.Row {
+  version = 2
+  fn upgrade(take old: EntryV1) -> Entry { Entry { message: :part(old.part, old.status) } }
+}
+
+// Before there were orders, every notice was about a part.
+data EntryV1 { part: Name, status: Status }
+
+pub EntryV1 is store.Row
 
 pub type Inboxes {
   counts: store.Table<Name, Size> = store.Table(),
@@ -21,8 +47,8 @@ pub fn Inboxes.new() -> Inboxes { Inboxes {} }
 pub fn Inboxes.count(self, customer: Name) -> Size { @counts.get(customer) else 0 }
 
 // What's stored under each of a customer's numbers, from the first to the latest.
-pub spec fn Inboxes.inbox(self, customer: Name) -> [Entry?] {
-  range_list(0, @count(customer)).map(index => @entries.row((customer, index + 1)))
+pub spec fn Inboxes.inbox(self, customer: Name) -> [Message?] {
+  range_list(0, @count(customer)).map(index => @entries.row((customer, index + 1))?.message)
 }
 
 // Each customer has a notice under every number up to their latest, and under no other.
@@ -40,10 +66,8 @@ pub spec fn Inboxes.has_gained(self, before: Inboxes, notices: [Notice]) -> Bool
   }
 }
 
-pub spec fn share_of(customer: Name, notices: [Notice]) -> [Entry?] {
-  notices
-    .filter(notice => notice.owner == customer)
-    .map(notice => some(Entry { part: notice.part, status: notice.status }))
+pub spec fn share_of(customer: Name, notices: [Notice]) -> [Message?] {
+  notices.filter(notice => notice.owner == customer).map(notice => some(notice.message))
 }
 
 pub fn Inboxes.deliver_all(edit self, notices: [Notice]) {
@@ -62,7 +86,7 @@ fn Inboxes.deliver(edit self, notice: Notice) {
   // The notice goes at the end of its owner's inbox.
   spec number = old @count(notice.owner) + 1
   claim @count(notice.owner) == number
-  claim @entries.row((notice.owner, number)) == Entry { part: notice.part, status: notice.status }
+  claim @entries.row((notice.owner, number))?.message == notice.message
 
   // Nobody else's inbox shows any trace of it, and the owner's other notices stay as they were.
   claim every other: Name {
@@ -76,18 +100,18 @@ fn Inboxes.deliver(edit self, notice: Notice) {
   claim @has_gained(old self, [notice])
 
   next = @count(notice.owner) + 1
-  @entries.insert((notice.owner, next), Entry { part: notice.part, status: notice.status })
+  @entries.insert((notice.owner, next), Entry { message: notice.message })
   @counts.put(notice.owner, next)
 }
 
 // Returns the notices that follow the one numbered `after`, or the first `limit` of them.
-pub fn Inboxes.read(self, customer: Name, after: Size, limit: Size) -> List<Entry> {
+pub fn Inboxes.read(self, customer: Name, after: Size, limit: Size) -> List<Message> {
   require after <= @count(customer)
   claim result.size == min(@count(customer) - after, limit)
-  claim every i, entry in result { @entries.row((customer, after + 1 + i)) == entry }
+  claim every i, message in result { @entries.row((customer, after + 1 + i))?.message == message }
 
   List.filled_by(min(@count(customer) - after, limit), i => {
-    @entries.get((customer, after + 1 + i)) else panic("an inbox has no gaps")
+    @entries.get((customer, after + 1 + i))?.message else panic("an inbox has no gaps")
   })
 }
 

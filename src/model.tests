@@ -60,7 +60,7 @@ fn Bed.unsettled_outlines(self) -> List<Int> {
 fn Bed.tell(edit self, outline: Int, news: Str) {
   if @shapes[outline].told == news { return }
   @shapes[outline].told = news
-  @heard.push((@shapes[outline].owner, "p{outline} {news}"))
+  @heard.push((@shapes[outline].owner, "{news} p{outline}"))
 }
 
 fn Bed.cut(edit self, step: Int) {
@@ -107,7 +107,7 @@ fn Bed.move(edit self, edit rng: random.Rng) -> Report {
 
 fn expect_same_notices(broker: State, bed: Bed) {
   for customer in customers {
-    sent = broker.inboxes.read(customer, 0, 999).map(entry => "{entry.part} {entry.status.name}")
+    sent = broker.inboxes.read(customer, 0, 999).map(message => message.words())
     expected = bed.heard.filter(it => it.0 == customer).map(it => it.1)
     expect sent.sorted() == expected.sorted()
   }

@@ -3,10 +3,10 @@
 part proofs/privacy
 
 import ./feed
-import ./inboxes { Entry, Inboxes, share_of }
+import ./inboxes { Inboxes, Notice, share_of }
 import ./laser { Laser, Report }
 import ./layout { Layout, Part }
-import ./progress { due_status, Notice, notices_of_changes, Status }
+import ./progress { due_status, Change, changes_between, Status }
 import ./state { State }
 import ./terms { Name }
 

@@ -7,8 +7,12 @@ import ./terms { Name, Step }
 
 pub type Status = waiting | delayed | finished | spoiled
 
-// Tells an owner that a part's status has changed.
-pub data Notice { owner: Name, part: Name, status: Status }
+// A part has a new status.
+pub data Change { owner: Name, part: Name, order: Name?, status: Status }
+
+pub fn Change.of(part: Part, status: Status) -> Change {
+  Change { owner: part.owner, part: part.name, order: part.order, status }
+}
 
 pub type Progress {
   pub readonly laser: Laser,
@@ -74,11 +78,11 @@ spec fn Status.suits(self, part: Part, laser: Laser) -> Bool {
   }
 }
 
-// Applies the sheet's next report, and returns a notice for each part whose status it changed.
+// Applies the sheet's next report, and returns each change of status that it makes.
 //
 // Reports are numbered because each is read against the position that the one before left. If a
 // skip were lost, or old progress were repeated after a restart, uncut steps would pass for cut.
-pub fn Progress.apply(edit self, parts: [Part], number: Size, report: Report) -> List<Notice> {
+pub fn Progress.apply(edit self, parts: [Part], number: Size, report: Report) -> List<Change> {
   require parts.size == @statuses.size
 
   // A report that fits is applied in its turn, and never twice or ahead of an earlier one.
@@ -101,18 +105,17 @@ pub fn Progress.apply(edit self, parts: [Part], number: Size, report: Report) ->
 
   claim if (old self).is_up_to_date(parts) { @is_up_to_date(parts) }
 
-  // There's one notice for each change of status, addressed to that part's owner, and no other.
-  claim if succeeds {
-    result == notices_of_changes(parts, old @statuses, @statuses)
-  }
+  // Each change of status is listed once, under that part's owner and order, and nothing else is.
+  claim if succeeds { result == changes_between(parts, old @statuses, @statuses) }
 
   // Nobody is told that an incomplete part is finished.
   claim if succeeds {
-    every notice in result {
+    every change in result {
       any part in parts {
-        part.owner == notice.owner
-          and part.name == notice.part
-          and (notice.status is not :finished or is_fully_cut(part, @laser))
+        part.owner == change.owner
+          and part.name == change.part
+          and part.order == change.order
+          and (change.status is not :finished or is_fully_cut(part, @laser))
       }
     }
   }
@@ -122,9 +125,9 @@ pub fn Progress.apply(edit self, parts: [Part], number: Size, report: Report) ->
   @report_count = number
 
   statuses = List.filled_by(parts.size, i => next_status(@statuses[i], parts[i], @laser, report))
-  notices = changes(parts, @statuses, statuses)
+  changes = find_changes(parts, @statuses, statuses)
   @statuses = statuses
-  notices
+  changes
 }
 
 // What `apply` leaves and returns, in a form that claims can call.
@@ -133,32 +136,30 @@ pub fn Progress.after(
   parts: [Part],
   number: Size,
   report: Report,
-) -> (Progress, List<Notice>) {
+) -> (Progress, List<Change>) {
   var next = copy self
-  notices = next.apply(parts, number, report)
-  (next, notices)
+  changes = next.apply(parts, number, report)
+  (next, changes)
 }
 
-pub spec fn notices_of_changes(parts: [Part], before: [Status], after: [Status]) -> [Notice] {
+pub spec fn changes_between(parts: [Part], before: [Status], after: [Status]) -> [Change] {
   require before.size == parts.size and after.size == parts.size
 
   range_list(0, parts.size)
     .filter(i => after[i] != before[i])
-    .map(i => Notice { owner: parts[i].owner, part: parts[i].name, status: after[i] })
+    .map(i => Change.of(parts[i], after[i]))
 }
 
-fn changes(parts: [Part], before: [Status], after: [Status]) -> List<Notice> {
+fn find_changes(parts: [Part], before: [Status], after: [Status]) -> List<Change> {
   require before.size == parts.size and after.size == parts.size
-  claim result == notices_of_changes(parts, before, after)
+  claim result == changes_between(parts, before, after)
 
-  var notices = List<Notice>()
+  var changes = List<Change>()
   for i, part in parts {
-    if after[i] != before[i] {
-      notices.push(Notice { owner: part.owner, part: part.name, status: after[i] })
-    }
+    if after[i] != before[i] { changes.push(Change.of(part, after[i])) }
   }
 
-  notices
+  changes
 }
 
 // `laser` has already followed the report.
@@ -206,8 +207,8 @@ pub fn one_look_is_enough(
 }
 
 // Proves that it does no harm to take a sheet for a repeat of the stored one. Had it been stored
-// instead, any report would have led to the same progress and the same notices. Nothing calls this.
-pub fn repeat_gives_same_notices(
+// instead, any report would have led to the same progress and the same changes. Nothing calls this.
+pub fn repeat_gives_same_changes(
   stored: Layout,
   repeat: Layout,
   start: Progress,
@@ -218,8 +219,8 @@ pub fn repeat_gives_same_notices(
   claim succeeds and result
 
   number = start.report_count + 1
-  (first, first_notices) = start.after(stored.parts, number, report)
-  (second, second_notices) = start.after(repeat.parts, number, report)
+  (first, first_changes) = start.after(stored.parts, number, report)
+  (second, second_changes) = start.after(repeat.parts, number, report)
   prove first.laser == second.laser
   prove every i, part in stored.parts {
     due_status(start.statuses[i], part, first.laser, report)
@@ -229,7 +230,7 @@ pub fn repeat_gives_same_notices(
   }
 
   prove first.statuses == second.statuses
-  first == second and first_notices == second_notices
+  first == second and first_changes == second_changes
 }
 
 proof fn same_due_status(status: Status, a: Part, b: Part, laser: Laser, report: Report) {

@@ -7,8 +7,8 @@ fn told(reports: [Report], sheet: Str = frame_and_washer) -> List<Text> {
   plan = layout.of(drawing_of(sheet))
   var progress = Progress(plan), said = List<Text>()
   for index, report in reports {
-    notices = progress.apply(plan.parts, index + 1, report)
-    said.push(notices.map(notice => "{notice.part} {notice.status.name}").join(", "))
+    changes = progress.apply(plan.parts, index + 1, report)
+    said.push(changes.map(change => "{change.part} {change.status.name}").join(", "))
   }
 
   said

@@ -2,7 +2,7 @@
 import server/saved_state
 import server/store
 import ./history { History }
-import ./inboxes { Inboxes }
+import ./inboxes { Inboxes, Notice }
 import ./laser { Report }
 import ./layout { Layout }
 import ./orders { Orders }
@@ -215,8 +215,8 @@ pub fn State.record(edit self, sheet: Name, number: Size, report: Report) {
   // Each of its notices is delivered once, and the new progress is kept while the sheet is open.
   claim if succeeds {
     (old @progress).row(sheet) is some(start) and (old @layouts).row(sheet) is some(published) and {
-      (next, notices) = start.after(published.parts, number, report)
-      @inboxes.has_gained(old @inboxes, notices)
+      (next, changes) = start.after(published.parts, number, report)
+      @inboxes.has_gained(old @inboxes, changes.map(it => Notice.about(it)))
         and (report is :close or @progress.row(sheet) == next)
     }
   }
@@ -240,7 +240,8 @@ pub fn State.record(edit self, sheet: Name, number: Size, report: Report) {
   }
 
   plan = @layouts.get(sheet) else panic("an open sheet has a layout")
-  @inboxes.deliver_all(current.apply(plan.parts, number, report))
+  changes = current.apply(plan.parts, number, report)
+  @inboxes.deliver_all(changes.map(it => Notice.about(it)))
 
   if report is :close {
     @layouts.remove(sheet)

@@ -1,4 +1,4 @@
-import ./inboxes { Entry }
+import ./inboxes { Message }
 import ./samples { drawing_of, frame_and_washer }
 
 fn sample_layout() -> Layout { layout.of(drawing_of(frame_and_washer)) }
@@ -12,9 +12,9 @@ fn finished_sheet() -> State {
 
 test "each customer's notices are kept apart, and can be read from any point" {
   state = finished_sheet()
-  expect state.inboxes.read("bob", 0, 9) == [Entry { part: "washer", status: :finished }]
-  expect state.inboxes.read("ann", 0, 1) == [Entry { part: "frame", status: :finished }]
-  expect state.inboxes.read("ann", 1, 9) == [Entry { part: "tag", status: :finished }]
+  expect state.inboxes.read("bob", 0, 9) == [Message.part("washer", :finished)]
+  expect state.inboxes.read("ann", 0, 1) == [Message.part("frame", :finished)]
+  expect state.inboxes.read("ann", 1, 9) == [Message.part("tag", :finished)]
   expect state.inboxes.read("ann", 2, 9).is_empty()
   expect state.inboxes.read("an", 0, 9).is_empty()
 }

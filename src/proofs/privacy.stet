@@ -8,7 +8,9 @@ fn record_or_refuse(edit state: State, customer: Name, sheet: Name, number: Size
       and number == before.report_count + 1
       and report.fits(before.laser) {
     laser = before.laser.after(report)
-    state.inboxes.inbox(customer) == earlier + news(before.parts, laser, report)
+    state.inboxes.inbox(customer)
+        == earlier
+          + share_of(customer, news(before.parts, laser, report).map(it => Notice.about(it)))
       and stake(state, sheet, customer)
         == if report is :close {
           none
@@ -30,7 +32,7 @@ fn record_or_refuse(edit state: State, customer: Name, sheet: Name, number: Size
   state.record(sheet, number, report) catch _ { return }
   proof {
     if opened is some((plan, start)) {
-      (next, notices) = start.after(plan.parts, number, report)
+      (next, _) = start.after(plan.parts, number, report)
       changes_are_own(customer, plan.parts, start.statuses, next.statuses, next.laser, report)
     }
   }
@@ -40,13 +42,10 @@ spec fn moved_on(parts: [(Part, Status)], laser: Laser, report: Report) -> [(Par
   parts.map(((part, status)) => (part, due_status(status, part, laser, report)))
 }
 
-spec fn news(parts: [(Part, Status)], laser: Laser, report: Report) -> [Entry?] {
+spec fn news(parts: [(Part, Status)], laser: Laser, report: Report) -> [Change] {
   parts
     .filter(((part, status)) => due_status(status, part, laser, report) != status)
-    .map(((part, status)) => some(Entry {
-      part: part.name,
-      status: due_status(status, part, laser, report),
-    }))
+    .map(((part, status)) => Change.of(part, due_status(status, part, laser, report)))
 }
 
 proof fn changes_are_own(
@@ -61,7 +60,7 @@ proof fn changes_are_own(
   require every i, part in parts { after[i] == due_status(before[i], part, laser, report) }
   claim own_parts(customer, parts, after)
     == moved_on(own_parts(customer, parts, before), laser, report)
-  claim share_of(customer, notices_of_changes(parts, before, after))
+  claim changes_between(parts, before, after).filter(change => change.owner == customer)
     == news(own_parts(customer, parts, before), laser, report)
 
   if parts.size > 0 {
@@ -76,21 +75,17 @@ proof fn last_change(parts: [Part], before: [Status], after: [Status], last: Int
     and parts.size == last + 1
     and before.size == last + 1
     and after.size == last + 1
-  claim notices_of_changes(parts, before, after)
-    == notices_of_changes(parts[..last], before[..last], after[..last])
-      + if after[last] != before[last] {
-        [Notice { owner: parts[last].owner, part: parts[last].name, status: after[last] }]
-      } else {
-        []
-      }
+  claim changes_between(parts, before, after)
+    == changes_between(parts[..last], before[..last], after[..last])
+      + if after[last] != before[last] { [Change.of(parts[last], after[last])] } else { [] }
 
   earlier = range_list(0, last).filter(i => after[..last][i] != before[..last][i])
   prove range_list(0, last + 1) == range_list(0, last) + [last]
   prove earlier == range_list(0, last).filter(i => after[i] != before[i])
   prove range_list(0, last + 1).filter(i => after[i] != before[i])
     == earlier + if after[last] != before[last] { [last] } else { [] }
-  prove notices_of_changes(parts[..last], before[..last], after[..last])
-    == earlier.map(i => Notice { owner: parts[i].owner, part: parts[i].name, status: after[i] })
+  prove changes_between(parts[..last], before[..last], after[..last])
+    == earlier.map(i => Change.of(parts[i], after[i]))
 }
 
 // What publishing a sheet does for a customer.
