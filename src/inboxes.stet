@@ -1,25 +1,27 @@
 // Every customer's notices, in the order that they arose. Each customer's are numbered 1, 2, 3 and
 // so on, since gaps in a shared count would show how much was happening to other people's parts.
 import server/store
-import ./progress { Change, Status }
-import ./terms { Name }
+import ./progress { Status }
+import ./terms { Name, Quantity }
 
 // All that a customer is told. The sheet's name is left out, as a shop may name a sheet after the
 // customers on it. So are steps, which would show how much of the program is for other parts.
-pub type Message = part(name: Name, status: Status)
+pub type Message =
+  | part(name: Name, status: Status)
+  | counted(name: Name, status: Status, order: Name, done: Size, quantity: Quantity)  // a copy
+  | complete(order: Name)
 
 // The words that follow a notice's number.
 pub fn Message.words(self) -> Text {
   match self {
     :part(name, status) => "{status.name} {name}"
+    :counted(name, status, order, done, quantity) =>
+      "{status.name} {name} {order} {done} of {quantity}"
+    :complete(order) => "complete {order}"
   }
 }
 
 pub data Notice { owner: Name, message: Message }
-
-pub fn Notice.about(change: Change) -> Notice {
-  Notice { owner: change.owner, message: :part(change.part, change.status) }
-}
 
 // A row has to be a record to have a version.
 data Entry { message: Message }

@@ -501,6 +501,45 @@ test "in a repeat, each part has the same order or none" {
   })
 }
 
+// The customer is sent just these notices, each without its first word.
+fn expect_notices(connection: Str, notices: [Str]) {
+  expect receive(connection) == notices.map(notice => "NOTICE {notice}").join("\n")
+}
+
+test "within a report, copies count in the order of their outlines until the item is full" {
+  with_orders(["ann po-7 lid 2"], () => {
+    expect subscribe("ann") == "OK latest 0"
+    lids = List.filled(5, "ann lid po-7"[..])
+    expect send("shop", row_of("m", lids + ["ann lid"])) == "OK steps 12 parts 6"
+    expect send("shop", "SKIP m 1 1 1\nREACHED m 2 13") == "OK\nOK"
+    expect_notices("ann", [
+      "1 delayed lid po-7 0 of 2",
+      "2 spoiled lid po-7 0 of 2",
+      "3 finished lid po-7 1 of 2",
+      "4 finished lid po-7 2 of 2",
+      "5 complete po-7",
+      "6 finished lid",
+    ])
+    expect send("shop", "STATUS m")
+      == "OK step 13 next-report 3 waiting 0 delayed 0 finished 5 spoiled 1"
+  })
+}
+
+test "an order is complete when its own items are full, whatever others' names begin with" {
+  with_orders(["ann po lid 1 pin 1", "ann po-7 lid 1", "anne po lid 1", "ann p lid 1"], () => {
+    expect subscribe("ann") == "OK latest 0"
+    labels = ["ann lid po", "ann lid po", "ann lid p", "ann pin po"]
+    expect send("shop", "{row_of("m", labels)}\nREACHED m 1 9") == "OK steps 8 parts 4\nOK"
+    expect_notices("ann", [
+      "1 finished lid po 1 of 1",
+      "2 finished lid p 1 of 1",
+      "3 complete p",
+      "4 finished pin po 1 of 1",
+      "5 complete po",
+    ])
+  })
+}
+
 // ## Tokens
 
 // The simulated network is private, and wrong tokens are only counted at a public address.
@@ -799,6 +838,28 @@ test "a customer who subscribes while two lasers report gets each notice once" {
       | "NOTICE 1 finished shim, NOTICE 2 finished washer"
   })
 }
+
+test "when two lasers finish an item's last copy at once, the order is complete once" {
+  with_orders(["ann po-7 lid 2"], () => {
+    shops = ["shop-1", "shop-2"]
+    for name in shops {
+      connect(name)
+      expect send(name, row_of(name, ["ann lid po-7", "ann lid po-7"])) == "OK steps 4 parts 2"
+    }
+
+    expect send("shop", "REACHED shop-1 1 3\nREACHED shop-2 1 1") == "OK\nOK"
+    replies = simulate(only: [], () => tasks.map(shops, name => send(name, "REACHED {name} 2 5")))
+    expect replies == ["OK", "OK"]
+    expect subscribe("ann") == two_lids
+  })
+}
+
+const two_lids = """
+  OK latest 3
+  NOTICE 1 finished lid po-7 1 of 2
+  NOTICE 2 finished lid po-7 2 of 2
+  NOTICE 3 complete po-7
+  """
 
 test "nobody hears of a report that couldn't be saved" {
   with_sheet(() => {

@@ -3,7 +3,7 @@
 part proofs/privacy
 
 import ./feed
-import ./inboxes { Inboxes, Notice, share_of }
+import ./inboxes { Inboxes, share_of }
 import ./laser { Laser, Report }
 import ./layout { Layout, Part }
 import ./progress { due_status, Change, changes_between, Status }

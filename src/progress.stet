@@ -3,7 +3,7 @@ import server/store
 import ./laser { Laser, Report }
 import ./layout { Layout, Part }
 import ./refusal { Refusal }
-import ./terms { Name, Step }
+import ./terms { Item, Name, Step }
 
 pub type Status = waiting | delayed | finished | spoiled
 
@@ -13,6 +13,8 @@ pub data Change { owner: Name, part: Name, order: Name?, status: Status }
 pub fn Change.of(part: Part, status: Status) -> Change {
   Change { owner: part.owner, part: part.name, order: part.order, status }
 }
+
+pub spec fn Change.item(self) -> Item? { (@owner, try @order, @part) }
 
 pub type Progress {
   pub readonly laser: Laser,

@@ -2,7 +2,7 @@
 import server/saved_state
 import server/store
 import ./history { History }
-import ./inboxes { Inboxes, Notice }
+import ./inboxes { Inboxes }
 import ./laser { Report }
 import ./layout { Layout }
 import ./orders { Orders }
@@ -175,7 +175,7 @@ pub fn State.progress_of(self, sheet: Name) -> Progress {
     else fail if @closed.has(sheet) { Refusal.sheet_closed } else { Refusal.no_such_sheet }
 }
 
-// A report and its notices are one change, so a crash can't keep one without the other.
+// A report, its counts and its notices are one change, so a crash can't keep one without the rest.
 pub fn State.record(edit self, sheet: Name, number: Size, report: Report) {
   // A report is accepted exactly if it's an open sheet's next, and fits. Any other changes nothing.
   claim succeeds
@@ -216,7 +216,7 @@ pub fn State.record(edit self, sheet: Name, number: Size, report: Report) {
   claim if succeeds {
     (old @progress).row(sheet) is some(start) and (old @layouts).row(sheet) is some(published) and {
       (next, changes) = start.after(published.parts, number, report)
-      @inboxes.has_gained(old @inboxes, changes.map(it => Notice.about(it)))
+      @inboxes.has_gained(old @inboxes, (old @orders).notices_for(changes))
         and (report is :close or @progress.row(sheet) == next)
     }
   }
@@ -241,7 +241,7 @@ pub fn State.record(edit self, sheet: Name, number: Size, report: Report) {
 
   plan = @layouts.get(sheet) else panic("an open sheet has a layout")
   changes = current.apply(plan.parts, number, report)
-  @inboxes.deliver_all(changes.map(it => Notice.about(it)))
+  @inboxes.deliver_all(@orders.count_all(changes))
 
   if report is :close {
     @layouts.remove(sheet)

@@ -10,7 +10,7 @@ fn record_or_refuse(edit state: State, customer: Name, sheet: Name, number: Size
     laser = before.laser.after(report)
     state.inboxes.inbox(customer)
         == earlier
-          + share_of(customer, news(before.parts, laser, report).map(it => Notice.about(it)))
+          + share_of(customer, (old state).orders.notices_for(news(before.parts, laser, report)))
       and stake(state, sheet, customer)
         == if report is :close {
           none
