@@ -9,17 +9,19 @@ import tasks
 import server/listener
 import server/saved_state
 import server/saved_state_disk
+import ./orders { Orders }
 import ./privacy
 import ./session
 import ./shop
 import ./sign_in
 import ./state { database, State }
 
-// Only the shop can place an order, publish a sheet, report on one or ask about one.
+// Only the shop can place an order, publish a sheet, report on one or ask about either.
 claim never uses State.place_order except [shop.serve]
 claim never uses State.publish except [shop.serve]
 claim never uses State.record except [shop.serve]
 claim never uses State.progress_of except [shop.serve]
+claim never uses Orders.shortages except [shop.serve]
 
 data Options is cli.Cli {
   listen: net.Address,  // where the shop and its customers connect

@@ -206,6 +206,7 @@ test "a customer can't use the shop's commands, or ask for another's notices" {
       "SHEET x",
       "SUBSCRIBE bob 0",
       "ORDER ann po-7 lid 1",
+      "SHORTAGES",
     ] {
       connect("ann")
       expect send("ann", command) == "ERR bad-command"
@@ -537,6 +538,47 @@ test "an order is complete when its own items are full, whatever others' names b
       "4 finished pin po 1 of 1",
       "5 complete po",
     ])
+  })
+}
+
+// The shop is sent just these shortages, each without its first word.
+fn expect_shortages(shortages: [Str]) {
+  lines = shortages.map(shortage => "\nSHORT {shortage}").join("")
+  expect send("shop", "SHORTAGES") == "OK short {shortages.size}{lines}"
+}
+
+test "shortages are in byte order, by customer, then order, then part" {
+  orders = ["ann.x a a 1", "ann po-7 b 2 B 3 a9 4 a10 5 _ 6 a 7", "ann po z 8", "Bob z z 1000000"]
+  with_orders(orders, () => {
+    expect_shortages([
+      "Bob z z 1000000",
+      "ann po z 8",
+      "ann po-7 B 3",
+      "ann po-7 _ 6",
+      "ann po-7 a 7",
+      "ann po-7 a10 5",
+      "ann po-7 a9 4",
+      "ann po-7 b 2",
+      "ann.x a a 1",
+    ])
+    expect_cut_off("SHORTAGES ann", "ERR bad-command")
+  })
+}
+
+test "extra copies cover for spoiled ones, and a refused sheet covers for none" {
+  with_orders(["ann po-7 lid 2"], () => {
+    lids = List.filled(3, "ann lid po-7"[..])
+    expect send("shop", row_of("m", lids + ["ann pin po-7"])) == "ERR not-ordered 8"
+    expect_shortages(["ann po-7 lid 2"])
+
+    expect send("shop", "{row_of("m", lids)}\n{row_of("m", lids)}")
+      == "OK steps 6 parts 3\nERR sheet-exists"
+    expect send("shop", "SKIP m 1 1 1\nREACHED m 2 3") == "OK\nOK"
+    expect_shortages([])
+    expect send("shop", "SKIP m 3 3 3\nREACHED m 4 5") == "OK\nOK"
+    expect_shortages(["ann po-7 lid 1"])
+    expect send("shop", "CLOSE m 5") == "OK"
+    expect_shortages(["ann po-7 lid 2"])
   })
 }
 

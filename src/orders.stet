@@ -6,10 +6,16 @@ import ./progress { Change }
 import ./refusal { Refusal, Violation }
 import ./terms { Item, Name, Quantity, Step }
 
-data Tally { quantity: Quantity, done: Size = 0 } where done < quantity
+data Tally {
+  quantity: Quantity,
+  done: Size = 0,
+  pending: Size = 0,  // its waiting and delayed copies on open sheets
+} where done < quantity
 
-// Every item is kept for good, but it has a tally only until it's full. Reports read just the
-// tallies, so complete orders take no memory and slow nothing down.
+pub data Shortage { item: Item, count: Size }
+
+// Every item is kept for good, but it has a tally only until it's full. Reports and shortages read
+// just the tallies, so complete orders take no memory and slow nothing down.
 pub type Orders {
   items: store.Table<Item, Quantity, store.OnDisk> = store.Table(),
   unfilled: store.Table<Item, Tally> = store.Table(),
@@ -84,6 +90,15 @@ pub fn Orders.first_unordered(self, parts: [Part]) -> Step? {
   lowest
 }
 
+// Counts the copies on a sheet that's being published.
+pub fn Orders.add_pending(edit self, parts: [Part]) {
+  for part in parts {
+    if part.item() is some(item) and @unfilled.get(item) is some(tally) {
+      @unfilled.put(item, Tally { ..tally, pending: tally.pending + 1 })
+    }
+  }
+}
+
 // Counts a report's changes in turn, and returns the notices that they make.
 pub fn Orders.count_all(edit self, changes: [Change]) -> List<Notice> {
   claim result == (old self).notices_for(changes)
@@ -104,11 +119,23 @@ fn Orders.count(edit self, change: Change) -> List<Message> {
   done = tally.done + if change.status is :finished { 1 } else { 0 }
   progress = Message.counted(change.part, change.status, order, done, tally.quantity)
   if done < tally.quantity {
-    @unfilled.put(item, Tally { ..tally, done })
+    pending = tally.pending - if change.status.is_final() { 1 } else { 0 }
+    @unfilled.put(item, Tally { ..tally, done, pending })
     return [progress]
   }
 
   @unfilled.remove(item)
   is_complete = @unfilled.count_under((change.owner, order)) == 0
   if is_complete { [progress, :complete(order)] } else { [progress] }
+}
+
+pub fn Orders.shortages(self) -> List<Shortage> {
+  var found = List<Shortage>()
+  for row in @unfilled.all() {
+    tally = row.value()
+    count = tally.quantity - tally.done - tally.pending
+    if count > 0 { found.push(Shortage { item: row.key(), count }) }
+  }
+
+  found
 }

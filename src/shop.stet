@@ -35,6 +35,7 @@ fn respond(edit connection: listener.Connection, line: [Str]) -> Text {
     ["RESTART", sheet, number, step] => record(sheet, number, :restart(words.step(step)))
     ["CLOSE", sheet, number] => record(sheet, number, :close)
     ["STATUS", sheet] => summarize(words.name(sheet))
+    ["SHORTAGES"] => list_shortages()
     else => fail Violation.bad_command
   }
 }
@@ -82,4 +83,15 @@ fn summarize(sheet: Name) -> Text {
   counts = Status.all.map(status => "{status.name} {current.statuses.count(it => it == status)}")
   step = step_number(current.laser.position)
   "OK step {step} next-report {current.report_count + 1} {counts.join(" ")}"
+}
+
+fn list_shortages() -> Text {
+  shortages = store.read_state(database.state(), state => state.orders.shortages())
+  var reply = "OK short {shortages.size}"
+  for shortage in take shortages {
+    (customer, order, part) = shortage.item
+    reply.add("\nSHORT {customer} {order} {part} {shortage.count}")
+  }
+
+  reply
 }

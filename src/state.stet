@@ -166,6 +166,7 @@ pub fn State.publish(edit self, sheet: Name, plan: Frozen<Layout>) {
   }
 
   if @closed.has(sheet) { fail Refusal.sheet_closed }
+  @orders.add_pending(plan.parts)
   @progress.insert(sheet, Progress(plan))
   @layouts.insert(sheet, plan)
 }
