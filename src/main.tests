@@ -582,6 +582,117 @@ test "extra copies cover for spoiled ones, and a refused sheet covers for none" 
   })
 }
 
+// ## Two orders, from being placed to being complete
+
+const anns_notices: List<Str> = [
+  "1 finished bracket po-7 1 of 3",
+  "2 delayed bracket po-7 1 of 3",
+  "3 spoiled bracket po-7 1 of 3",
+  "4 finished bracket",
+  "5 finished bracket po-7 2 of 3",
+  "6 finished bracket po-7 3 of 3",
+  "7 finished lid po-7 1 of 1",
+  "8 complete po-7",
+]
+
+// The report gets OK, and Ann and Bob hear just these notices.
+fn expect_report(line: Str, ann: [Str] = [], bob: [Str] = []) {
+  expect send("shop", line) == "OK"
+  expect_notices("ann", ann)
+  expect_notices("bob", bob)
+}
+
+fn place_both_orders() {
+  expect send("shop", "ORDER bob po-7 bracket 2\nORDER ann po-7 lid 1 bracket 3") == "OK\nOK"
+  expect send("shop", "ORDER ann po-7 bracket 3 lid 1") == "ERR order-exists"
+  expect_cut_off("ORDER ann po-7 bracket 4 lid 1", "ERR order-differs")
+  expect_cut_off("ORDER ann po-8 lid 0", "ERR bad-number")
+  expect_cut_off("ORDER ann po-8 lid 1 lid 2", "ERR duplicate-part")
+  expect_cut_off("ORDER ann po-8 lid", "ERR bad-command")
+  expect_shortages(["ann po-7 bracket 3", "ann po-7 lid 1", "bob po-7 bracket 2"])
+  connect("ann-office")
+  expect send("ann-office", "SHORTAGES") == "ERR bad-command"
+}
+
+fn cut_the_first_sheet() {
+  (anns, bobs) = ("ann bracket po-7"[..], "bob bracket po-7"[..])
+  expect send("shop", row_of("m1", [anns, "anne bracket po-7", "bob lid po-7"]))
+    == "ERR not-ordered 4"
+  sheet = row_of("m1", [anns, bobs, anns, "ann bracket"])
+  expect send("shop", sheet) == "OK steps 8 parts 4"
+  expect send("shop", sheet) == "ERR sheet-exists"
+  expect_cut_off(row_of("m1", [anns, bobs, anns, anns]), "ERR sheet-differs")
+  expect_shortages(["ann po-7 bracket 1", "ann po-7 lid 1", "bob po-7 bracket 1"])
+
+  expect_report("REACHED m1 1 5", ann: anns_notices[..1], bob: ["1 finished bracket po-7 1 of 2"])
+  expect_report("SKIP m1 2 5 5", ann: anns_notices[1..2])
+  expect_shortages(["ann po-7 bracket 1", "ann po-7 lid 1", "bob po-7 bracket 1"])
+  expect_report("REACHED m1 3 9", ann: anns_notices[2..4])
+  for line in ["RESTART m1 4 1", "REACHED m1 5 9", "CLOSE m1 6"] { expect_report(line) }
+  expect_shortages(["ann po-7 bracket 2", "ann po-7 lid 1", "bob po-7 bracket 1"])
+}
+
+fn complete_anns_order() {
+  labels = List.filled(3, "ann bracket po-7"[..]) + ["ann lid po-7", "bob bracket po-7"]
+  expect send("shop", row_of("m2", labels)) == "OK steps 10 parts 5"
+  expect_shortages([])
+  expect_report("REACHED m2 1 3", ann: anns_notices[4..5])
+
+  kill()
+  start([])
+  connect("shop")
+  expect subscribe("ann", after: 5) == "OK latest 5"
+  expect subscribe("bob", after: 1) == "OK latest 1"
+  expect send("shop", "REACHED m2 1 3") == "ERR next-report-is 2"
+  expect_report("REACHED m2 2 9", ann: anns_notices[5..])
+  expect send("shop", "STATUS m2")
+    == "OK step 9 next-report 3 waiting 1 delayed 0 finished 4 spoiled 0"
+
+  expect_report("CLOSE m2 3", bob: ["2 spoiled bracket po-7 1 of 2"])
+  expect_shortages(["bob po-7 bracket 1"])
+  expect send("shop", "ORDER ann po-7 lid 1 bracket 3") == "ERR order-exists"
+  expect subscribe("ann") == "OK latest 8\nNOTICE {anns_notices.join("\nNOTICE ")}"
+}
+
+fn complete_bobs_order() {
+  labels = ["bob bracket po-7"[..], "bob tag", "bob bracket po-7", "ann lid po-7"]
+  expect send("shop", row_of("m3", labels)) == "OK steps 8 parts 4"
+  expect_report("REACHED m3 1 5", bob: [
+    "3 finished bracket po-7 2 of 2",
+    "4 complete po-7",
+    "5 finished tag",
+  ])
+  expect_report("RESTART m3 2 5")
+  expect send("shop", "STATUS m3")
+    == "OK step 5 next-report 3 waiting 0 delayed 2 finished 2 spoiled 0"
+  expect_report("CLOSE m3 3")
+  expect_shortages([])
+}
+
+fn send_faulty_corrections() {
+  sheet = row_of("m4", ["ann plate", "bob shim"])
+  expect send("shop", sheet) == "OK steps 4 parts 2"
+  expect_cut_off("{sheet.replace("PART 4 bob shim\n", "")}\nREACHED m4 1 3", "ERR no-owner 4")
+  expect_cut_off(row_of("m4", ["ann plate", "bob shim po-7"]), "ERR not-ordered 4")
+  expect send("shop", row_of("m1", ["ann plate", "bob shim po-7"])) == "ERR not-ordered 4"
+  expect send("shop", "STATUS m4")
+    == "OK step 1 next-report 1 waiting 2 delayed 0 finished 0 spoiled 0"
+}
+
+test "two customers' orders with the same names are cut over several sheets" {
+  with_broker(() => {
+    connect("shop")
+    for name in ["ann", "bob"] { expect subscribe(name) == "OK latest 0" }
+
+    place_both_orders()
+    cut_the_first_sheet()
+    complete_anns_order()
+    complete_bobs_order()
+    send_faulty_corrections()
+    for name in ["ann", "bob"] { expect_notices(name, []) }
+  })
+}
+
 // ## Tokens
 
 // The simulated network is private, and wrong tokens are only counted at a public address.
@@ -972,6 +1083,29 @@ test "whatever fails, what was confirmed or heard is kept, and a retry counts no
     start([])
     expect subscribe("bob") == "OK latest 1\nNOTICE 1 finished washer"
     expect subscribe("ann") == "OK latest 2\nNOTICE 1 finished frame\nNOTICE 2 finished tag"
+  })
+}
+
+test "whatever fails, a shop that sends it all again has each copy counted once" {
+  with_broker(() => {
+    sheet = row_of("m", List.filled(2, "ann lid po-7"[..]))
+    first_half = "ORDER ann po-7 lid 2\n{sheet}\nREACHED m 1 3"
+    connect("shop")
+    _ = simulate(() => send("shop", first_half))
+    connect("shop")
+    _ = send("shop", first_half)
+    expect_shortages([])
+
+    _ = simulate(() => send("shop", "REACHED m 2 5"))
+    connect("shop")
+    _ = send("shop", "{first_half}\nREACHED m 2 5")
+    expect send("shop", "RESTART m 3 1\nREACHED m 4 5\nCLOSE m 5") == "OK\nOK\nOK"
+
+    power_loss()
+    start([])
+    connect("shop")
+    expect_shortages([])
+    expect subscribe("ann") == two_lids
   })
 }
 
