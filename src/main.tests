@@ -906,12 +906,17 @@ fn play(event: Event, edit shop: neighbors.Shop) -> Text {
   send("ann", "PING")
 }
 
-fn all_that_ann_hears(events: [Event], take shop: neighbors.Shop) -> List<Text> {
+fn all_that_ann_hears(
+  events: [Event],
+  take shop: neighbors.Shop,
+  has_orders: Bool = false,
+) -> List<Text> {
   var heard = List<Text>()
   with_broker(() => {
     connect("shop")
     if shop.has_neighbors { expect subscribe("bob") == "OK latest 0" }
     heard.push(subscribe("ann"))
+    if has_orders { tell_broker(shop.place_orders()) }
     tell_broker(shop.publish())
     for event in events { heard.push(play(event, edit shop)) }
 
@@ -929,6 +934,17 @@ test "a customer is sent the same, whoever else's parts share her sheets" (
   all = events + [Event.next_sheet, :resubscribe(8), :pry]
   expect all_that_ann_hears(all, neighbors.Shop.crowded(seed))
     == all_that_ann_hears(all, neighbors.Shop.alone())
+}
+
+test "a customer is sent the same, whatever others have ordered under the same names" (
+  events: Events,
+  seed: Int,
+) {
+  // However few the events, both runs end with her order complete.
+  all = events + [Event.next_sheet, :cut(6), :next_sheet, :cut(6), :pry]
+  heard = all_that_ann_hears(all, neighbors.Shop.alone(), has_orders: true)
+  expect heard.join("\n").contains("complete po-7")
+  expect all_that_ann_hears(all, neighbors.Shop.crowded(seed), has_orders: true) == heard
 }
 
 test "among other customers' parts, her numbers, order and refusals are her own" (seed: Int) {

@@ -20,6 +20,7 @@ const names: List<Text> = ["frame", "clip", "tag", "ann", "a", "z", "washer"]
 pub type Shop {
   rng: random.Rng,
   pub readonly has_neighbors: Bool,
+  has_orders: Bool = false,
   sheet: Int = 0,
   report_count: Int = 0,
   position: Int = 1,
@@ -31,6 +32,19 @@ pub fn Shop.alone() -> Shop { Shop { rng: random.new(0), has_neighbors: false } 
 
 pub fn Shop.crowded(seed: Int) -> Shop { Shop { rng: random.new(seed), has_neighbors: true } }
 
+// Everyone's order has the same name. From now on, Ann's clips and tags are copies, and so are most
+// of her neighbors' parts.
+pub fn Shop.place_orders(edit self) -> Text {
+  @has_orders = true
+  var lines = "ORDER ann po-7 clip 2 tag 1\n"
+  if not @has_neighbors { return lines }
+  for owner in owners {
+    lines.add("ORDER {owner} po-7 {names.map(name => "{name} {1 + @rng.below(2)}").join(" ")}\n")
+  }
+
+  lines
+}
+
 fn square(x: Int, y: Int, r: Int) -> Text {
   "{x - r},{y - r} {x + r},{y - r} {x + r},{y + r} {x - r},{y + r}"
 }
@@ -39,7 +53,8 @@ fn square(x: Int, y: Int, r: Int) -> Text {
 // first part may surround all of hers, on tabs. The rest are in her frame's window, or beside it.
 fn Shop.neighbor(edit self, slot: Int) -> List<(Text, Text?)> {
   if not @has_neighbors or @rng.below(4) == 0 { return [] }
-  label = "{owners[@rng.below(owners.size)]} {names[(slot + @sheet) % names.size]}"
+  var label = "{owners[@rng.below(owners.size)]} {names[(slot + @sheet) % names.size]}"
+  if @has_orders and @rng.below(4) > 0 { label.add(" po-7") }
   if slot == 0 {
     return [(square(0, 0, 900), none), (square(0, 0, 999), label)]
   }
@@ -60,7 +75,8 @@ pub fn Shop.publish(edit self) -> Text {
   var contours = List<(Text, Text?)>()
   for slot, (points, part) in job {
     contours += @neighbor(slot)
-    contours.push((points, part.map(name => "ann {name}")))
+    order = if @has_orders and part != "frame" { " po-7" } else { "" }
+    contours.push((points, part.map(name => "ann {name}{order}")))
     @ann_steps.push(contours.size)
   }
 
