@@ -139,3 +139,13 @@ pub fn Orders.shortages(self) -> List<Shortage> {
 
   found
 }
+
+// No item is changed or removed, and none has less done than before.
+pub fn Orders.keeps_all_of(self, before: Orders) -> Bool {
+  @items.all_old_rows(before.items, _ => false)
+    and @unfilled.all_changes(before.unfilled, (item, earlier, later) => match (earlier, later) {
+      (none, _) => not before.items.has(item)
+      (some(_), none) => true
+      (some(first), some(second)) => second.done >= first.done
+    })
+}

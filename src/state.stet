@@ -84,6 +84,12 @@ pub State is saved_state.Stored {
       tx.keeps_rule("a sheet stays closed", after.closed.all_old_rows(before.closed, _ => false))
     proved require kept_closed
 
+    kept_orders = tx.keeps_rule(
+      "an item stays ordered, and its count never falls",
+      after.orders.keeps_all_of(before.orders),
+    )
+    proved require kept_orders
+
     if not tx.skips_proof {
       proved require if before.is_valid() { after.is_valid() }
     }

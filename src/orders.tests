@@ -1,0 +1,21 @@
+const lid: Item = ("ann", "po-7", "lid")
+
+fn two_lids_with_done(done: Size) -> Orders {
+  var orders = Orders()
+  orders.place("ann", "po-7", Map.of_pairs([(Name("lid"), Quantity(2))]))
+  part = Part { owner: "ann", name: "lid", order: "po-7", outline: 0, holes: [], freed_by: [0] }
+  orders.add_pending([part, part])
+  _ = orders.count_all(List.filled(done, Change.of(part, :finished)))
+  orders
+}
+
+test "an item may be filled, but not changed or counted again" {
+  before = two_lids_with_done(each(1, 2))
+  var filled = copy before, changed = copy before, recounted = copy before
+  filled.unfilled.remove(lid)
+  changed.items.put(lid, 3)
+  recounted.unfilled.put(lid, Tally { quantity: 2 })
+
+  expect filled.keeps_all_of(before)
+  expect not changed.keeps_all_of(before) and not recounted.keeps_all_of(before)
+}
