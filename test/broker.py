@@ -1,0 +1,71 @@
+"""Starts the built broker and talks to it, for the scripts beside this file. Each of those runs in
+an empty folder, with PROGRAM and PORT set."""
+import os
+import resource
+import socket
+import subprocess
+import time
+
+PORT = int(os.environ["PORT"])
+MAX_STEPS = 20_000
+MAX_FILES = 512  # for the broker, so that it has few enough connections for a test to use them up
+CROWD = [f"customer-{i}" for i in range(200)]
+
+
+def token_of(user):
+    return f"the-test-token-of-{user}"
+
+
+def start_broker():
+    customers = ",".join(f"{name}:{token_of(name)}" for name in ["ann", "bob", "cy", long_name(0)] + CROWD)
+    broker = subprocess.Popen(
+        [os.environ["PROGRAM"], "--listen", f"127.0.0.1:{PORT}"],
+        env={**os.environ, "SHOP_TOKEN": token_of("shop"), "CUSTOMER_TOKENS": customers},
+        stdout=subprocess.PIPE,
+        preexec_fn=lambda: resource.setrlimit(resource.RLIMIT_NOFILE, (MAX_FILES, MAX_FILES)),
+    )
+    assert broker.stdout.readline().startswith(b"listening on")
+    return broker
+
+
+class Client:
+    def __init__(self, user):
+        self.socket = socket.create_connection(("127.0.0.1", PORT), timeout=50)
+        self.lines = self.socket.makefile()
+        self.ask(f"HELLO {token_of(user)}", "OK shop" if user == "shop" else f"OK customer {user}")
+
+    def expect(self, expected):
+        line = self.lines.readline().rstrip("\n")
+        assert line == expected, f"expected {expected!r}, but got {line!r}"
+
+    def ask(self, request, expected):
+        self.socket.sendall(f"{request}\n".encode())
+        self.expect(expected)
+
+
+def sheet(name, contours, labels):
+    lines = [f"SHEET {name}"]
+    for step, points in enumerate(contours, 1):
+        lines.append(f"CONTOUR {step} " + " ".join(f"{x},{y}" for x, y in points))
+    lines += [f"PART {step} {owner} {part}" for step, owner, part in labels]
+    return "\n".join(lines + ["END"])
+
+
+def triangles(count):
+    return [[(3 * i, 0), (3 * i + 2, 0), (3 * i, 2)] for i in range(count)]
+
+
+def long_name(number):
+    return f"{number:064}"
+
+
+def run_and_kill(checks):
+    broker = start_broker()
+    try:
+        for check in checks:
+            began = time.monotonic()
+            check()
+            print(f"{check.__name__}: {time.monotonic() - began:.2f} s")
+    finally:
+        broker.kill()
+        broker.wait()
