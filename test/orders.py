@@ -1,0 +1,95 @@
+#!/usr/bin/env python3
+"""Tries the built broker on the largest orders, and on 20,000 complete ones."""
+import statistics
+import time
+
+from broker import MAX_STEPS, Client, long_name, run_and_kill, sheet, triangles
+
+MAX_ITEMS = 1_000
+
+
+def largest_orders():
+    """Twenty orders of the most items, with the longest names, are filled by one report."""
+    shop, customer = Client("shop"), long_name(0)
+    orders, parts = [[long_name(i) for i in range(n)] for n in (MAX_STEPS // MAX_ITEMS, MAX_ITEMS)]
+    items = [f"{part} 1" for part in parts]
+    for order in orders:
+        shop.ask(f"ORDER {customer} {order} {' '.join(items)}", "OK")
+    shop.ask(f"ORDER {customer} {orders[0]} {' '.join(items[::-1])}", "ERR order-exists")
+    Client("shop").ask(f"ORDER {customer} over {' '.join(items)} lid 1", "ERR too-large")
+
+    copies = [(order, part) for order in orders for part in parts]
+    shop.ask("SHORTAGES", f"OK short {MAX_STEPS}")
+    for order, part in copies:
+        shop.expect(f"SHORT {customer} {order} {part} 1")
+
+    labels = [(step, customer, f"{part} {order}") for step, (order, part) in enumerate(copies, 1)]
+    lines = sheet("items", triangles(MAX_STEPS), labels)
+    shop.ask(lines, f"OK steps {MAX_STEPS} parts {MAX_STEPS}")
+    shop.ask("SHORTAGES", "OK short 0")
+    shop.ask(f"REACHED items 1 {MAX_STEPS + 1}", "OK")
+    latest = MAX_STEPS + len(orders)
+    client = Client(customer)
+    client.ask(f"SUBSCRIBE {latest - 2}", f"OK latest {latest}")
+    client.expect(f"NOTICE {latest - 1} finished {parts[-1]} {orders[-1]} 1 of 1")
+    client.expect(f"NOTICE {latest} complete {orders[-1]}")
+
+
+def many_complete_orders():
+    """Their sheet is left open. Each request is timed against one that no order affects,
+    so that a busy machine slows both alike."""
+    shop = Client("shop")
+
+    def time_of(request, *replies):
+        began = time.monotonic()
+        shop.ask(request, replies[0])
+        for reply in replies[1:]:
+            shop.expect(reply)
+        return time.monotonic() - began
+
+    def relative_times(name, short):
+        labels = [(step, "cy", "pin open") for step in range(1, 301)]
+        shop.ask(sheet(name, triangles(300), labels), "OK steps 300 parts 300")
+        times = [
+            (
+                time_of(f"REACHED {name} {n} {n + 1}", "OK"),
+                time_of(f"REACHED idle-{name} {n} 1", "OK"),
+                time_of("SHORTAGES", "OK short 1", f"SHORT cy open pin {short}"),
+                time_of("STATUS no-sheet", "ERR no-such-sheet"),
+            )
+            for n in range(1, 301)
+        ]
+        report, idle_report, shortages, status = map(statistics.median, zip(*times))
+        return report / idle_report, shortages / status
+
+    shop.ask("ORDER cy open pin 1000000", "OK")
+    for name in ["idle-early", "idle-late"]:
+        shop.ask(sheet(name, triangles(1), [(1, "shop", "offcut")]), "OK steps 1 parts 1")
+    early = relative_times("early", 999_700)
+
+    clerks = [Client("shop") for _ in range(100)]  # so that many orders share a wait for the disk
+    for first in range(1, 20_001, len(clerks)):
+        for number, clerk in enumerate(clerks, first):
+            clerk.socket.sendall(f"ORDER cy po-{number} lid 1\n".encode())
+        for clerk in clerks:
+            clerk.expect("OK")
+
+    labels = [(number, "cy", f"lid po-{number}") for number in range(1, 20_001)]
+    shop.ask(sheet("lids", triangles(20_000), labels), "OK steps 20000 parts 20000")
+    shop.ask("REACHED lids 1 20001", "OK")
+    Client("cy").ask("SUBSCRIBE 40300", "OK latest 40300")
+
+    late = relative_times("late", 999_400)
+    print(f"a report and SHORTAGES take {early} at first, and {late} after 20,000 orders")
+    assert all(after < 2 * before for before, after in zip(early, late))
+
+
+def orders_after_a_kill():
+    shop = Client("shop")
+    shop.ask("ORDER cy po-10000 lid 1", "ERR order-exists")
+    shop.ask("SHORTAGES", "OK short 1")
+    shop.expect("SHORT cy open pin 999400")
+
+
+run_and_kill([largest_orders, many_complete_orders])
+run_and_kill([orders_after_a_kill])
