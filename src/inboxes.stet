@@ -13,6 +13,13 @@ pub type Message =
 
 // The words that follow a notice's number.
 pub fn Message.words(self) -> Text {
+  claim match self {
+    :part(name, status) => result == "{status.name} {name}"
+    :counted(name, status, order, done, quantity) =>
+      result == "{status.name} {name} {order} {done} of {quantity}"
+    :complete(order) => result == "complete {order}"
+  }
+
   match self {
     :part(name, status) => "{status.name} {name}"
     :counted(name, status, order, done, quantity) =>
@@ -70,6 +77,11 @@ pub spec fn Inboxes.has_gained(self, before: Inboxes, notices: [Notice]) -> Bool
 
 pub spec fn share_of(customer: Name, notices: [Notice]) -> [Message?] {
   notices.filter(notice => notice.owner == customer).map(notice => some(notice.message))
+}
+
+// How many times these say that the order is complete.
+pub spec fn completions(order: Name, messages: [Message?]) -> Int {
+  messages.count(message => message is some(:complete(name)) and name == order)
 }
 
 pub fn Inboxes.deliver_all(edit self, notices: [Notice]) {

@@ -20,7 +20,14 @@ pub data Part {
 }
 
 // The item that it's a copy of, if any.
-pub fn Part.item(self) -> Item? { (@owner, try @order, @name) }
+pub fn Part.item(self) -> Item? {
+  claim match result {
+    some((customer, order, part)) => customer == @owner and @order == order and part == @name
+    none => @order is none
+  }
+
+  (@owner, try @order, @name)
+}
 
 // Nothing that frees the part comes before any of its own steps.
 pub spec fn Part.is_freed_last(self) -> Bool {

@@ -1,6 +1,8 @@
 // What each customer has ordered, and how much of it has been cut.
+part proofs/orders
+
 import server/store
-import ./inboxes { Message, Notice }
+import ./inboxes { completions, Message, Notice, share_of }
 import ./layout { Part }
 import ./progress { Change }
 import ./refusal { Refusal, Violation }
@@ -25,21 +27,123 @@ pub Orders is store.Tables
 
 pub fn Orders.new() -> Orders { Orders {} }
 
-// This is 0 for an item that wasn't ordered.
-pub spec fn Orders.quantity(self, item: Item) -> Int { @items.row(item) else 0 }
+pub spec fn Orders.quantity(self, item: Item) -> Quantity? { @items.row(item) }
 
-pub spec fn Orders.done(self, item: Item) -> Int { @unfilled.row(item)?.done else @quantity(item) }
+// A tally as claims see it, with no limits on its counts.
+pub spec data Standing { quantity: Quantity, done: Int, pending: Int }
+
+// Returns none if the item is full, or wasn't ordered.
+pub spec fn Orders.standing(self, item: Item) -> Standing? {
+  tally = try @unfilled.row(item)
+  Standing { quantity: tally.quantity, done: tally.done, pending: tally.pending }
+}
+
+pub spec fn Orders.done(self, item: Item) -> Int {
+  if @standing(item) is some(now) { now.done } else { @quantity(item) else 0 }
+}
+
+pub spec fn Orders.is_valid(self) -> Bool {
+  every item: Item {
+    if @standing(item) is some(now) { @quantity(item) == now.quantity }
+  }
+}
+
+pub spec fn Orders.has_order(self, customer: Name, order: Name) -> Bool {
+  any part: Name { @quantity((customer, order, part)) is not none }
+}
+
+pub spec fn Orders.has_same_order(
+  self,
+  customer: Name,
+  order: Name,
+  quantities: Map<Name, Quantity>,
+) -> Bool {
+  every part: Name { @quantity((customer, order, part)) == quantities.get(part) }
+}
+
+pub spec fn Orders.has_unfilled_item(self, customer: Name, order: Name) -> Bool {
+  any part: Name { @standing((customer, order, part)) is not none }
+}
+
+pub spec fn Orders.is_complete(self, customer: Name, order: Name) -> Bool {
+  @has_order(customer, order) and not @has_unfilled_item(customer, order)
+}
+
+spec fn Orders.is_unordered(self, part: Part) -> Bool {
+  part.item() is some(item) and @quantity(item) is none
+}
+
+pub spec fn Orders.has_ordered(self, parts: [Part]) -> Bool {
+  every part in parts { not @is_unordered(part) }
+}
+
+// It's the lowest outline that's a copy of an item that wasn't ordered.
+pub spec fn Orders.is_first_unordered(self, step: Step, parts: [Part]) -> Bool {
+  (any part in parts { @is_unordered(part) and part.outline == step })
+    and every part in parts { not @is_unordered(part) or step <= part.outline }
+}
+
+pub spec fn copies(item: Item, parts: [Part]) -> Int { parts.count(part => part.item() == item) }
 
 pub spec fn finished_copies(item: Item, changes: [Change]) -> Int {
   changes.count(change => change.item() == item and change.status is :finished)
 }
 
-pub spec fn Orders.done_after(self, item: Item, changes: [Change]) -> Int {
-  min(@done(item) + finished_copies(item, changes), @quantity(item))
+pub spec fn settled_copies(item: Item, changes: [Change]) -> Int {
+  changes.count(change => change.item() == item and change.status is :finished | :spoiled)
 }
 
-pub spec fn Orders.is_full_after(self, item: Item, changes: [Change]) -> Bool {
-  @done_after(item, changes) == @quantity(item)
+pub spec fn Orders.standing_with(self, item: Item, parts: [Part]) -> Standing? {
+  start = try @standing(item)
+  Standing { ..start, pending: start.pending + copies(item, parts) }
+}
+
+pub spec fn Orders.standing_after(self, item: Item, changes: [Change]) -> Standing? {
+  start = try @standing(item)
+  done = start.done + finished_copies(item, changes)
+  if done >= start.quantity { return none }
+  Standing { ..start, done, pending: start.pending - settled_copies(item, changes) }
+}
+
+// The two are alike in all that's this customer's.
+pub spec fn Orders.is_same_for(self, other: Orders, customer: Name) -> Bool {
+  every item: Item {
+    if item.0 == customer {
+      @quantity(item) == other.quantity(item) and @standing(item) == other.standing(item)
+    }
+  }
+}
+
+// It has the same orders, and has counted the copies among these newly published parts.
+pub spec fn Orders.has_nested(self, before: Orders, parts: [Part]) -> Bool {
+  identical(@items, before.items)
+    and every item: Item { @standing(item) == before.standing_with(item, parts) }
+}
+
+// It has the same orders, and has counted these changes.
+pub spec fn Orders.has_counted(self, before: Orders, changes: [Change]) -> Bool {
+  identical(@items, before.items)
+    and every item: Item { @standing(item) == before.standing_after(item, changes) }
+}
+
+// It has this order, with nothing done or nested, and is otherwise as it was.
+pub spec fn Orders.has_placed(
+  self,
+  before: Orders,
+  customer: Name,
+  order: Name,
+  quantities: Map<Name, Quantity>,
+) -> Bool {
+  every item: Item {
+    if item.0 == customer and item.1 == order and quantities.get(item.2) is some(quantity) {
+      before.quantity(item) is none
+        and before.standing(item) is none
+        and @quantity(item) == quantity
+        and @standing(item) == Standing { quantity, done: 0, pending: 0 }
+    } else {
+      @quantity(item) == before.quantity(item) and @standing(item) == before.standing(item)
+    }
+  }
 }
 
 // The notices that a report's changes are to make, if they start from these orders.
@@ -53,19 +157,44 @@ pub spec fn Orders.notices_for(self, changes: [Change]) -> [Notice] {
 pub spec fn Orders.messages_for(self, earlier: [Change], change: Change) -> [Message] {
   order = change.order else return [:part(change.part, change.status)]
   item = (change.owner, order, change.part)
-  quantity = @items.row(item) else return []
-  if @is_full_after(item, earlier) { return [] }
+  before = @standing_after(item, earlier) else return []
 
-  so_far = earlier + [change]
-  progress = Message.counted(change.part, change.status, order, @done_after(item, so_far), quantity)
-  is_complete = every part: Name { @is_full_after((change.owner, order, part), so_far) }
+  done = before.done + finished_copies(item, [change])
+  progress = Message.counted(change.part, change.status, order, done, before.quantity)
+  is_complete = every part: Name {
+    @standing_after((change.owner, order, part), earlier + [change]) is none
+  }
+
   if is_complete { [progress, :complete(order)] } else { [progress] }
 }
 
 // `quantities` is by the part's name.
 pub fn Orders.place(edit self, customer: Name, order: Name, quantities: Map<Name, Quantity>) {
+  // An order is accepted exactly if its name is new for this customer.
+  claim succeeds == not (old self).has_order(customer, order)
+  claim if succeeds { @has_placed(old self, customer, order, quantities) }
+  claim if fails { identical(self, old self) }
+
+  // The shop takes `order_exists` to mean "already saved". Every repeat gets it, and nothing else
+  // does.
+  claim if fails {
+    if (old self).has_same_order(customer, order, quantities) {
+      fails Refusal.order_exists
+    } else {
+      fails Violation(:order_differs)
+    }
+  }
+
   saved = @items.all().under((customer, order)).to_list()
   if not saved.is_empty() {
+    prove @quantity((customer, order, saved[0].0.2)) is not none
+    prove every part: Name {
+      if @quantity((customer, order, part)) is some(quantity) {
+        any (item, stored) in saved { item.2 == part and stored == quantity }
+      }
+    }
+
+    prove every (item, quantity) in saved { @quantity((customer, order, item.2)) == quantity }
     is_repeat = saved.all(((item, quantity)) => quantities.get(item.2) == quantity)
       and quantities.all((part, _) => @items.has((customer, order, part)))
     if is_repeat { fail Refusal.order_exists }
@@ -73,13 +202,31 @@ pub fn Orders.place(edit self, customer: Name, order: Name, quantities: Map<Name
   }
 
   for part, quantity in quantities {
+    invariant every item: Item {
+      if item.0 == customer
+          and item.1 == order
+          and not _rest.has(item.2)
+          and quantities.get(item.2) is some(placed) {
+        (old self).standing(item) is none
+          and @quantity(item) == placed
+          and @standing(item) == Standing { quantity: placed, done: 0, pending: 0 }
+      } else {
+        @quantity(item) == (old self).quantity(item)
+          and @standing(item) == (old self).standing(item)
+      }
+    }
+
     @items.insert((customer, order, part), quantity)
     @unfilled.insert((customer, order, part), Tally { quantity })
   }
 }
 
-// Returns the lowest outline that's a copy of an item that nobody ordered.
 pub fn Orders.first_unordered(self, parts: [Part]) -> Step? {
+  claim match result {
+    some(step) => @is_first_unordered(step, parts)
+    none => @has_ordered(parts)
+  }
+
   var lowest: Step? = none
   for part in parts {
     if part.item() is some(item) and not @items.has(item) {
@@ -92,7 +239,16 @@ pub fn Orders.first_unordered(self, parts: [Part]) -> Step? {
 
 // Counts the copies on a sheet that's being published.
 pub fn Orders.add_pending(edit self, parts: [Part]) {
-  for part in parts {
+  claim @has_nested(old self, parts)
+
+  // Publishing as many copies as are listed leaves none short.
+  claim every item: Item {
+    if copies(item, parts) >= (old self).shortfall(item) { @shortfall(item) <= 0 }
+  }
+
+  for at, part in parts {
+    invariant @has_nested(old self, parts[..at])
+
     if part.item() is some(item) and @unfilled.get(item) is some(tally) {
       @unfilled.put(item, Tally { ..tally, pending: tally.pending + 1 })
     }
@@ -102,9 +258,32 @@ pub fn Orders.add_pending(edit self, parts: [Part]) {
 // Counts a report's changes in turn, and returns the notices that they make.
 pub fn Orders.count_all(edit self, changes: [Change]) -> List<Notice> {
   claim result == (old self).notices_for(changes)
+  claim @has_counted(old self, changes)
+
+  // An item's count goes up by its finished copies, as far as its quantity, and by nothing else.
+  claim if (old self).is_valid() {
+    every item: Item {
+      @done(item)
+        == min((old self).done(item) + finished_copies(item, changes), @quantity(item) else 0)
+    }
+  }
+
+  // Only a spoiled copy can make an item short again.
+  claim every item: Item {
+    if (old self).shortfall(item) <= 0 and @shortfall(item) > 0 {
+      any change in changes { change.item() == item and change.status is :spoiled }
+    }
+  }
+
+  claim if (old self).is_valid() { @is_valid() }
 
   var notices = List<Notice>()
-  for change in changes {
+  for at, change in changes {
+    invariant notices == (old self).notices_for(changes[..at])
+    invariant @has_counted(old self, changes[..at])
+
+    proof one_more_change(old self, self, changes[..at], change)
+    prove changes[..at + 1] == changes[..at] + [change]
     notices += @count(change).map(message => Notice { owner: change.owner, message })
   }
 
@@ -112,6 +291,9 @@ pub fn Orders.count_all(edit self, changes: [Change]) -> List<Notice> {
 }
 
 fn Orders.count(edit self, change: Change) -> List<Message> {
+  claim result == (old self).messages_for([], change)
+  claim @has_counted(old self, [change])
+
   order = change.order else return [:part(change.part, change.status)]
   item = (change.owner, order, change.part)
   tally = @unfilled.get(item) else return []  // The item is full, so this copy is a spare.
@@ -129,7 +311,25 @@ fn Orders.count(edit self, change: Change) -> List<Message> {
   if is_complete { [progress, :complete(order)] } else { [progress] }
 }
 
+pub spec fn Orders.shortfall(self, item: Item) -> Int {
+  now = @standing(item) else return 0
+  now.quantity - now.done - now.pending
+}
+
 pub fn Orders.shortages(self) -> List<Shortage> {
+  // It lists just the items that are short, each once, in order and with its count.
+  claim every shortage in result {
+    shortage.count == @shortfall(shortage.item) and shortage.count > 0
+  }
+
+  claim every item: Item {
+    if @shortfall(item) > 0 {
+      any shortage in result { shortage.item == item }
+    }
+  }
+
+  claim every i in 1..result.size { result[i - 1].item < result[i].item }
+
   var found = List<Shortage>()
   for row in @unfilled.all() {
     tally = row.value()

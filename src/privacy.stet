@@ -1,14 +1,16 @@
-// Proves that what a customer is told doesn't depend on anyone else's parts. Each function does the
-// same thing in two stores, which may differ in all that isn't this customer's. Nothing calls them.
+// Proves that what a customer is told doesn't depend on anyone else's parts or orders. Each
+// function does the same thing in two stores, which may differ in all that isn't this customer's.
+// Nothing calls them.
 part proofs/privacy
 
 import ./feed
 import ./inboxes { Inboxes, share_of }
 import ./laser { Laser, Report }
 import ./layout { Layout, Part }
+import ./orders { Orders }
 import ./progress { due_status, Change, changes_between, Status }
 import ./state { State }
-import ./terms { Name }
+import ./terms { Item, Name, Quantity }
 
 // Given the same inbox, a customer gets the same refusal or acceptance, and the same lines.
 pub fn feed_hides_others(a: Inboxes, b: Inboxes, customer: Name, after: Size) -> Bool
@@ -43,6 +45,7 @@ spec fn stake(state: State, sheet: Name, customer: Name) -> Stake? {
 
 spec fn look_alike(a: State, b: State, customer: Name) -> Bool {
   a.inboxes.inbox(customer) == b.inboxes.inbox(customer)
+    and a.orders.is_same_for(b.orders, customer)
     and every sheet: Name { stake(a, sheet, customer) == stake(b, sheet, customer) }
 }
 
@@ -60,6 +63,10 @@ pub fn report_hides_others(
 
   record_or_refuse(edit a, customer, sheet, number, report)
   record_or_refuse(edit b, customer, sheet, number, report)
+  proof {
+    changes = news_of(stake(old a, sheet, customer), number, report)
+    same_notices((old a).orders, (old b).orders, customer, changes)
+  }
 }
 
 // So they do after each is given its own version of a sheet, in which only others' parts differ. If
@@ -76,9 +83,28 @@ pub fn sheet_hides_others(
   proved require look_alike(a, b, customer)
     and own == plan_b.parts.filter(part => part.owner == customer)
   proved require own.size == 0
-    or (plan_a.step_count == plan_b.step_count and a.is_new(sheet) == b.is_new(sheet))
+    or (plan_a.step_count == plan_b.step_count
+      and a.accepts(sheet, plan_a) == b.accepts(sheet, plan_b))
   claim look_alike(a, b, customer)
 
   publish_or_refuse(edit a, customer, sheet, plan_a)
   publish_or_refuse(edit b, customer, sheet, plan_b)
+}
+
+// So they do after an order. If it's another customer's, only one of them is given it.
+pub fn order_hides_others(
+  edit a: State,
+  edit b: State,
+  customer: Name,
+  orderer: Name,
+  order: Name,
+  quantities: Map<Name, Quantity>,
+) fails nothing {
+  proved require look_alike(a, b, customer)
+  claim look_alike(a, b, customer)
+
+  a.place_order(orderer, order, quantities) catch _ {}
+  if orderer == customer {
+    b.place_order(orderer, order, quantities) catch _ {}
+  }
 }

@@ -1,4 +1,6 @@
 // Decides what each report from the laser means for the parts on its sheet.
+part proofs/progress
+
 import server/store
 import ./laser { Laser, Report }
 import ./layout { Layout, Part }
@@ -147,9 +149,12 @@ pub fn Progress.after(
 pub spec fn changes_between(parts: [Part], before: [Status], after: [Status]) -> [Change] {
   require before.size == parts.size and after.size == parts.size
 
-  range_list(0, parts.size)
-    .filter(i => after[i] != before[i])
-    .map(i => Change.of(parts[i], after[i]))
+  range_list(0, parts.size).filter(i => after[i] != before[i]).map(i => Change {
+    owner: parts[i].owner,
+    part: parts[i].name,
+    order: parts[i].order,
+    status: after[i],
+  })
 }
 
 fn find_changes(parts: [Part], before: [Status], after: [Status]) -> List<Change> {

@@ -1,14 +1,16 @@
 // The stored data, and the changes that the shop can make to it.
+part proofs/state
+
 import server/saved_state
 import server/store
 import ./history { History }
-import ./inboxes { Inboxes }
+import ./inboxes { completions, Inboxes }
 import ./laser { Report }
-import ./layout { Layout }
+import ./layout { Layout, Part }
 import ./orders { Orders }
-import ./progress { Progress }
+import ./progress { Change, Progress, Status }
 import ./refusal { FaultyCorrection, Refusal, Violation }
-import ./terms { Name, Quantity }
+import ./terms { Item, Name, Quantity }
 
 // Only the name of a closed sheet is kept. It stops the same sheet from being published, and its
 // parts counted, again.
@@ -41,10 +43,57 @@ pub spec fn State.is_valid(self) -> Bool {
     and every sheet: Name { @is_valid_sheet(sheet) and @has_valid_history(sheet) }
 }
 
+// So is this, of the orders.
+pub spec fn State.has_valid_counts(self) -> Bool {
+  @orders.is_valid() and @counts_open_copies() and @has_announced_completions()
+}
+
+// What an item's tally calls pending is its waiting and delayed copies on all open sheets. There
+// are none of an item that wasn't ordered.
+spec fn State.counts_open_copies(self) -> Bool {
+  every item: Item {
+    match @orders.standing(item) {
+      some(now) => now.pending == @open_copies(item)
+      none => @orders.quantity(item) is not none or @open_copies(item) == 0
+    }
+  }
+}
+
+spec fn State.open_copies(self, item: Item) -> Int {
+  opaque
+
+  @layouts.contents().keys().sum(sheet => @open_copies_on(sheet, item))
+}
+
+spec fn State.open_copies_on(self, sheet: Name, item: Item) -> Int {
+  (plan, current) = @open_sheet(sheet) else return 0
+  unsettled_copies(item, plan.parts, current.statuses)
+}
+
+spec fn unsettled_copies(item: Item, parts: [Part], statuses: [Status]) -> Int {
+  claim result >= 0
+
+  part = parts.last() else return 0
+  status = statuses.last() else return 0
+  unsettled_copies(item, parts[..parts.size - 1], statuses[..statuses.size - 1])
+    + Int(part.item() == item and status is :waiting | :delayed)
+}
+
+// A customer has been told once of each order that's complete, and never of any other.
+spec fn State.has_announced_completions(self) -> Bool {
+  every customer: Name {
+    every order: Name {
+      completions(order, @inboxes.inbox(customer)) == Int(@orders.is_complete(customer, order))
+    }
+  }
+}
+
 spec fn State.is_valid_sheet(self, sheet: Name) -> Bool {
   match (@layouts.row(sheet), @progress.row(sheet)) {
     (none, none) => true
-    (some(plan), some(current)) => @closed.row(sheet) is none and current.is_up_to_date(plan.parts)
+    (some(plan), some(current)) => @closed.row(sheet) is none
+      and current.is_up_to_date(plan.parts)
+      and @orders.has_ordered(plan.parts)
     else => false
   }
 }
@@ -58,7 +107,18 @@ spec fn State.has_valid_history(self, sheet: Name) -> Bool {
   }
 }
 
-pub proof fn new_state_is_valid() { claim State().is_valid() }
+pub proof fn new_state_is_valid() { claim State().is_valid() and State().has_valid_counts() }
+
+// Once nothing is short, and no copy is still waiting or delayed, every customer has been told that
+// each of their orders is complete.
+pub proof fn nothing_left_means_complete(state: State, customer: Name, order: Name) {
+  require state.has_valid_counts() and state.orders.has_order(customer, order)
+  require every item: Item {
+    state.orders.shortfall(item) <= 0 and state.open_copies(item) == 0
+  }
+
+  claim completions(order, state.inboxes.inbox(customer)) == 1
+}
 
 pub State is saved_state.Stored {
   // This runs after every change, and nothing is saved if a rule is broken.
@@ -92,6 +152,7 @@ pub State is saved_state.Stored {
 
     if not tx.skips_proof {
       proved require if before.is_valid() { after.is_valid() }
+      proved require if before.has_valid_counts() { after.has_valid_counts() }
     }
   }
 }
@@ -114,15 +175,26 @@ spec fn State.has_same_other_sheets(self, before: State, sheet: Name) -> Bool {
   }
 }
 
-pub spec fn State.is_new(self, sheet: Name) -> Bool {
+spec fn State.is_new(self, sheet: Name) -> Bool {
   @layouts.row(sheet) is none and @closed.row(sheet) is none
 }
 
+pub spec fn State.accepts(self, sheet: Name, plan: Layout) -> Bool {
+  @orders.has_ordered(plan.parts) and @is_new(sheet)
+}
+
 pub fn State.place_order(edit self, customer: Name, order: Name, quantities: Map<Name, Quantity>) {
+  claim succeeds == not (old @orders).has_order(customer, order)
+
   // Nobody is told of it, and no sheet changes.
   claim identical(self, State { ..old self, orders: @orders })
+  claim if succeeds { @orders.has_placed(old @orders, customer, order, quantities) }
+  claim if fails { identical(self, old self) }
+  claim if (old self).is_valid() { @is_valid() }
+  claim if (old self).has_valid_counts() { @has_valid_counts() }
 
   @orders.place(customer, order, quantities)
+  proof order_keeps_counts(old self, self, customer, order, quantities)
 }
 
 // Call this before refusing a sheet for any fault of its own.
@@ -136,30 +208,52 @@ pub fn State.refuse_if_open(self, sheet: Name, fault: Refusal) {
 }
 
 pub fn State.publish(edit self, sheet: Name, plan: Frozen<Layout>) {
-  // A sheet is accepted exactly if its name is new. One that's refused changes nothing.
-  claim succeeds == (old self).is_new(sheet)
+  // A sheet is accepted exactly if its copies were ordered and its name is new. One that's refused
+  // changes nothing.
+  spec is_ordered = (old @orders).has_ordered(plan.parts)
+  claim succeeds == (old self).accepts(sheet, plan)
   claim if fails { identical(self, old self) }
+
+  // The first copy that wasn't ordered is named. Under an open sheet's name, the connection closes.
+  claim if not is_ordered {
+    if (old @layouts).row(sheet) is none {
+      fails Refusal.not_ordered(step) and (old @orders).is_first_unordered(step, plan.parts)
+    } else {
+      fails FaultyCorrection(correction)
+        and correction.fault is :not_ordered(step)
+        and (old @orders).is_first_unordered(step, plan.parts)
+    }
+  }
 
   // The shop takes this refusal to mean "already saved". Every repeat gets it, and nothing else
   // does.
+  claim if (old self).is_valid()
+      and (old @layouts).row(sheet) is some(stored)
+      and stored.is_same_as(plan) {
+    fails Refusal.sheet_exists
+  }
+
   claim (fails Refusal.sheet_exists)
-    == ((old @layouts).row(sheet) is some(stored) and stored.is_same_as(plan))
+    == (is_ordered and (old @layouts).row(sheet) is some(stored) and stored.is_same_as(plan))
 
   // Any other sheet under a used name is told why it wasn't saved.
   claim (fails Violation(:sheet_differs))
-    == ((old @layouts).row(sheet) is some(stored) and not stored.is_same_as(plan))
+    == (is_ordered and (old @layouts).row(sheet) is some(stored) and not stored.is_same_as(plan))
   claim (fails Refusal.sheet_closed)
-    == ((old @layouts).row(sheet) is none and (old @closed).row(sheet) is not none)
+    == (is_ordered and (old @layouts).row(sheet) is none and (old @closed).row(sheet) is not none)
 
   // It's kept as it was given, with nothing cut, and nobody is told of it.
   claim if succeeds {
-    @layouts.row(sheet) == plan and @progress.row(sheet) == Progress(plan)
+    @layouts.row(sheet) == plan
+      and @progress.row(sheet) == Progress(plan)
+      and @orders.has_nested(old @orders, plan.parts)
   }
 
   claim identical(@inboxes, old @inboxes) and identical(@closed, old @closed)
   claim identical(@history, old @history)
   claim @has_same_other_sheets(old self, sheet)
   claim if (old self).is_valid() { @is_valid() }
+  claim if (old self).has_valid_counts() { @has_valid_counts() }
 
   if @orders.first_unordered(plan.parts) is some(step) {
     @refuse_if_open(sheet, :not_ordered(step))
@@ -175,6 +269,7 @@ pub fn State.publish(edit self, sheet: Name, plan: Frozen<Layout>) {
   @orders.add_pending(plan.parts)
   @progress.insert(sheet, Progress(plan))
   @layouts.insert(sheet, plan)
+  proof sheet_keeps_counts(old self, self, sheet, plan, Progress(plan))
 }
 
 pub fn State.progress_of(self, sheet: Name) -> Progress {
@@ -219,11 +314,13 @@ pub fn State.record(edit self, sheet: Name, number: Size, report: Report) {
     }
   }
 
-  // Each of its notices is delivered once, and the new progress is kept while the sheet is open.
+  // Each of its changes is counted once and each notice delivered once, and the new progress is
+  // kept while the sheet is open.
   claim if succeeds {
     (old @progress).row(sheet) is some(start) and (old @layouts).row(sheet) is some(published) and {
       (next, changes) = start.after(published.parts, number, report)
       @inboxes.has_gained(old @inboxes, (old @orders).notices_for(changes))
+        and @orders.has_counted(old @orders, changes)
         and (report is :close or @progress.row(sheet) == next)
     }
   }
@@ -236,6 +333,7 @@ pub fn State.record(edit self, sheet: Name, number: Size, report: Report) {
 
   claim @has_same_other_sheets(old self, sheet)
   claim if (old self).is_valid() { @is_valid() }
+  claim if (old self).has_valid_counts() { @has_valid_counts() }
 
   var current = @progress_of(sheet)
 
@@ -247,7 +345,9 @@ pub fn State.record(edit self, sheet: Name, number: Size, report: Report) {
   }
 
   plan = @layouts.get(sheet) else panic("an open sheet has a layout")
+  spec earlier = current
   changes = current.apply(plan.parts, number, report)
+  spec later = current
   @inboxes.deliver_all(@orders.count_all(changes))
 
   if report is :close {
@@ -258,5 +358,11 @@ pub fn State.record(edit self, sheet: Name, number: Size, report: Report) {
   } else {
     @progress.put(sheet, current)
     @history.add(sheet, number, report)
+  }
+
+  proof {
+    all_settled(plan.parts, earlier.statuses, later.statuses, later.laser, report)
+    report_keeps_copies(old self, self, sheet, plan, earlier, later, changes)
+    report_keeps_completions(old self, self, changes)
   }
 }

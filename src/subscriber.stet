@@ -4,6 +4,7 @@ import server/listener
 import server/store
 import ./feed
 import ./inboxes { Inboxes }
+import ./orders { Orders }
 import ./refusal { Violation }
 import ./sign_in { Customer }
 import ./state { database, State }
@@ -35,6 +36,7 @@ pub fn serve(edit connection: listener.Connection, customer: Customer) {
   claim before Inboxes.count(_, name) { name == customer.name }
   claim before Inboxes.read(_, name, _, _) { name == customer.name }
   claim never uses State.progress_of
+  claim never uses Orders.shortages
 
   connection.send("OK customer {customer.name}\n")
   var last_sent = read_subscription(edit connection, customer)

@@ -1,25 +1,31 @@
 // The steps behind privacy.stet: what each change does, as one customer sees it.
 part of privacy
 
-// What a report does for a customer, in terms of their stake alone.
+// What a report does for a customer, in terms of their stake and their orders alone.
 fn record_or_refuse(edit state: State, customer: Name, sheet: Name, number: Size, report: Report) {
-  spec earlier = (old state).inboxes.inbox(customer)
+  spec start_orders = (old state).orders
+  spec own = news_of(stake(old state, sheet, customer), number, report)
+  claim state.inboxes.inbox(customer)
+    == (old state).inboxes.inbox(customer) + share_of(customer, start_orders.notices_for(own))
+  claim every item: Item {
+    if item.0 == customer {
+      state.orders.quantity(item) == start_orders.quantity(item)
+        and state.orders.standing(item) == start_orders.standing_after(item, own)
+    }
+  }
+
   claim if stake(old state, sheet, customer) is some(before)
       and number == before.report_count + 1
       and report.fits(before.laser) {
     laser = before.laser.after(report)
-    state.inboxes.inbox(customer)
-        == earlier
-          + share_of(customer, (old state).orders.notices_for(news(before.parts, laser, report)))
-      and stake(state, sheet, customer)
-        == if report is :close {
-          none
-        } else {
-          some(Stake { laser, report_count: number, parts: moved_on(before.parts, laser, report) })
-        }
+    stake(state, sheet, customer)
+      == if report is :close {
+        none
+      } else {
+        some(Stake { laser, report_count: number, parts: moved_on(before.parts, laser, report) })
+      }
   } else {
-    state.inboxes.inbox(customer) == earlier
-      and stake(state, sheet, customer) == stake(old state, sheet, customer)
+    stake(state, sheet, customer) == stake(old state, sheet, customer)
   }
 
   claim every other: Name {
@@ -32,14 +38,23 @@ fn record_or_refuse(edit state: State, customer: Name, sheet: Name, number: Size
   state.record(sheet, number, report) catch _ { return }
   proof {
     if opened is some((plan, start)) {
-      (next, _) = start.after(plan.parts, number, report)
+      (next, changes) = start.after(plan.parts, number, report)
       changes_are_own(customer, plan.parts, start.statuses, next.statuses, next.laser, report)
+      prove changes.filter(change => change.owner == customer) == own
+      others_make_no_difference(start_orders, customer, changes)
     }
   }
 }
 
 spec fn moved_on(parts: [(Part, Status)], laser: Laser, report: Report) -> [(Part, Status)] {
   parts.map(((part, status)) => (part, due_status(status, part, laser, report)))
+}
+
+spec fn news_of(own: Stake?, number: Size, report: Report) -> [Change] {
+  before = own else return []
+  if number != before.report_count + 1 or not report.fits(before.laser) { return [] }
+  laser = before.laser.after(report) catch _ { return [] }
+  news(before.parts, laser, report)
 }
 
 spec fn news(parts: [(Part, Status)], laser: Laser, report: Report) -> [Change] {
@@ -66,34 +81,67 @@ proof fn changes_are_own(
   if parts.size > 0 {
     last = parts.size - 1
     changes_are_own(customer, parts[..last], before[..last], after[..last], laser, report)
-    last_change(parts, before, after, last)
+    progress.last_change(parts, before, after, last)
   }
 }
 
-proof fn last_change(parts: [Part], before: [Status], after: [Status], last: Int) {
-  require last >= 0
-    and parts.size == last + 1
-    and before.size == last + 1
-    and after.size == last + 1
-  claim changes_between(parts, before, after)
-    == changes_between(parts[..last], before[..last], after[..last])
-      + if after[last] != before[last] { [Change.of(parts[last], after[last])] } else { [] }
+proof fn others_make_no_difference(start: Orders, customer: Name, changes: [Change]) {
+  spec own = changes.filter(change => change.owner == customer)
+  claim every item: Item {
+    if item.0 == customer {
+      orders.finished_copies(item, changes) == orders.finished_copies(item, own)
+        and orders.settled_copies(item, changes) == orders.settled_copies(item, own)
+    }
+  }
 
-  earlier = range_list(0, last).filter(i => after[..last][i] != before[..last][i])
-  prove range_list(0, last + 1) == range_list(0, last) + [last]
-  prove earlier == range_list(0, last).filter(i => after[i] != before[i])
-  prove range_list(0, last + 1).filter(i => after[i] != before[i])
-    == earlier + if after[last] != before[last] { [last] } else { [] }
-  prove changes_between(parts[..last], before[..last], after[..last])
-    == earlier.map(i => Change.of(parts[i], after[i]))
+  claim share_of(customer, start.notices_for(changes)) == share_of(customer, start.notices_for(own))
+
+  if changes.last() is some(change) {
+    earlier = changes[..changes.size - 1]
+    own_earlier = earlier.filter(it => it.owner == customer)
+    others_make_no_difference(start, customer, earlier)
+    prove changes == earlier + [change]
+    if change.owner == customer {
+      prove own == own_earlier + [change]
+      prove own[..own.size - 1] == own_earlier
+      prove start.messages_for(earlier, change) == start.messages_for(own_earlier, change)
+    } else {
+      prove own == own_earlier
+    }
+  }
+}
+
+proof fn same_notices(a: Orders, b: Orders, customer: Name, changes: [Change]) {
+  require a.is_same_for(b, customer)
+  claim share_of(customer, a.notices_for(changes)) == share_of(customer, b.notices_for(changes))
+
+  if changes.last() is some(change) {
+    earlier = changes[..changes.size - 1]
+    same_notices(a, b, customer, earlier)
+    prove if change.owner == customer {
+      a.messages_for(earlier, change) == b.messages_for(earlier, change)
+    }
+  }
 }
 
 // What publishing a sheet does for a customer.
 fn publish_or_refuse(edit state: State, customer: Name, sheet: Name, plan: Frozen<Layout>) {
   spec own = plan.parts.filter(part => part.owner == customer)
   claim state.inboxes.inbox(customer) == (old state).inboxes.inbox(customer)
+  claim every item: Item {
+    if item.0 == customer {
+      state.orders.quantity(item) == (old state).orders.quantity(item)
+        and state.orders.standing(item)
+          == if (old state).accepts(sheet, plan) {
+            (old state).orders.standing_with(item, own)
+          } else {
+            (old state).orders.standing(item)
+          }
+    }
+  }
+
   claim stake(state, sheet, customer)
-    == if own.size > 0 and (old state).is_new(sheet) {
+    == if own.size > 0 and (old state).accepts(sheet, plan) {
       some(Stake {
         laser: Laser(plan.step_count),
         report_count: 0,
