@@ -279,11 +279,11 @@ pub fn Orders.count_all(edit self, changes: [Change]) -> List<Notice> {
 
   var notices = List<Notice>()
   for at, change in changes {
+    // The changes so far have been counted, and have made their notices.
     invariant notices == (old self).notices_for(changes[..at])
-    invariant @has_counted(old self, changes[..at])
+      and @has_counted(old self, changes[..at])
 
     proof one_more_change(old self, self, changes[..at], change)
-    prove changes[..at + 1] == changes[..at] + [change]
     notices += @count(change).map(message => Notice { owner: change.owner, message })
   }
 

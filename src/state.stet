@@ -361,7 +361,6 @@ pub fn State.record(edit self, sheet: Name, number: Size, report: Report) {
   }
 
   proof {
-    all_settled(plan.parts, earlier.statuses, later.statuses, later.laser, report)
     report_keeps_copies(old self, self, sheet, plan, earlier, later, changes)
     report_keeps_completions(old self, self, changes)
   }

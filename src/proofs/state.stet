@@ -13,9 +13,7 @@ proof fn order_keeps_counts(
   require not before.orders.has_order(customer, order)
   claim if before.has_valid_counts() { after.has_valid_counts() }
 
-  prove every item: Item { after.open_copies(item) == before.open_copies(item) } by {
-    one_sheet_differs(before, after, order, item)
-  }
+  prove every item: Item { after.open_copies(item) == before.open_copies(item) }
 }
 
 proof fn sheet_keeps_counts(
@@ -47,23 +45,6 @@ proof fn all_waiting(item: Item, parts: [Part], statuses: [Status]) {
 
   if parts.size > 0 {
     all_waiting(item, parts[..parts.size - 1], statuses[..parts.size - 1])
-  }
-}
-
-proof fn all_settled(
-  parts: [Part],
-  before: [Status],
-  after: [Status],
-  bed: laser.Laser,
-  report: Report,
-) {
-  require before.size == parts.size and after.size == parts.size
-  require every i, status in before {
-    after[i] == progress.due_status(status, parts[i], bed, report)
-  }
-
-  claim if report is :close {
-    every status in after { status is :finished | :spoiled }
   }
 }
 
@@ -145,8 +126,13 @@ proof fn one_sheet_differs(before: State, after: State, sheet: Name, item: Item)
   claim after.open_copies(item) >= 0
 
   (was, now) = (before.layouts.contents().keys(), after.layouts.contents().keys())
-  sum_without_one(was, sheet, name => before.open_copies_on(name, item))
-  sum_without_one(now, sheet, name => after.open_copies_on(name, item))
+
+  // Take the sheet out of each sum, and what's left of them is the same.
+  proof {
+    sum_without_one(was, sheet, name => before.open_copies_on(name, item))
+    sum_without_one(now, sheet, name => after.open_copies_on(name, item))
+  }
+
   sum_same(
     was,
     name => if name == sheet { 0 } else { before.open_copies_on(name, item) },
@@ -174,8 +160,6 @@ proof fn same_sum(a: [Name], b: [Name], f: fn(Name) -> Int) {
 
   if a.last() is some(last) {
     if b.find(last) is some(at) {
-      distinct_without(b, at, name => name)
-      sum_without(b, at, f)
       same_sum(a[..a.size - 1], b.without(at), f)
     } else {
       same_sum(a[..a.size - 1], b, f)
