@@ -9,12 +9,14 @@ None.
 3. I receive nothing that names or describes another customer's parts, even by a number, a sequence or a refusal. Nothing that I receive depends on another customer's orders, even ones with the same names.
 4. A hole belongs to the outline directly around it. A part inside that hole is a part of its own.
 5. I hear when my part is finished, spoiled or delayed, in order, even if I was away or the broker crashed. Once an item is full, its other copies are the shop's spares, and I hear nothing of them.
-6. Only the shop can place an order, publish a sheet, say what the laser did or ask what's short.
+6. Only the shop can place or reduce an order, publish a sheet, say what the laser did or ask what's short.
 7. A refusal that the shop may take to mean "already saved" comes only when the same order, sheet or report is on disk. README.md lists those refusals, and gives the one limit, for reports in older data.
 8. Sending the same thing again is always safe: it's never called different, and counts nothing twice.
 9. My count is exactly my finished copies, up to the quantity, whatever is run or sent again and after any crash. I hear once that my order is complete, exactly when every item is full.
 10. If the shop publishes just what `SHORTAGES` lists, and every waiting and delayed copy is then finished, every order is complete.
 11. A sheet that's refused under an open sheet's name closes the connection, unless it's a repeat. So a report behind it never runs on the sheet that's saved.
+12. A reduction that got `OK` is kept after any crash, and I hear of it once.
+13. A reduction changes no other item, and no part's status on any sheet.
 
 ## Other rules
 - A spoiled part stays spoiled even if a restart later runs its missing step, because a loose part may have moved.
@@ -33,8 +35,10 @@ None.
 - A customer may hold 32 connections. Their next is refused, and the older ones stay.
 - No connections are reserved for the shop. Many customers together can fill the broker, which has about 700 under a limit of 1,024 open files. So can strangers who flood it from a private address, such as a proxy's, for as long as they keep that up.
 - There's no limit on open sheets or orders but memory and disk.
-- An order can't be changed or canceled, so `SHORTAGES` lists a mistaken one until it's cut.
+- An item's quantity can be lowered, but not raised or canceled. So `SHORTAGES` lists at least one of a mistaken item until it's cut.
+- An item may be reduced to its count or below, even in a complete order. By rule 9 it's then full, its count is the new quantity, and `complete` follows if it was the last unfilled one.
+- By rules 7 and 8, an `ORDER` is compared with the order as it was placed, whatever has been reduced since.
 - A malformed `ORDER` gets its own error, and not `order-differs`, even under a used name.
-- A customer who heard that a copy was delayed hears no more of it if other copies fill the item first.
+- A customer who heard that a copy was delayed hears no more of it if other copies, or a reduction, fill the item first.
 - Neither reports nor `SHORTAGES` slow down as complete orders gather, even if their sheets are left open.
 - If the data folder goes back in time, the lost notices' numbers are used again. A customer who had them is told `ERR latest-notice-is` only until their inbox has grown back.
