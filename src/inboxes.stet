@@ -10,6 +10,7 @@ pub type Message =
   | part(name: Name, status: Status)
   | counted(name: Name, status: Status, order: Name, done: Size, quantity: Quantity)  // a copy
   | complete(order: Name)
+  | reduced(name: Name, order: Name, done: Size, quantity: Quantity)
 
 // The words that follow a notice's number.
 pub fn Message.words(self) -> Text {
@@ -18,6 +19,7 @@ pub fn Message.words(self) -> Text {
     :counted(name, status, order, done, quantity) =>
       result == "{status.name} {name} {order} {done} of {quantity}"
     :complete(order) => result == "complete {order}"
+    :reduced(name, order, done, quantity) => result == "reduced {name} {order} {done} of {quantity}"
   }
 
   match self {
@@ -25,6 +27,7 @@ pub fn Message.words(self) -> Text {
     :counted(name, status, order, done, quantity) =>
       "{status.name} {name} {order} {done} of {quantity}"
     :complete(order) => "complete {order}"
+    :reduced(name, order, done, quantity) => "reduced {name} {order} {done} of {quantity}"
   }
 }
 

@@ -206,6 +206,7 @@ test "a customer can't use the shop's commands, or ask for another's notices" {
       "SHEET x",
       "SUBSCRIBE bob 0",
       "ORDER ann po-7 lid 1",
+      "REDUCE ann po-7 lid 1",
       "SHORTAGES",
     ] {
       connect("ann")
@@ -579,6 +580,79 @@ test "extra copies cover for spoiled ones, and a refused sheet covers for none" 
     expect_shortages(["ann po-7 lid 1"])
     expect send("shop", "CLOSE m 5") == "OK"
     expect_shortages(["ann po-7 lid 2"])
+  })
+}
+
+// ## Reductions
+
+// Starts the broker with Ann's order po-7 of these items, and three of her lids finished. A fourth
+// is waiting on sheet m. She's subscribed, and has had her three notices.
+fn with_three_lids(items: Str, scenario: fn()) {
+  with_orders(["ann po-7 {items}"], () => {
+    sheet = row_of("m", List.filled(4, "ann lid po-7"[..]))
+    expect send("shop", "{sheet}\nREACHED m 1 7") == "OK steps 8 parts 4\nOK"
+    expect subscribe("ann", after: 3) == "OK latest 3"
+    scenario()
+  })
+}
+
+test "a reduction to the count or below fills the item, and completes the order" {
+  with_three_lids("lid 9", () => {
+    quantity = each(3, 2)
+    expect send("shop", "REDUCE ann po-7 lid {quantity}") == "OK"
+    expect_notices("ann", ["4 reduced lid po-7 {quantity} of {quantity}", "5 complete po-7"])
+    expect_shortages([])
+    expect send("shop", "STATUS m")
+      == "OK step 7 next-report 2 waiting 1 delayed 0 finished 3 spoiled 0"
+
+    // The fourth lid is a spare, and the order isn't completed a second time.
+    expect send("shop", "REACHED m 2 9\nREDUCE ann po-7 lid 1") == "OK\nOK"
+    expect_notices("ann", ["6 reduced lid po-7 1 of 1"])
+    expect send("shop", "REDUCE ann po-7 lid 1\nREDUCE ann po-7 lid 2") == "OK\nERR quantity-is 1"
+    expect subscribe("ann").lines()[..2] == ["OK latest 6", "NOTICE 1 finished lid po-7 1 of 9"]
+  })
+}
+
+test "an order isn't complete while a reduction leaves another item unfilled" {
+  with_three_lids("lid 9 pin 2", () => {
+    expect send("shop", "REDUCE ann po-7 lid 3\nREDUCE ann po-7 pin 1\nCLOSE m 2") == "OK\nOK\nOK"
+    expect_notices("ann", ["4 reduced lid po-7 3 of 3", "5 reduced pin po-7 0 of 1"])
+    expect_shortages(["ann po-7 pin 1"])
+    expect send("shop", "{row_of("n", ["ann pin po-7"])}\nREACHED n 1 3")
+      == "OK steps 2 parts 1\nOK"
+    expect_notices("ann", ["6 finished pin po-7 1 of 1", "7 complete po-7"])
+  })
+}
+
+test "after a reduction, an order is a repeat only as it was placed, and undoes nothing" {
+  with_orders(["ann po-7 lid 9 pin 2"], () => {
+    expect send("shop", "REDUCE ann po-7 lid 5\nREDUCE ann po-7 lid 4") == "OK\nOK"
+    expect send("shop", "ORDER ann po-7 pin 2 lid 9") == "ERR order-exists"
+    for lids in [5, 4] {
+      expect_cut_off("ORDER ann po-7 lid {lids} pin 2", "ERR order-differs")
+    }
+
+    expect send("shop", "REDUCE ann po-7 lid 5") == "ERR quantity-is 4"
+    expect_shortages(["ann po-7 lid 4", "ann po-7 pin 2"])
+  })
+}
+
+test "a malformed reduction closes the connection, whether or not there's such an item" {
+  with_orders(["ann po-7 lid 1000000"], () => {
+    for words in ["", "ann po-7 lid", "ann po-7 lid 1 pin 1"] {
+      expect_cut_off("REDUCE {words}", "ERR bad-command")
+    }
+
+    for item in ["a/b po-7 lid", "ann a/b lid", "ann po-7 a/b"] {
+      expect_cut_off("REDUCE {item} 1", "ERR bad-name")
+    }
+
+    for words in ["lid 0", "lid -1", "lid x", "lid 1000001", "pin 0"] {
+      expect_cut_off("REDUCE ann po-7 {words}\nREDUCE ann po-7 lid 1", "ERR bad-number")
+    }
+
+    expect send("shop", "REDUCE ann po-7 lid 1000000") == "OK"
+    expect subscribe("ann") == "OK latest 0"
   })
 }
 

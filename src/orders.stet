@@ -18,8 +18,12 @@ pub data Shortage { item: Item, count: Size }
 
 // Every item is kept for good, but it has a tally only until it's full. Reports and shortages read
 // just the tallies, so complete orders take no memory and slow nothing down.
+//
+// `items` has each quantity as it was placed, by which a repeat of the order is known. `reductions`
+// has the latest quantity of those that have been lowered since.
 pub type Orders {
   items: store.Table<Item, Quantity, store.OnDisk> = store.Table(),
+  reductions: store.Table<Item, Quantity, store.OnDisk> = store.Table(),
   unfilled: store.Table<Item, Tally> = store.Table(),
 }
 
@@ -27,7 +31,14 @@ pub Orders is store.Tables
 
 pub fn Orders.new() -> Orders { Orders {} }
 
-pub spec fn Orders.quantity(self, item: Item) -> Quantity? { @items.row(item) }
+pub spec fn Orders.placed(self, item: Item) -> Quantity? { @items.row(item) }
+
+pub spec fn Orders.reduction(self, item: Item) -> Quantity? { @reductions.row(item) }
+
+pub spec fn Orders.quantity(self, item: Item) -> Quantity? {
+  placed = try @placed(item)
+  @reduction(item) else placed
+}
 
 // A tally as claims see it, with no limits on its counts.
 pub spec data Standing { quantity: Quantity, done: Int, pending: Int }
@@ -58,7 +69,7 @@ pub spec fn Orders.has_same_order(
   order: Name,
   quantities: Map<Name, Quantity>,
 ) -> Bool {
-  every part: Name { @quantity((customer, order, part)) == quantities.get(part) }
+  every part: Name { @placed((customer, order, part)) == quantities.get(part) }
 }
 
 pub spec fn Orders.has_unfilled_item(self, customer: Name, order: Name) -> Bool {
@@ -221,6 +232,25 @@ pub fn Orders.place(edit self, customer: Name, order: Name, quantities: Map<Name
   }
 }
 
+// Returns what the item's customer is to be told.
+pub fn Orders.reduce(edit self, item: Item, quantity: Quantity) -> List<Message> {
+  placed = @items.get(item) else fail Refusal.no_such_item
+  current = @reductions.get(item) else placed
+  if quantity > current { fail Refusal.quantity_is(current) }
+  if quantity == current { return [] }
+
+  @reductions.put(item, quantity)
+  (_, order, part) = item
+
+  // The count stops at the quantity. Any finished copies beyond that are now spares.
+  full = Message.reduced(part, order, quantity, quantity)
+  tally = @unfilled.get(item) else return [full]
+  if tally.done >= quantity { return @fill(item, full) }
+
+  @unfilled.put(item, Tally { ..tally, quantity })
+  [:reduced(part, order, tally.done, quantity)]
+}
+
 pub fn Orders.first_unordered(self, parts: [Part]) -> Step? {
   claim match result {
     some(step) => @is_first_unordered(step, parts)
@@ -306,8 +336,14 @@ fn Orders.count(edit self, change: Change) -> List<Message> {
     return [progress]
   }
 
+  @fill(item, progress)
+}
+
+// Makes an unfilled item full. Returns the message that says so, and `complete` if it was the last.
+fn Orders.fill(edit self, item: Item, progress: Message) -> List<Message> {
+  (customer, order, _) = item
   @unfilled.remove(item)
-  is_complete = @unfilled.count_under((change.owner, order)) == 0
+  is_complete = @unfilled.count_under((customer, order)) == 0
   if is_complete { [progress, :complete(order)] } else { [progress] }
 }
 

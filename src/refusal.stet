@@ -1,9 +1,11 @@
 // The ways in which a request is turned down. Each one's text follows `ERR` in the reply.
-import ./terms { Step, step_number }
+import ./terms { Quantity, Step, step_number }
 
 // The request was understood, and changed nothing. The connection stays open.
 pub type Refusal =
   | order_exists
+  | no_such_item
+  | quantity_is(Quantity)  // An item's quantity can't be raised.
   | sheet_exists
   | no_such_sheet
   | sheet_closed
@@ -21,6 +23,8 @@ pub type Refusal =
 pub fn Refusal.reply(self) -> Text {
   match self {
     :order_exists => "ERR order-exists"
+    :no_such_item => "ERR no-such-item"
+    :quantity_is(quantity) => "ERR quantity-is {quantity}"
     :sheet_exists => "ERR sheet-exists"
     :no_such_sheet => "ERR no-such-sheet"
     :sheet_closed => "ERR sheet-closed"

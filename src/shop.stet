@@ -10,7 +10,7 @@ import ./progress { Status }
 import ./refusal { Refusal, Violation }
 import ./sign_in
 import ./state { database }
-import ./terms { Name, Quantity, step_number }
+import ./terms { Item, Name, Quantity, step_number }
 import ./words
 
 const max_line_size = 1 << 20  // A contour is one line.
@@ -28,6 +28,8 @@ pub fn serve(edit connection: listener.Connection, _signed_in: sign_in.Shop) {
 fn respond(edit connection: listener.Connection, line: [Str]) -> Text {
   match line {
     ["ORDER", customer, order, ..] => place_order(customer, order, words.quantities(line[3..]))
+    ["REDUCE", customer, order, part, quantity] =>
+      reduce((words.name(customer), words.name(order), words.name(part)), words.quantity(quantity))
     ["SHEET", sheet] => publish(words.name(sheet), read_drawing(edit connection))
     ["REACHED", sheet, number, step] => record(sheet, number, :reached(words.step(step)))
     ["SKIP", sheet, number, first, last] =>
@@ -43,6 +45,11 @@ fn respond(edit connection: listener.Connection, line: [Str]) -> Text {
 fn place_order(customer_word: Str, order_word: Str, quantities: Map<Name, Quantity>) -> Text {
   (customer, order) = (words.name(customer_word), words.name(order_word))
   database.change(rules.no_caller(), (state, _) => state.place_order(customer, order, quantities))
+  "OK"
+}
+
+fn reduce(item: Item, quantity: Quantity) -> Text {
+  database.change(rules.no_caller(), (state, _) => state.reduce(item, quantity))
   "OK"
 }
 

@@ -4,7 +4,7 @@ part proofs/state
 import server/saved_state
 import server/store
 import ./history { History }
-import ./inboxes { completions, Inboxes }
+import ./inboxes { completions, Inboxes, Notice }
 import ./laser { Report }
 import ./layout { Layout, Part }
 import ./orders { Orders }
@@ -195,6 +195,12 @@ pub fn State.place_order(edit self, customer: Name, order: Name, quantities: Map
 
   @orders.place(customer, order, quantities)
   proof order_keeps_counts(old self, self, customer, order, quantities)
+}
+
+// A reduction and its notices are one change, so a crash can't keep one without the other.
+pub fn State.reduce(edit self, item: Item, quantity: Quantity) {
+  messages = @orders.reduce(item, quantity)
+  @inboxes.deliver_all(messages.map(message => Notice { owner: item.0, message }))
 }
 
 // Call this before refusing a sheet for any fault of its own.

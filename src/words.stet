@@ -28,6 +28,8 @@ pub fn step(word: Str) -> Step {
   terms.step_with_number(number(word)) else fail Violation.bad_number
 }
 
+pub fn quantity(word: Str) -> Quantity { Quantity.of(number(word)) else fail Violation.bad_number }
+
 // Reads an order's pairs of a part and a quantity.
 pub fn quantities(item_words: [Str]) -> Map<Name, Quantity> {
   if item_words.is_empty() or item_words.size % 2 != 0 { fail Violation.bad_command }
@@ -37,7 +39,7 @@ pub fn quantities(item_words: [Str]) -> Map<Name, Quantity> {
   for pair in item_words.chunks(2) {
     part = name(pair[0])
     if by_part.has(part) { fail Violation.duplicate_part }
-    by_part[part] = Quantity.of(number(pair[1])) else fail Violation.bad_number
+    by_part[part] = quantity(pair[1])
   }
 
   by_part
