@@ -669,8 +669,8 @@ const anns_notices: List<Str> = [
   "8 complete po-7",
 ]
 
-// The report gets OK, and Ann and Bob hear just these notices.
-fn expect_report(line: Str, ann: [Str] = [], bob: [Str] = []) {
+// The request gets OK, and Ann and Bob hear just these notices.
+fn expect_ok(line: Str, ann: [Str] = [], bob: [Str] = []) {
   expect send("shop", line) == "OK"
   expect_notices("ann", ann)
   expect_notices("bob", bob)
@@ -698,11 +698,11 @@ fn cut_the_first_sheet() {
   expect_cut_off(row_of("m1", [anns, bobs, anns, anns]), "ERR sheet-differs")
   expect_shortages(["ann po-7 bracket 1", "ann po-7 lid 1", "bob po-7 bracket 1"])
 
-  expect_report("REACHED m1 1 5", ann: anns_notices[..1], bob: ["1 finished bracket po-7 1 of 2"])
-  expect_report("SKIP m1 2 5 5", ann: anns_notices[1..2])
+  expect_ok("REACHED m1 1 5", ann: anns_notices[..1], bob: ["1 finished bracket po-7 1 of 2"])
+  expect_ok("SKIP m1 2 5 5", ann: anns_notices[1..2])
   expect_shortages(["ann po-7 bracket 1", "ann po-7 lid 1", "bob po-7 bracket 1"])
-  expect_report("REACHED m1 3 9", ann: anns_notices[2..4])
-  for line in ["RESTART m1 4 1", "REACHED m1 5 9", "CLOSE m1 6"] { expect_report(line) }
+  expect_ok("REACHED m1 3 9", ann: anns_notices[2..4])
+  for line in ["RESTART m1 4 1", "REACHED m1 5 9", "CLOSE m1 6"] { expect_ok(line) }
   expect_shortages(["ann po-7 bracket 2", "ann po-7 lid 1", "bob po-7 bracket 1"])
 }
 
@@ -710,7 +710,7 @@ fn complete_anns_order() {
   labels = List.filled(3, "ann bracket po-7"[..]) + ["ann lid po-7", "bob bracket po-7"]
   expect send("shop", row_of("m2", labels)) == "OK steps 10 parts 5"
   expect_shortages([])
-  expect_report("REACHED m2 1 3", ann: anns_notices[4..5])
+  expect_ok("REACHED m2 1 3", ann: anns_notices[4..5])
 
   kill()
   start([])
@@ -718,11 +718,11 @@ fn complete_anns_order() {
   expect subscribe("ann", after: 5) == "OK latest 5"
   expect subscribe("bob", after: 1) == "OK latest 1"
   expect send("shop", "REACHED m2 1 3") == "ERR next-report-is 2"
-  expect_report("REACHED m2 2 9", ann: anns_notices[5..])
+  expect_ok("REACHED m2 2 9", ann: anns_notices[5..])
   expect send("shop", "STATUS m2")
     == "OK step 9 next-report 3 waiting 1 delayed 0 finished 4 spoiled 0"
 
-  expect_report("CLOSE m2 3", bob: ["2 spoiled bracket po-7 1 of 2"])
+  expect_ok("CLOSE m2 3", bob: ["2 spoiled bracket po-7 1 of 2"])
   expect_shortages(["bob po-7 bracket 1"])
   expect send("shop", "ORDER ann po-7 lid 1 bracket 3") == "ERR order-exists"
   expect subscribe("ann") == "OK latest 8\nNOTICE {anns_notices.join("\nNOTICE ")}"
@@ -731,15 +731,15 @@ fn complete_anns_order() {
 fn complete_bobs_order() {
   labels = ["bob bracket po-7"[..], "bob tag", "bob bracket po-7", "ann lid po-7"]
   expect send("shop", row_of("m3", labels)) == "OK steps 8 parts 4"
-  expect_report("REACHED m3 1 5", bob: [
+  expect_ok("REACHED m3 1 5", bob: [
     "3 finished bracket po-7 2 of 2",
     "4 complete po-7",
     "5 finished tag",
   ])
-  expect_report("RESTART m3 2 5")
+  expect_ok("RESTART m3 2 5")
   expect send("shop", "STATUS m3")
     == "OK step 5 next-report 3 waiting 0 delayed 2 finished 2 spoiled 0"
-  expect_report("CLOSE m3 3")
+  expect_ok("CLOSE m3 3")
   expect_shortages([])
 }
 
@@ -753,17 +753,83 @@ fn send_faulty_corrections() {
     == "OK step 1 next-report 1 waiting 2 delayed 0 finished 0 spoiled 0"
 }
 
-test "two customers' orders with the same names are cut over several sheets" {
-  with_broker(() => {
-    connect("shop")
-    for name in ["ann", "bob"] { expect subscribe(name) == "OK latest 0" }
+fn cut_both_orders() {
+  connect("shop")
+  for name in ["ann", "bob"] { expect subscribe(name) == "OK latest 0" }
 
-    place_both_orders()
-    cut_the_first_sheet()
-    complete_anns_order()
-    complete_bobs_order()
-    send_faulty_corrections()
-    for name in ["ann", "bob"] { expect_notices(name, []) }
+  place_both_orders()
+  cut_the_first_sheet()
+  complete_anns_order()
+  complete_bobs_order()
+  send_faulty_corrections()
+  for name in ["ann", "bob"] { expect_notices(name, []) }
+}
+
+test "two customers' orders with the same names are cut over several sheets" {
+  with_broker(() => cut_both_orders())
+}
+
+// ## Two more orders, which are reduced as they're cut
+
+const anns_later_notices: List<Str> = [
+  "9 reduced bracket po-9 0 of 4",
+  "10 finished bracket po-9 1 of 4",
+  "11 reduced bracket po-9 1 of 2",
+  "12 finished bracket po-9 2 of 2",
+]
+
+fn reduce_before_nesting() {
+  expect send("shop", "ORDER ann po-9 bracket 5 lid 2\nORDER bob po-9 bracket 5") == "OK\nOK"
+  expect_ok("REDUCE ann po-9 bracket 4", ann: anns_later_notices[..1])
+  shortages = ["ann po-9 bracket 4"[..], "ann po-9 lid 2", "bob po-9 bracket 5"]
+  expect_shortages(shortages)
+
+  expect_ok("REDUCE ann po-9 bracket 4")
+  expect send("shop", "REDUCE ann po-9 bracket 5") == "ERR quantity-is 4"
+  expect send("shop", "REDUCE ann po-9 hinge 1") == "ERR no-such-item"
+  expect send("shop", "REDUCE cat po-9 bracket 1") == "ERR no-such-item"
+  expect_cut_off("REDUCE ann po-9 hinge 1000001", "ERR bad-number")
+  expect_cut_off("REDUCE ann po-9 bracket", "ERR bad-command")
+  connect("ann-office")
+  expect send("ann-office", "REDUCE ann po-9 bracket 3") == "ERR bad-command"
+  expect_shortages(shortages)
+}
+
+fn reduce_while_cutting() {
+  labels = List.filled(3, "ann bracket po-9"[..]) + ["bob bracket po-9"]
+  expect send("shop", row_of("n1", labels)) == "OK steps 8 parts 4"
+  expect_ok("REACHED n1 1 3", ann: anns_later_notices[1..2])
+  expect_ok("REDUCE ann po-9 bracket 2", ann: anns_later_notices[2..3])
+  expect_shortages(["ann po-9 lid 2", "bob po-9 bracket 4"])
+  expect send("shop", "STATUS n1")
+    == "OK step 3 next-report 2 waiting 3 delayed 0 finished 1 spoiled 0"
+
+  kill()
+  start([])
+  connect("shop")
+  expect subscribe("ann", after: 11) == "OK latest 11"
+  expect subscribe("bob", after: 5) == "OK latest 5"
+  expect send("shop", "REDUCE ann po-9 bracket 3") == "ERR quantity-is 2"
+  expect_ok("REACHED n1 2 9", ann: anns_later_notices[3..], bob: ["6 finished bracket po-9 1 of 5"])
+  expect send("shop", "STATUS n1")
+    == "OK step 9 next-report 3 waiting 0 delayed 0 finished 4 spoiled 0"
+  expect subscribe("ann", after: 8) == "OK latest 12\nNOTICE {anns_later_notices.join("\nNOTICE ")}"
+}
+
+fn reduce_and_then_spoil() {
+  expect_ok("REDUCE bob po-9 bracket 3", bob: ["7 reduced bracket po-9 1 of 3"])
+  expect send("shop", row_of("n2", ["bob bracket po-9"])) == "OK steps 2 parts 1"
+  expect_shortages(["ann po-9 lid 2", "bob po-9 bracket 1"])
+  expect_ok("CLOSE n2 1", bob: ["8 spoiled bracket po-9 1 of 3"])
+  expect_shortages(["ann po-9 lid 2", "bob po-9 bracket 2"])
+}
+
+test "a reduced item has its new quantity in later notices and in the shortages" {
+  with_broker(() => {
+    cut_both_orders()
+    reduce_before_nesting()
+    reduce_while_cutting()
+    reduce_and_then_spoil()
   })
 }
 
@@ -1104,6 +1170,25 @@ const two_lids = """
   NOTICE 3 complete po-7
   """
 
+test "when two reductions race with an item's last copy, each is heard once, and so is complete" {
+  with_three_lids("lid 9", () => {
+    requests = [
+      ("shop-1", "REDUCE ann po-7 lid 4"),
+      ("shop-2", "REDUCE ann po-7 lid 4"),
+      ("shop-3", "REACHED m 2 9"),
+    ]
+    for (name, _) in requests { connect(name) }
+    replies = simulate(only: [], () => tasks.map(requests, ((name, line)) => send(name, line)))
+    expect replies == ["OK", "OK", "OK"]
+
+    heard = receive("ann").lines()
+    expect heard[2..] == ["NOTICE 6 complete po-7"]
+    race = heard[..2].join(", ")
+    expect race is "NOTICE 4 reduced lid po-7 3 of 4, NOTICE 5 finished lid po-7 4 of 4"
+      | "NOTICE 4 finished lid po-7 4 of 9, NOTICE 5 reduced lid po-7 4 of 4"
+  })
+}
+
 test "nobody hears of a report that couldn't be saved" {
   with_sheet(() => {
     expect subscribe("bob") == "OK latest 0"
@@ -1137,6 +1222,22 @@ test "a repeat isn't refused until the first one is on disk" {
     start([])
     connect("shop")
     expect send("shop", request) == refusal
+  })
+}
+
+// The second changes nothing, but its reply tells the shop what the quantity is.
+test "a second reduction isn't answered until the first one is on disk" {
+  with_orders(["ann po-7 lid 9"], () => {
+    (quantity, reply) = each((4, "OK"), (5, "ERR quantity-is 4"))
+    connect("shop-2")
+    set_disk_fault(:slow(2s))
+    expect write_bytes("shop", "REDUCE ann po-7 lid 4\n", 200ms).bytes() == ""
+    expect send("shop-2", "REDUCE ann po-7 lid {quantity}") == reply
+
+    power_loss()
+    set_disk_fault(:ok)
+    start([])
+    expect subscribe("ann") == "OK latest 1\nNOTICE 1 reduced lid po-7 0 of 4"
   })
 }
 
@@ -1196,6 +1297,23 @@ test "whatever fails, a shop that sends it all again has each copy counted once"
     connect("shop")
     expect_shortages([])
     expect subscribe("ann") == two_lids
+  })
+}
+
+test "whatever fails, a reduction that got OK is kept, and is heard once however often it's sent" {
+  with_three_lids("lid 9", () => {
+    (shops, request) = (["shop-1", "shop-2"], "REDUCE ann po-7 lid 2")
+    for name in shops { connect(name) }
+    replies = simulate(() => tasks.map(shops, name => send(name, request)))
+
+    power_loss()
+    start([])
+    notices = "OK latest 5\nNOTICE 4 reduced lid po-7 2 of 2\nNOTICE 5 complete po-7"
+    if replies.has("OK") { expect subscribe("ann", after: 3) == notices }
+
+    connect("shop")
+    expect send("shop", "{request}\nREDUCE ann po-7 lid 3") == "OK\nERR quantity-is 2"
+    expect subscribe("ann", after: 3) == notices
   })
 }
 
