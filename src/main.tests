@@ -1006,6 +1006,7 @@ type Event =
   | skip(StepCount)
   | restart(StepCount)
   | next_sheet
+  | reduce(includes_ann: Bool)
   | resubscribe(NoticeNumber)
   | pry
   | power_failure
@@ -1033,6 +1034,7 @@ fn play(event: Event, edit shop: neighbors.Shop) -> Text {
     :skip(count) => tell_broker(shop.advance(count, is_skip: true))
     :restart(count) => tell_broker(shop.restart(count))
     :next_sheet => tell_broker(shop.close() + shop.publish())
+    :reduce(includes_ann) => tell_broker(shop.reduce(includes_ann))
     :resubscribe(after) => return resubscribe(after)
     :pry => return "{send("ann", "STATUS s1")}\n{resubscribe(0)}"
     :power_failure => {

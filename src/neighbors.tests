@@ -45,6 +45,19 @@ pub fn Shop.place_orders(edit self) -> Text {
   lines
 }
 
+// Some of the neighbors' items are reduced, and then Ann's clips may be.
+pub fn Shop.reduce(edit self, includes_ann: Bool) -> Text {
+  if not @has_orders { return "" }
+  var lines = ""
+  if @has_neighbors {
+    for owner in owners {
+      lines.add("REDUCE {owner} po-7 {names[@rng.below(names.size)]} 1\n")
+    }
+  }
+
+  if includes_ann { lines + "REDUCE ann po-7 clip 1\n" } else { lines }
+}
+
 fn square(x: Int, y: Int, r: Int) -> Text {
   "{x - r},{y - r} {x + r},{y - r} {x + r},{y + r} {x - r},{y + r}"
 }

@@ -18,6 +18,7 @@ data Piece { sheet: Name, item: Item, status: Status = :waiting }
 
 type Book {
   broker: State = State(),
+  placed: Map<(Name, Name), Map<Name, Quantity>> = Map(),  // by customer and order
   quantities: Map<Item, Quantity> = Map(),
   pieces: List<Piece> = [],
   open_sheets: List<Name> = [],
@@ -46,12 +47,39 @@ fn Book.shortages(self) -> List<(Item, Int)> {
 
 fn Book.place_order(edit self, edit rng: random.Rng) {
   (customer, order) = (customers[rng.below(2)], order_names[rng.below(2)])
-  if @quantities.any((item, _) => item.0 == customer and item.1 == order) { return }
+  if @placed.get((customer, order)) is some(repeat) {
+    expect @broker.place_order(customer, order, repeat) fails Refusal.order_exists
+    return
+  }
 
   var by_part = Map<Name, Quantity>()
   for _ in 0..2 { by_part[part_names[rng.below(2)]] = 1 + rng.below(4) }
   @broker.place_order(customer, order, by_part)
   for part, quantity in by_part { @quantities[(customer, order, part)] = quantity }
+  @placed[(customer, order)] = by_part
+}
+
+fn Book.reduce(edit self, item: Item, quantity: Quantity) {
+  current = @quantities.get(item) else {
+    expect @broker.reduce(item, quantity) fails Refusal.no_such_item
+    return
+  }
+
+  if quantity > current {
+    expect @broker.reduce(item, quantity) fails Refusal.quantity_is(told) and told == current
+    return
+  }
+
+  @broker.reduce(item, quantity)
+  if quantity == current { return }
+
+  (customer, order, part) = item
+  was_complete = @is_complete(customer, order)
+  @quantities[item] = quantity
+  @heard.push((customer, "reduced {part} {order} {@done(item)} of {quantity}"))
+  if @is_complete(customer, order) and not was_complete {
+    @heard.push((customer, "complete {order}"))
+  }
 }
 
 // Each copy has a hole, which is cut just before its outline.
@@ -104,8 +132,13 @@ fn Book.set_status(edit self, index: Int, status: Status) {
 
 fn Book.act(edit self, edit rng: random.Rng) {
   if rng.below(8) == 0 { return @place_order(edit rng) }
+
+  items = @quantities.keys() + [(customers[1], order_names[1], part_names[1])]
+  if rng.below(8) == 0 {
+    return @reduce(items[rng.below(items.size)], 1 + rng.below(4))
+  }
+
   if @open_sheets.is_empty() or rng.below(6) == 0 {
-    items = @quantities.keys() + [(customers[1], order_names[1], part_names[1])]
     return @publish(List.filled_by(1 + rng.below(5), _ => items[rng.below(items.size)]))
   }
 
@@ -122,6 +155,11 @@ fn Book.act(edit self, edit rng: random.Rng) {
 
 fn Book.expect_same_answers(self) {
   expect @broker.orders.shortages().map(it => (it.item, Int(it.count))) == @shortages()
+  for sheet in @open_sheets {
+    expect @broker.progress_of(sheet).statuses
+      == @pieces.filter(it => it.sheet == sheet).map(it => it.status)
+  }
+
   for customer in customers {
     expect @broker.inboxes.read(customer, 0, 999).map(message => message.words())
       == @heard.filter(it => it.0 == customer).map(it => it.1)
