@@ -376,9 +376,13 @@ pub fn Orders.shortages(self) -> List<Shortage> {
   found
 }
 
-// No item is changed or removed, and none has less done than before.
+// No item is removed or raised, none is changed from how it was placed, and none that's unfilled
+// has less done than before.
 pub fn Orders.keeps_all_of(self, before: Orders) -> Bool {
   @items.all_old_rows(before.items, _ => false)
+    and @reductions.all_changes(before.reductions, (item, earlier, later) => {
+      later is some(quantity) and quantity <= (earlier else before.items.get(item) else 0)
+    })
     and @unfilled.all_changes(before.unfilled, (item, earlier, later) => match (earlier, later) {
       (none, _) => not before.items.has(item)
       (some(_), none) => true

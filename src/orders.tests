@@ -19,3 +19,17 @@ test "an item may be filled, but not changed or counted again" {
   expect filled.keeps_all_of(before)
   expect not changed.keeps_all_of(before) and not recounted.keeps_all_of(before)
 }
+
+test "an item may be reduced, even below its count, but not raised again" {
+  placed = two_lids_with_done(each(0, 1, 2))
+  var reduced = copy placed
+  _ = reduced.reduce(lid, 1)
+  expect reduced.keeps_all_of(placed)
+
+  var raised = copy reduced, forgotten = copy reduced, above_placed = copy placed
+  raised.reductions.put(lid, 2)
+  forgotten.reductions.remove(lid)
+  above_placed.reductions.put(lid, 3)
+  expect not raised.keeps_all_of(reduced) and not forgotten.keeps_all_of(reduced)
+  expect not above_placed.keeps_all_of(placed)
+}

@@ -145,7 +145,7 @@ pub State is saved_state.Stored {
     proved require kept_closed
 
     kept_orders = tx.keeps_rule(
-      "an item stays ordered, and its count never falls",
+      "an item stays ordered, is never raised, and keeps its count up to its quantity",
       after.orders.keeps_all_of(before.orders),
     )
     proved require kept_orders
