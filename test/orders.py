@@ -1,5 +1,5 @@
 #!/usr/bin/env python3
-"""Tries the built broker on the largest orders, and on 20,000 complete ones."""
+"""Tries the built broker on the largest orders and reductions, and on 20,000 complete ones."""
 import statistics
 import time
 
@@ -33,6 +33,28 @@ def largest_orders():
     client.ask(f"SUBSCRIBE {latest - 2}", f"OK latest {latest}")
     client.expect(f"NOTICE {latest - 1} finished {parts[-1]} {orders[-1]} 1 of 1")
     client.expect(f"NOTICE {latest} complete {orders[-1]}")
+
+
+def largest_reductions():
+    """Each item of the largest order is reduced below its count, with its copies' sheet open."""
+    shop, customer, order = Client("shop"), long_name(0), long_name(99)
+    parts = [long_name(i) for i in range(MAX_ITEMS)]
+    placing = f"ORDER {customer} {order} " + " ".join(f"{part} 1000000" for part in parts)
+    shop.ask(placing, "OK")
+    labels = [(i + 1, customer, f"{parts[i % MAX_ITEMS]} {order}") for i in range(MAX_STEPS)]
+    lines = sheet("reduced", triangles(MAX_STEPS), labels)
+    shop.ask(lines, f"OK steps {MAX_STEPS} parts {MAX_STEPS}")
+    shop.ask(f"REACHED reduced 1 {15 * MAX_ITEMS + 1}", "OK")
+
+    latest = MAX_STEPS + MAX_STEPS // MAX_ITEMS + 15 * MAX_ITEMS  # with those of largest_orders
+    client = Client(customer)
+    client.ask(f"SUBSCRIBE {latest}", f"OK latest {latest}")
+    for number, part in enumerate(parts, latest + 1):
+        shop.ask(f"REDUCE {customer} {order} {part} 10", "OK")
+        client.expect(f"NOTICE {number} reduced {part} {order} 10 of 10")
+    client.expect(f"NOTICE {latest + MAX_ITEMS + 1} complete {order}")
+    shop.ask(placing, "ERR order-exists")
+    shop.ask("SHORTAGES", "OK short 0")
 
 
 def many_complete_orders():
@@ -87,9 +109,10 @@ def many_complete_orders():
 def orders_after_a_kill():
     shop = Client("shop")
     shop.ask("ORDER cy po-10000 lid 1", "ERR order-exists")
+    shop.ask(f"REDUCE {long_name(0)} {long_name(99)} {long_name(999)} 11", "ERR quantity-is 10")
     shop.ask("SHORTAGES", "OK short 1")
     shop.expect("SHORT cy open pin 999400")
 
 
-run_and_kill([largest_orders, many_complete_orders])
+run_and_kill([largest_orders, largest_reductions, many_complete_orders])
 run_and_kill([orders_after_a_kill])
