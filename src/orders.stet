@@ -55,7 +55,8 @@ pub spec fn Orders.done(self, item: Item) -> Int {
 
 pub spec fn Orders.is_valid(self) -> Bool {
   every item: Item {
-    if @standing(item) is some(now) { @quantity(item) == now.quantity }
+    (if @standing(item) is some(now) { @quantity(item) == now.quantity })
+      and (@reduction(item) is none or @placed(item) is not none)
   }
 }
 
@@ -116,11 +117,22 @@ pub spec fn Orders.standing_after(self, item: Item, changes: [Change]) -> Standi
   Standing { ..start, done, pending: start.pending - settled_copies(item, changes) }
 }
 
+pub spec fn Orders.standing_at(self, item: Item, quantity: Quantity) -> Standing? {
+  start = try @standing(item)
+  if start.done >= quantity { return none }
+  Standing { ..start, quantity }
+}
+
+// The item was placed with the same quantity in both, and has the same reduction or none.
+pub spec fn Orders.has_same_quantities(self, other: Orders, item: Item) -> Bool {
+  @placed(item) == other.placed(item) and @reduction(item) == other.reduction(item)
+}
+
 // The two are alike in all that's this customer's.
 pub spec fn Orders.is_same_for(self, other: Orders, customer: Name) -> Bool {
   every item: Item {
     if item.0 == customer {
-      @quantity(item) == other.quantity(item) and @standing(item) == other.standing(item)
+      @has_same_quantities(other, item) and @standing(item) == other.standing(item)
     }
   }
 }
@@ -128,12 +140,14 @@ pub spec fn Orders.is_same_for(self, other: Orders, customer: Name) -> Bool {
 // It has the same orders, and has counted the copies among these newly published parts.
 pub spec fn Orders.has_nested(self, before: Orders, parts: [Part]) -> Bool {
   identical(@items, before.items)
+    and identical(@reductions, before.reductions)
     and every item: Item { @standing(item) == before.standing_with(item, parts) }
 }
 
 // It has the same orders, and has counted these changes.
 pub spec fn Orders.has_counted(self, before: Orders, changes: [Change]) -> Bool {
   identical(@items, before.items)
+    and identical(@reductions, before.reductions)
     and every item: Item { @standing(item) == before.standing_after(item, changes) }
 }
 
@@ -145,16 +159,48 @@ pub spec fn Orders.has_placed(
   order: Name,
   quantities: Map<Name, Quantity>,
 ) -> Bool {
-  every item: Item {
+  identical(@reductions, before.reductions) and every item: Item {
     if item.0 == customer and item.1 == order and quantities.get(item.2) is some(quantity) {
-      before.quantity(item) is none
+      before.placed(item) is none
         and before.standing(item) is none
-        and @quantity(item) == quantity
+        and @placed(item) == quantity
         and @standing(item) == Standing { quantity, done: 0, pending: 0 }
     } else {
-      @quantity(item) == before.quantity(item) and @standing(item) == before.standing(item)
+      @placed(item) == before.placed(item) and @standing(item) == before.standing(item)
     }
   }
+}
+
+pub spec fn Orders.exceeds(self, item: Item, quantity: Quantity) -> Bool {
+  @quantity(item) is some(current) and current > quantity
+}
+
+// The item has this quantity and the same copies, which may now fill it. All else is as it was.
+pub spec fn Orders.has_reduced(self, before: Orders, item: Item, quantity: Quantity) -> Bool {
+  identical(@items, before.items)
+    and @reduction(item) == quantity
+    and @standing(item) == before.standing_at(item, quantity)
+    and every other: Item {
+      if other != item {
+        @reduction(other) == before.reduction(other) and @standing(other) == before.standing(other)
+      }
+    }
+}
+
+// The notices that the shop's request for this quantity is to make.
+pub spec fn Orders.notices_for_reduction(self, item: Item, quantity: Quantity) -> [Notice] {
+  @messages_for_reduction(item, quantity).map(message => Notice { owner: item.0, message })
+}
+
+pub spec fn Orders.messages_for_reduction(self, item: Item, quantity: Quantity) -> [Message] {
+  if not @exceeds(item, quantity) { return [] }
+  (customer, order, part) = item
+  reduced = Message.reduced(part, order, min(@done(item), quantity), quantity)
+  fills_order = @standing(item) is not none
+    and @done(item) >= quantity
+    and every other: Name { other == part or @standing((customer, order, other)) is none }
+
+  if fills_order { [reduced, :complete(order)] } else { [reduced] }
 }
 
 // The notices that a report's changes are to make, if they start from these orders.
@@ -184,6 +230,10 @@ pub fn Orders.place(edit self, customer: Name, order: Name, quantities: Map<Name
   // An order is accepted exactly if its name is new for this customer.
   claim succeeds == not (old self).has_order(customer, order)
   claim if succeeds { @has_placed(old self, customer, order, quantities) }
+  claim if succeeds and (old self).is_valid() {
+    every part: Name { @quantity((customer, order, part)) == quantities.get(part) }
+  }
+
   claim if fails { identical(self, old self) }
 
   // The shop takes `order_exists` to mean "already saved". Every repeat gets it, and nothing else
@@ -200,12 +250,12 @@ pub fn Orders.place(edit self, customer: Name, order: Name, quantities: Map<Name
   if not saved.is_empty() {
     prove @quantity((customer, order, saved[0].0.2)) is not none
     prove every part: Name {
-      if @quantity((customer, order, part)) is some(quantity) {
+      if @placed((customer, order, part)) is some(quantity) {
         any (item, stored) in saved { item.2 == part and stored == quantity }
       }
     }
 
-    prove every (item, quantity) in saved { @quantity((customer, order, item.2)) == quantity }
+    prove every (item, quantity) in saved { @placed((customer, order, item.2)) == quantity }
     is_repeat = saved.all(((item, quantity)) => quantities.get(item.2) == quantity)
       and quantities.all((part, _) => @items.has((customer, order, part)))
     if is_repeat { fail Refusal.order_exists }
@@ -219,11 +269,10 @@ pub fn Orders.place(edit self, customer: Name, order: Name, quantities: Map<Name
           and not _rest.has(item.2)
           and quantities.get(item.2) is some(placed) {
         (old self).standing(item) is none
-          and @quantity(item) == placed
+          and @placed(item) == placed
           and @standing(item) == Standing { quantity: placed, done: 0, pending: 0 }
       } else {
-        @quantity(item) == (old self).quantity(item)
-          and @standing(item) == (old self).standing(item)
+        @placed(item) == (old self).placed(item) and @standing(item) == (old self).standing(item)
       }
     }
 
@@ -234,6 +283,34 @@ pub fn Orders.place(edit self, customer: Name, order: Name, quantities: Map<Name
 
 // Returns what the item's customer is to be told.
 pub fn Orders.reduce(edit self, item: Item, quantity: Quantity) -> List<Message> {
+  // It's refused exactly if there's no such item, or the quantity is higher than the item's.
+  claim match (old self).quantity(item) {
+    none => fails Refusal.no_such_item
+    some(ordered) => if quantity > ordered {
+      fails Refusal.quantity_is(told) and told == ordered
+    } else {
+      succeeds and @quantity(item) == quantity
+    }
+  }
+
+  // Only a lower quantity changes anything.
+  claim if (old self).exceeds(item, quantity) {
+    @has_reduced(old self, item, quantity)
+  } else {
+    identical(self, old self)
+  }
+
+  claim if succeeds { result == (old self).messages_for_reduction(item, quantity) }
+
+  // No finished copy is lost that's still wanted, and the shop is never asked to cut more.
+  claim if succeeds and (old self).is_valid() {
+    @done(item) == min((old self).done(item), quantity)
+  }
+
+  claim if (old self).is_valid() {
+    every other: Item { @shortfall(other) <= max((old self).shortfall(other), 0) }
+  }
+
   placed = @items.get(item) else fail Refusal.no_such_item
   current = @reductions.get(item) else placed
   if quantity > current { fail Refusal.quantity_is(current) }

@@ -108,3 +108,20 @@ pub fn order_hides_others(
     b.place_order(orderer, order, quantities) catch _ {}
   }
 }
+
+// And so they do after a reduction, in the same way.
+pub fn reduction_hides_others(
+  edit a: State,
+  edit b: State,
+  customer: Name,
+  item: Item,
+  quantity: Quantity,
+) fails nothing {
+  proved require look_alike(a, b, customer)
+  claim look_alike(a, b, customer)
+
+  a.reduce(item, quantity) catch _ {}
+  if item.0 == customer {
+    b.reduce(item, quantity) catch _ {}
+  }
+}

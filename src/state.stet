@@ -199,8 +199,24 @@ pub fn State.place_order(edit self, customer: Name, order: Name, quantities: Map
 
 // A reduction and its notices are one change, so a crash can't keep one without the other.
 pub fn State.reduce(edit self, item: Item, quantity: Quantity) {
+  claim succeeds == ((old @orders).quantity(item) is some(ordered) and quantity <= ordered)
+
+  // No sheet changes. Nor does anything else, unless the quantity is lower.
+  claim identical(self, State { ..old self, orders: @orders, inboxes: @inboxes })
+  claim if (old @orders).exceeds(item, quantity) {
+    @orders.has_reduced(old @orders, item, quantity)
+  } else {
+    identical(@orders, old @orders)
+  }
+
+  // The item's customer is told once, and nobody else is.
+  claim @inboxes.has_gained(old @inboxes, (old @orders).notices_for_reduction(item, quantity))
+  claim if (old self).is_valid() { @is_valid() }
+  claim if (old self).has_valid_counts() { @has_valid_counts() }
+
   messages = @orders.reduce(item, quantity)
   @inboxes.deliver_all(messages.map(message => Notice { owner: item.0, message }))
+  proof reduction_keeps_counts(old self, self, item, quantity)
 }
 
 // Call this before refusing a sheet for any fault of its own.

@@ -48,3 +48,26 @@ proof fn last_completes(
 
   claim start.has_unfilled_item(customer, order) or fills(start, earlier, customer, order)
 }
+
+// A reduction says that an order is complete once if it makes it so, and otherwise never.
+pub proof fn reduction_completes_once(
+  before: Orders,
+  after: Orders,
+  item: Item,
+  quantity: Quantity,
+  customer: Name,
+  order: Name,
+) {
+  require before.exceeds(item, quantity) and after.has_reduced(before, item, quantity)
+  claim completions(order, share_of(customer, before.notices_for_reduction(item, quantity)))
+    == Int(after.is_complete(customer, order)) - Int(before.is_complete(customer, order))
+
+  prove after.has_order(customer, order) == before.has_order(customer, order)
+
+  if item.0 == customer and item.1 == order {
+    prove before.quantity((customer, order, item.2)) is not none
+    prove after.standing((customer, order, item.2)) == before.standing_at(item, quantity)
+  } else {
+    prove after.has_unfilled_item(customer, order) == before.has_unfilled_item(customer, order)
+  }
+}

@@ -9,7 +9,7 @@ fn record_or_refuse(edit state: State, customer: Name, sheet: Name, number: Size
     == (old state).inboxes.inbox(customer) + share_of(customer, start_orders.notices_for(own))
   claim every item: Item {
     if item.0 == customer {
-      state.orders.quantity(item) == start_orders.quantity(item)
+      state.orders.has_same_quantities(start_orders, item)
         and state.orders.standing(item) == start_orders.standing_after(item, own)
     }
   }
@@ -130,7 +130,7 @@ fn publish_or_refuse(edit state: State, customer: Name, sheet: Name, plan: Froze
   claim state.inboxes.inbox(customer) == (old state).inboxes.inbox(customer)
   claim every item: Item {
     if item.0 == customer {
-      state.orders.quantity(item) == (old state).orders.quantity(item)
+      state.orders.has_same_quantities((old state).orders, item)
         and state.orders.standing(item)
           == if (old state).accepts(sheet, plan) {
             (old state).orders.standing_with(item, own)

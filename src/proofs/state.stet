@@ -16,6 +16,36 @@ proof fn order_keeps_counts(
   prove every item: Item { after.open_copies(item) == before.open_copies(item) }
 }
 
+proof fn reduction_keeps_counts(before: State, after: State, item: Item, quantity: Quantity) {
+  require identical(after, State { ..before, orders: after.orders, inboxes: after.inboxes })
+  require if before.orders.exceeds(item, quantity) {
+    after.orders.has_reduced(before.orders, item, quantity)
+  } else {
+    identical(after.orders, before.orders)
+  }
+
+  require after.inboxes.has_gained(
+    before.inboxes,
+    before.orders.notices_for_reduction(item, quantity),
+  )
+  claim if before.has_valid_counts() { after.has_valid_counts() }
+
+  prove every other: Item { after.open_copies(other) == before.open_copies(other) }
+
+  if before.orders.exceeds(item, quantity) {
+    prove every customer: Name {
+      every order: Name {
+        completions(order, after.inboxes.inbox(customer))
+            - completions(order, before.inboxes.inbox(customer))
+          == Int(after.orders.is_complete(customer, order))
+            - Int(before.orders.is_complete(customer, order))
+      }
+    } by {
+      orders.reduction_completes_once(before.orders, after.orders, item, quantity, customer, order)
+    }
+  }
+}
+
 proof fn sheet_keeps_counts(
   before: State,
   after: State,
