@@ -28,7 +28,7 @@ None.
 - A notice has only its number, a status and the part's name, and for a copy its order and count. It leaves out the sheet's name, which might name other customers, and each customer's notices are numbered separately.
 - A part's owner or an order's customer needn't have a token yet, and their notices wait for them. So a misspelled name isn't refused, except on a copy, which has to match an order.
 - An inbox belongs to a customer's name, so a name mustn't be passed on to another customer.
-- Orders, notices and the names of closed sheets are kept for good. An open sheet stays in memory until the shop closes it, even after its program ends, since a restart may follow.
+- Orders, reductions, notices and the names of closed sheets are kept for good. An open sheet stays in memory until the shop closes it, even after its program ends, since a restart may follow.
 - The sheet's own edge isn't a contour, and the outermost contours are parts. The shop can name itself as the owner of an offcut.
 - When one report changes several of a customer's parts, their notices are in the order of those parts' outlines.
 - A client has 10 seconds to begin signing in, and may then be silent for any time. One that stops reading what it's sent is dropped after a minute, and loses nothing.

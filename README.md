@@ -2,7 +2,7 @@
 
 A broker that turns a laser cutter's position in its program into separate progress notices for each customer whose parts share the sheet.
 
-The shop publishes each sheet's contours, cutting order and part owners, and then what the laser does. The broker works out which holes belong to which outlines, including parts placed inside other parts' holes. Each customer hears as their own parts are finished, spoiled or delayed. Copies of a part count toward the customer's order, over any number of sheets, and the shop can ask what's still short.
+The shop publishes each sheet's contours, cutting order and part owners, and then what the laser does. The broker works out which holes belong to which outlines, including parts placed inside other parts' holes. Each customer hears as their own parts are finished, spoiled or delayed. Copies of a part count toward the customer's order, over any number of sheets, and the shop can lower a quantity or ask what's still short.
 
 ## Running it
 
@@ -13,11 +13,11 @@ The shop publishes each sheet's contours, cutting order and part owners, and the
 
 Make each real token from 16 random bytes or more. To add or withdraw one, restart the broker, which keeps its orders, sheets and notices in the data folder. It doesn't speak TLS, so put a TLS proxy in front of it for customers outside your network. Have the proxy limit each address's connections, since the broker sees only the proxy's address.
 
-**When memory is nearly full,** the log says so. Open sheets stay in memory, nothing limits their number, and the largest take about 10 MB each. Closing one briefly takes about 65 MB for each million reports that it has. An order's items stay in memory until they're full, at about 150 MB a million with long names, and `SHORTAGES` briefly takes about 600 MB for each million lines. Near the limit, orders, sheets and reports may get `ERR down`, and closing a large sheet may drop the connection with nothing saved. Restart the broker with a higher limit, as in `STET_MEMORY=2G`. By default it has all of the machine's or the container's memory, so that may have to grow. Or have the shop close the sheets that it's done with, smallest first, but no others, since closing spoils any unfinished part. The shop then sends again whatever didn't get `OK`.
+**When memory is nearly full,** the log says so. Open sheets stay in memory, nothing limits their number, and the largest take about 10 MB each. Closing one briefly takes about 65 MB for each million reports that it has. An order's items stay in memory until they're full, at about 150 MB a million with long names, and `SHORTAGES` briefly takes about 600 MB for each million lines. Near the limit, orders, reductions, sheets and reports may get `ERR down`, and closing a large sheet may drop the connection with nothing saved. Restart the broker with a higher limit, as in `STET_MEMORY=2G`. By default it has all of the machine's or the container's memory, so that may have to grow. Or have the shop close the sheets that it's done with, smallest first, but no others, since closing spoils any unfinished part. The shop then sends again whatever didn't get `OK`.
 
 **After you restore older data,** every customer must start again from `SUBSCRIBE 0`. The lost notices' numbers are used again, so a customer who carries on from their last number can miss new ones. The shop has to send again what was lost, and `STATUS` shows how far each sheet has got.
 
-**Before you upgrade** from a broker without orders, back up the data folder. This one opens the older data, but the older one won't open it again.
+**Before you upgrade** from a broker without `REDUCE`, back up the data folder. This one opens the older data, but the older one won't open it again.
 
 ## An example
 
@@ -62,6 +62,8 @@ It's lines of words over TCP, and begins with `HELLO token`, where the token is 
 
 `ORDER customer order part quantity part quantity …` places an order, and gets `OK`. Each pair is an item. An order has up to 1,000 items, and a quantity is from 1 to 1,000,000. Each customer's order names are separate, and are used for good. Nobody gets a notice.
 
+`REDUCE customer order part quantity` lowers an item's quantity, and gets `OK`. That's its quantity from then on, in notices and in `SHORTAGES`, whatever copies are on sheets or already finished. Those that aren't needed are spares. The quantity that it already has gets `OK` too, but changes nothing and makes no notice. For more parts, place another order.
+
 A sheet is `SHEET name`, then the lines below, then `END`. It gets one reply.
 
 | Line | Meaning |
@@ -85,11 +87,13 @@ Each report on a sheet has a number `n`, which counts from 1. The laser starts a
 
 ### Sending again
 
-If no reply comes, it's always safe to send the same order, sheet or report again. A repeat counts nothing twice, and is never called different. The shop may take just three refusals to mean "already saved":
+If no reply comes, it's always safe to send the same order, reduction, sheet or report again. A repeat counts nothing twice, and is never called different. The shop may take just three refusals to mean "already saved":
 
-- `ERR order-exists`. The customer has an order of that name with the same items and quantities, listed in any sequence. It may be complete.
+- `ERR order-exists`. The customer has an order of that name that was placed with the same items and quantities, listed in any sequence. It may be complete, or have been reduced since, and any reductions stand.
 - `ERR sheet-exists`. The same sheet is open under that name: it has as many steps and the same parts, each with the same owner, name, order or lack of one, outline step, hole steps and cuts that set it loose. Coordinates and the order of `PART` lines don't otherwise matter.
 - `ERR next-report-is n`, if the report's own number is at least 1 and less than `n`. A report with that number, verb and steps was accepted. With any other number, the report wasn't saved.
+
+A repeated `REDUCE` gets `OK`, or `ERR quantity-is q` if the item has been lowered further since. That refusal gives the quantity that's on disk, and doesn't say whether the request was ever accepted.
 
 There's one limit. Reports that were accepted by a version of the broker without `report-differs` weren't kept, and can't be compared. Any report under one of their numbers gets `ERR next-report-is n`.
 
@@ -109,6 +113,8 @@ There's one limit. Reports that were accepted by a version of the broker without
 
 A copy's notice is `NOTICE number status part order done of quantity`, such as `NOTICE 7 finished bracket po-7 12 of 30`. `done` counts the item's finished copies on all sheets, as of that notice. An item is full when `done` reaches its quantity. From then on, even within that report, its other copies are the shop's spares, which make no notices, though `STATUS` counts them. Directly after the notice that fills an order's last unfilled item comes `NOTICE number complete order`.
 
+A reduction's notice is `NOTICE number reduced part order done of quantity`, with the new quantity, such as `NOTICE 9 reduced bracket po-7 12 of 20`. Earlier notices read as they did. `done` never exceeds the quantity, so had that item been reduced to 10, the notice would say `10 of 10`. The item is then full, and `complete` follows if it was the order's last unfilled one. An item that's already full can be reduced too, and `complete` isn't said again.
+
 ### Errors
 
 These change nothing, and the connection stays open, except that those from `empty-sheet` to `not-ordered` close it if the sheet has an open sheet's name:
@@ -116,6 +122,8 @@ These change nothing, and the connection stays open, except that those from `emp
 | `ERR …` | Why |
 |-|-|
 | `order-exists` | The customer already has the same order under this name. |
+| `no-such-item` | `REDUCE` named an order that the customer doesn't have, or an item that isn't in it. |
+| `quantity-is q` | `REDUCE` asked for more than the item's quantity, which is `q`. |
 | `sheet-exists` | The same sheet is already open under this name. |
 | `no-such-sheet`, `sheet-closed` | No sheet has this name, or a closed one has. That takes no more reports, and its name can't be used again. |
 | `empty-sheet` | It has no contours. |
@@ -156,49 +164,51 @@ Reading the sheet's lines is only tested. So is that a sheet is refused for touc
 - A step counts as cut once the laser has run through it, in no other way, and for good.
 - A part is called finished only when its outline and all of its holes are cut, and then at once, unless it was spoiled. Finished and spoiled never change.
 - A part is spoiled or delayed exactly as the table above says. A `REACHED` that covers many steps changes each part just as two shorter ones would.
-- Each change of status makes one notice, addressed to that part's owner, unless the part is a spare. The only other notices are those that say that an order is complete.
+- Each change of status makes one notice, addressed to that part's owner, unless the part is a spare. The only other notices are those that say that an item is reduced or an order is complete.
 
 **Orders.**
-- An order is stored exactly when its name is new for that customer. Otherwise nothing changes, and it gets `order-exists` if its items and quantities are the same, and `order-differs` if they aren't.
-- A report raises an item's count by the copies that it finishes, as far as the quantity, and nothing else changes the count. A copy's notice has the count as of that copy. Once the item is full, its copies make no notices.
+- An order is stored exactly when its name is new for that customer. Otherwise nothing changes, and it gets `order-exists` if its items and quantities are the same as those that were placed, and `order-differs` if they aren't.
+- A report raises an item's count by the copies that it finishes, as far as the quantity. Nothing else changes the count, except that a reduction below it brings it down to the new quantity. A copy's notice has the count as of that copy. Once the item is full, its copies make no notices.
+- A reduction gets `no-such-item` exactly when the item wasn't ordered, and `quantity-is`, with the item's quantity, exactly when it asks for more. Those change nothing, and nor does asking for the same quantity.
+- A lower quantity becomes the item's, and adds one `reduced` notice, with the new count and quantity, to its customer's inbox. It adds nothing else to any inbox but a `complete` that's due. It changes no other item and no sheet, and never adds to what's short.
 - A customer's inbox says once that an order is complete if every item is full, and otherwise never. That comes directly after the notice that filled the last one.
 - The shortages are exactly the items whose count, as defined above, is over zero, each once, in order and with that count.
 - Publishing as many copies as are listed leaves nothing short, and only a spoiled copy can make an item short again. When nothing is short, and no copy is waiting or delayed, every order is complete.
 
-Reading an `ORDER` line, with its limits, and writing the shortages as lines are only tested.
+Reading an `ORDER` or `REDUCE` line, with its limits, and writing the shortages as lines are only tested.
 
 **In the store.**
 - A sheet whose parts have been worked out is stored exactly when its copies were ordered and its name is new. If a copy wasn't ordered, the lowest such step is named. A report is applied exactly when its sheet is open, it has the next number, and it fits the laser's position. A refusal changes nothing.
 - Once its parts have been worked out, a sheet whose copies were ordered gets `sheet-exists` exactly when the same one is open under its name, `sheet-differs` when another is, and `sheet-closed` when the name is a closed sheet's. A repeat of an open sheet never gets `not-ordered`. Two sheets that count as the same make the same changes to the same parts and items, for any report.
 - Each report that's accepted is kept until its sheet is closed. On an open sheet, a report gets `report-differs` exactly when a different one is kept under its number, and otherwise `next-report-is` exactly when its number isn't the next.
 - A report adds each of its notices to the end of its owner's inbox, once and in order, and adds nothing else to any inbox. Its new progress is kept, or after `CLOSE`, just the sheet's name. Neither a sheet nor a report changes another sheet, and an order changes no sheet or inbox.
-- No change that the broker makes alters or removes a notice, leaves a gap in an inbox, undoes a finished or spoiled part, reopens a closed sheet, alters or removes an item, or lowers its count.
+- No change that the broker makes alters or removes a notice, leaves a gap in an inbox, undoes a finished or spoiled part, reopens a closed sheet, removes an item, alters the record of how it was placed, raises its quantity, or lowers its count while leaving it unfilled.
 
 That a line becomes the right change and gets the right words in reply, that `OK` or the refusal of a repeat comes only once the change is on disk, and that an error closes the connection, are only tested.
 
 **Privacy** (src/privacy.stet).
-- What's added to a customer's inbox depends only on their own parts and orders, and on what the laser does on those parts' sheets. Other parts' names, owners and statuses, other customers' orders, other sheets and other inboxes make no difference.
+- What's added to a customer's inbox depends only on their own parts and orders, and on what the laser does on those parts' sheets. Other parts' names, owners and statuses, other customers' orders and reductions, other sheets and other inboxes make no difference.
 - The reply to `SUBSCRIBE`, even a refusal, and each batch of notices, with its numbers and order, depend only on that customer's inbox. A batch has the notices that follow the number asked for, with just the words given above.
 - A customer's connection reads no other inbox, no sheet's progress and no shortages. Until an error closes it, it's sent only those replies, its greeting and `OK`.
 
 The first of those compares sheets that were accepted, and on which the customer's parts have the same steps. A sheet is refused whole, so the shop has to mend anyone's `not-ordered` copy before any of it is cut. That it doesn't matter when other parts' shapes move those steps is only tested, and so are that each batch starts where the last one ended, and that a subscriber is sent a new notice without asking. Nothing is proved or tested about how long a reply takes.
 
-**Who may do what.** Only a connection that passed the check of the shop's token can place an order, publish, report, or ask for a `STATUS` or `SHORTAGES`. A customer gets the name that the check of their token returned. That check is the library's. It's only tested here, as are reading the tokens and the limits on wrong tries and on connections.
+**Who may do what.** Only a connection that passed the check of the shop's token can place or reduce an order, publish, report, or ask for a `STATUS` or `SHORTAGES`. A customer gets the name that the check of their token returned. That check is the library's. It's only tested here, as are reading the tokens and the limits on wrong tries and on connections.
 
 ## What's also checked at run time
 
-The store refuses any change that would alter or remove a notice, undo a finished or spoiled part, reopen a closed sheet, alter or remove an item, or lower its count.
+The store refuses any change that would alter or remove a notice, undo a finished or spoiled part, reopen a closed sheet, remove an item, alter the record of how it was placed, raise its quantity, or lower its count while leaving it unfilled.
 
 ## What's tested
 
 - The geometry, against a slow model on random sheets, and everything from a sheet's lines to the inboxes, against a model of the cutting bed.
-- That all that a customer's connections are sent is the same whether her parts are cut alone or among random others: beside hers, inside them and around them, with other shapes, owners, names, orders and notices.
-- Copies' notices and the shortages, against a model that counts every copy again after each random request.
+- That all that a customer's connections are sent is the same whether her parts are cut alone or among random others: beside hers, inside them and around them, with other shapes, owners, names, orders, reductions and notices.
+- Copies' and reductions' notices and the shortages, against a model that counts every copy again after each random request.
 - The reply to random reports under every number, against the shop's own record of what got `OK`.
 - Parsing, sign-in, each customer's share of the connections, and a subscriber who stops reading.
 - Clients that act at once, crashes, power failures and a full disk, in simulation.
 - The largest sheets, the speed of a report after 20,000 others, 200 subscribers, a customer who leaks connections and a kill, on the built program. The hardest such sheet takes about 2 seconds and 65 MB.
-- The largest orders, and the speed of a report and of `SHORTAGES` after 20,000 complete orders, on the built program.
+- The largest orders, reducing every item of one, and the speed of a report and of `SHORTAGES` after 20,000 complete orders, on the built program.
 
 ## The code
 
