@@ -151,49 +151,67 @@ These close the connection:
 
 ## What's proved
 
-The proofs are about calls that don't panic. They assume that the store's tables work as documented, and that memory and disk don't run out. Each group says where it stops.
+The proofs cover what the broker decides once it has read a request. They assume that nothing panics, that the store's tables work as documented, and that memory and disk don't run out. They don't cover converting an older broker's data.
+
+For every rule below, these are only tested:
+- Reading a request's lines, with their limits, and turning them into the right change.
+- Sending the shop the right reply for what was decided, and closing the connection after an error.
+- That `OK`, or the refusal of a repeat, comes only once the change is on disk, and that the change survives a crash.
 
 **From a sheet's contours to its parts.** One contour is inside another if a ray from any of its corners crosses an odd number of the other's edges (src/inside.stet). On any sheet that's accepted:
 - The parts are those that the shop named, once each, and every contour is either a part's outline or a part's hole.
 - A part's holes are exactly the contours directly inside its outline.
 - The cuts that set a part loose are exactly its outline and the contours around it, less those that the program makes before the part's last step.
 
-Reading the sheet's lines is only tested. So is that a sheet is refused for touching contours exactly when they touch.
+That `contours-touch` comes exactly when contours touch is only tested.
 
 **From a report to notices.**
-- A step counts as cut once the laser has run through it, in no other way, and for good.
+- A step counts as cut once the shop reports that the laser has run through it, in no other way, and for good.
 - A part is called finished only when its outline and all of its holes are cut, and then at once, unless it was spoiled. Finished and spoiled never change.
-- A part is spoiled or delayed exactly as the table above says. A `REACHED` that covers many steps changes each part just as two shorter ones would.
-- Each change of status makes one notice, addressed to that part's owner, unless the part is a spare. The only other notices are those that say that an item is reduced or an order is complete.
+- A part is spoiled or delayed exactly as the table of statuses says. A `REACHED` that covers many steps changes each part just as two shorter ones would.
+- Each change of status adds one notice to the end of that part's owner's inbox, in order, unless the part is a spare. The only other notices say that an item is reduced or an order is complete.
 
 **Orders.**
-- An order is stored exactly when its name is new for that customer. Otherwise nothing changes, and it gets `order-exists` if its items and quantities are the same as those that were placed, and `order-differs` if they aren't.
-- A report raises an item's count by the copies that it finishes, as far as the quantity. Nothing else changes the count, except that a reduction below it brings it down to the new quantity. A copy's notice has the count as of that copy. Once the item is full, its copies make no notices.
-- A reduction gets `no-such-item` exactly when the item wasn't ordered, and `quantity-is`, with the item's quantity, exactly when it asks for more. Those change nothing, and nor does asking for the same quantity.
-- A lower quantity becomes the item's, and adds one `reduced` notice, with the new count and quantity, to its customer's inbox. It adds nothing else to any inbox but a `complete` that's due. It changes no other item and no sheet, and never adds to what's short.
-- A customer's inbox says once that an order is complete if every item is full, and otherwise never. That comes directly after the notice that filled the last one.
-- The shortages are exactly the items whose count, as defined above, is over zero, each once, in order and with that count.
-- Publishing as many copies as are listed leaves nothing short, and only a spoiled copy can make an item short again. When nothing is short, and no copy is waiting or delayed, every order is complete.
+- An order is stored exactly when its name is new for that customer. Otherwise nothing changes: it's `order-exists` if it has the items and quantities that were first placed, and `order-differs` if not.
+- An item's `done` goes up by one for each finished copy, as far as its quantity. It changes in no other way, except that a reduction below it brings it down to the new quantity.
+- A copy's notice has `done` as of that copy. Once the item is full, its copies make no notices.
+- A customer's inbox says once that an order is complete if every item is full, and otherwise never. That comes directly after the notice that filled the last item.
 
-Reading an `ORDER` or `REDUCE` line, with its limits, and writing the shortages as lines are only tested.
+**Reductions.**
+- A reduction is refused as `no-such-item` exactly when the item wasn't ordered, and as `quantity-is`, with the item's quantity, exactly when it asks for more. Those change nothing, and nor does asking for the same quantity.
+- A lower quantity becomes the item's. Its customer gets one `reduced` notice, with the new `done` and quantity, and then `complete` if that's due. Nobody gets anything else.
+- A reduction changes no other item and no sheet, and never adds to what's short.
 
-**In the store.**
-- A sheet whose parts have been worked out is stored exactly when its copies were ordered and its name is new. If a copy wasn't ordered, the lowest such step is named. A report is applied exactly when its sheet is open, it has the next number, and it fits the laser's position. A refusal changes nothing.
-- Once its parts have been worked out, a sheet whose copies were ordered gets `sheet-exists` exactly when the same one is open under its name, `sheet-differs` when another is, and `sheet-closed` when the name is a closed sheet's. A repeat of an open sheet never gets `not-ordered`. Two sheets that count as the same make the same changes to the same parts and items, for any report.
-- Each report that's accepted is kept until its sheet is closed. On an open sheet, a report gets `report-differs` exactly when a different one is kept under its number, and otherwise `next-report-is` exactly when its number isn't the next.
-- A report adds each of its notices to the end of its owner's inbox, once and in order, and adds nothing else to any inbox. Its new progress is kept, or after `CLOSE`, just the sheet's name. Neither a sheet nor a report changes another sheet, and an order changes no sheet or inbox.
-- No change that the broker makes alters or removes a notice, leaves a gap in an inbox, undoes a finished or spoiled part, reopens a closed sheet, removes an item, alters the record of how it was placed, raises its quantity, or lowers its count while leaving it unfilled.
+**Shortages.**
+- An item is short by its quantity, less its finished copies, less its waiting and delayed copies on open sheets. Each item that's short is listed once, in order and with that number, and no other is.
+- Publishing as many copies as are listed leaves nothing short, and only a spoiled copy can make an item short again.
+- When nothing is short, and no copy is waiting or delayed, every order is complete.
 
-That a line becomes the right change and gets the right words in reply, that `OK` or the refusal of a repeat comes only once the change is on disk, and that an error closes the connection, are only tested.
+**Sheets, reports and repeats.** "Sheet" here means one with no fault in its contours or `PART` lines.
+- A sheet is stored exactly when its copies were ordered and its name is new. If a copy wasn't ordered, the lowest such step is named. That never happens to a repeat of an open sheet.
+- If its copies were ordered but its name is used, it's `sheet-exists` when the same sheet is open, `sheet-differs` when another is, and `sheet-closed` when that one is closed. Two sheets that count as the same would lead to the same notices, for any report.
+- A report is applied exactly when its sheet is open, it has the next number, and it fits the laser's position. The report and the sheet's new progress are kept until `CLOSE`, and after that just the sheet's name.
+- On an open sheet, a report is `report-differs` exactly when a different one is kept under its number. Otherwise it's `next-report-is` exactly when its number isn't the next.
+- A refusal changes nothing. Neither a sheet nor a report changes another sheet, and an order changes no sheet or inbox.
+
+**What's never undone.**
+- No notice is altered or removed, and an inbox has no gaps.
+- A finished or spoiled part stays so, and a closed sheet stays closed.
+- No item is removed or has its quantity raised, and the record of how it was placed never changes. Its `done` falls only when a reduction makes it full.
 
 **Privacy** (src/privacy.stet).
-- What's added to a customer's inbox depends only on their own parts and orders, and on what the laser does on those parts' sheets. Other parts' names, owners and statuses, other customers' orders and reductions, other sheets and other inboxes make no difference.
-- The reply to `SUBSCRIBE`, even a refusal, and each batch of notices, with its numbers and order, depend only on that customer's inbox. A batch has the notices that follow the number asked for, with just the words given above.
+- What's added to a customer's inbox depends only on their own orders and parts, on which cuts set those parts loose, and on what the laser does on their sheets. Other parts' names, owners and statuses make no difference. Nor do other customers' orders, reductions, sheets or inboxes.
+- The reply to `SUBSCRIBE`, even a refusal, and each batch of notices depend only on that customer's inbox. A batch has the notices that follow the number asked for, with just the words given above.
 - A customer's connection reads no other inbox, no sheet's progress and no shortages. Until an error closes it, it's sent only those replies, its greeting and `OK`.
 
-The first of those compares sheets that were accepted, and on which the customer's parts have the same steps. A sheet is refused whole, so the shop has to mend anyone's `not-ordered` copy before any of it is cut. That it doesn't matter when other parts' shapes move those steps is only tested, and so are that each batch starts where the last one ended, and that a subscriber is sent a new notice without asking. Nothing is proved or tested about how long a reply takes.
+Other customers' work can still show in three ways:
+- A skipped part is spoiled when a contour around it is cut, even another customer's. So the same reports can spoil a part that's inside someone else's, and only delay one that's beside it.
+- A sheet is refused whole, so anyone's `not-ordered` copy holds up all of its parts until the shop mends it.
+- Nothing is proved or tested about what the timing of a notice or a reply gives away.
 
-**Who may do what.** Only a connection that passed the check of the shop's token can place or reduce an order, publish, report, or ask for a `STATUS` or `SHORTAGES`. A customer gets the name that the check of their token returned. That check is the library's. It's only tested here, as are reading the tokens and the limits on wrong tries and on connections.
+It's only tested that a customer hears the same when other parts give their steps different numbers, that each batch starts where the last one ended, and that a subscriber is sent a new notice without asking.
+
+**Who may do what.** Only a connection that passed the check of the shop's token can place or reduce an order, publish, report, or ask for a `STATUS` or `SHORTAGES`. A customer gets the name that the check of their token returned. That check is the library's. It's only tested here, as are giving it the right tokens and the limits on wrong tries and on connections.
 
 ## What's also checked at run time
 
@@ -202,7 +220,7 @@ The store refuses any change that would alter or remove a notice, undo a finishe
 ## What's tested
 
 - The geometry, against a slow model on random sheets, and everything from a sheet's lines to the inboxes, against a model of the cutting bed.
-- That all that a customer's connections are sent is the same whether her parts are cut alone or among random others: beside hers, inside them and around them, with other shapes, owners, names, orders, reductions and notices.
+- That all that a customer's connections are sent is the same whether her parts are cut alone or among random others: beside hers, inside them and around them, with other shapes, owners, names, orders, reductions and notices. A part around hers is always cut first, on tabs, so it never sets hers loose.
 - Copies' and reductions' notices and the shortages, against a model that counts every copy again after each random request.
 - The reply to random reports under every number, against the shop's own record of what got `OK`.
 - Parsing, sign-in, each customer's share of the connections, and a subscriber who stops reading.
