@@ -21,3 +21,25 @@ None of these breaks a rule, and README.md or NOTES.md names all but the last tw
 4. **Customers can shut the shop out.** Under a limit of 1,024 open files, 22 customers with 32 connections each filled the broker, and the shop's sign-in got `ERR down`.
 5. **`SHORTAGES` fails long before orders are refused.** With `STET_MEMORY=128M` and the longest names, it reset the connection with no reply each time from 200,000 unfilled items on. Orders were accepted up to 1.5 million. README.md gives the memory that it takes, but not this result.
 6. **After a kill, a data file that's been cut short opens as older data.** With the journal cut in half, as by an unfinished copy, the broker started without 120,020 notices and 20 reductions that had got `OK`. Its log said only that it had removed 64,994 bytes of incomplete lines. Item 2 then applies. After a clean stop, the same damage is refused.
+
+## 2027-01-08, at 5a9ba20 (a second look, where the first didn't)
+
+**No bug found.**
+
+### What I tried
+All of it was on the built program.
+- Enough data for the tables on disk to be written and merged: 1,347 orders and 6.7 million notices, through 74 kills and resends. Every notice was right, and no request took over 0.1 s.
+- Slow and failing syncs and writes. No `OK`, notice or refusal of a repeat came before the sync, and no reduction was lost or heard twice.
+- 15 copies of the folder while in use, a backup copied over newer data, and table files that were missing, cut short or had a bit flipped. Each copy opened with whole changes only, and each damage was refused or got `ERR down`.
+- 400,000 notices from each of two older builds, with kills during the upgrade, and then the older build on the new data.
+- 150 sheets of curved contours, built from a known nesting, with random skips and coordinates near the limit. Also 19,968 copies inside 32 contours, with the longest names.
+- 16 token settings, odd spaces in `HELLO`, names such as `END` and `complete`, half-closed connections, and an error early in a 44 MB sheet.
+- Silent and slow clients for over five minutes, a customer who floods, 9,000 subscribers, and README.md's cure for full memory.
+
+### For the owner to decide
+The numbers go on from the last review's. Each case could hurt a user.
+
+7. **A mistaken sheet can't be withdrawn.** Send `ORDER ann po a 5`, and sheet `w` with five copies and `bob anns-lid`, whose owner is a slip. Correct it as README.md says, under a new name, with three copies and `ann anns-lid`, and cut that. While `w` stays open, `SHORTAGES` lists nothing, though Ann is two short. After `CLOSE w 1` it's right, but Ann hears `spoiled` five times for metal that was never cut, and Bob hears `spoiled anns-lid`, the name of Ann's part. All of that follows the rules. Should the shop be able to drop a sheet that has no reports, with no notices?
+8. **One customer who keeps replaying a long inbox holds up the shop's sign-in.** Ann had 135,000 notices, and sent `SUBSCRIBE 0` on one new connection after another. With 8 at a time, the shop's `HELLO` waited up to 6 s, and with 30, up to 38 s. When her 30 gave up waiting after 2 s and tried again, 10 of the shop's 49 sign-ins got `ERR down`. A shop that was already signed in was answered within 0.2 s. It's the server library's way of holding off callers, and unlike case 4 it needs no full broker.
+9. **A client can't be silent "for any time", as NOTES.md says, in the middle of a request.** After `SHEET a`, one `CONTOUR` line and 60 s of silence, the connection closes with no reply, and the sheet isn't saved. It also closes after half a line, or when a sheet takes over five minutes to arrive, as it might by hand. The limits look deliberate, but no document gives them. A subscriber who was steadily reading 20 notices a second from a long backlog was also reset, and one who read 100 wasn't.
+10. **A skipped copy isn't short until its sheet is closed, even after the program ends.** Send `ORDER ann po a 1`, a sheet `d` with just that copy, and `SKIP d 1 1 1`. `SHORTAGES` lists nothing until `CLOSE d 2`. That's the stated rule, but no command lists the open sheets, so a forgotten one hides the shortage for good.
