@@ -656,6 +656,24 @@ test "a malformed reduction closes the connection, whether or not there's such a
   })
 }
 
+// ## Withdrawals
+
+test "a mistaken sheet can be withdrawn, and then hides no shortage and spoils no part" {
+  with_orders(["ann po a 5"], () => {
+    for name in ["ann", "bob"] { expect subscribe(name) == "OK latest 0" }
+    mistaken = row_of("w", List.filled(5, "ann a po"[..]) + ["bob anns-lid"])
+    expect send("shop", mistaken) == "OK steps 12 parts 6"
+    corrected = row_of("w2", List.filled(3, "ann a po"[..]) + ["ann anns-lid"])
+    expect send("shop", corrected) == "OK steps 8 parts 4"
+    expect_shortages([])
+
+    expect_ok("WITHDRAW w")
+    expect_shortages(["ann po a 2"])
+    expect send("shop", "CLOSE w 1") == "ERR sheet-closed"
+    for name in ["ann", "bob"] { expect_notices(name, []) }
+  })
+}
+
 // ## Two orders, from being placed to being complete
 
 const anns_notices: List<Str> = [
