@@ -674,6 +674,103 @@ test "a mistaken sheet can be withdrawn, and then hides no shortage and spoils n
   })
 }
 
+// Ann has an order under each of these names. A sheet's parts are named after it, so that a notice
+// shows which sheet it came from.
+const yard_names: List<Text> = ["w9", "w10", "W2"]
+
+type YardIndex = Int where 0 <= it <= 2
+type Move = publish | report(Attempt) | withdraw | power_failure
+type Moves = List<(YardIndex, Move)> where it.size <= 10
+
+// The shop's own record of the sheets that it has published.
+data Yard { books: Map<Text, Logbook> = Map() }
+
+fn Logbook.is_withdrawn(self) -> Bool { @accepted.any(it => it.starts_with("WITHDRAW")) }
+
+fn Logbook.is_open(self) -> Bool {
+  not @is_withdrawn() and not @accepted.any(it => it.starts_with("CLOSE"))
+}
+
+fn Yard.publish(edit self, sheet: Str) {
+  reply = send("shop", row_of(sheet, ["ann lid {sheet}", "bob {sheet}", "ann lid {sheet}"]))
+  if @books.get(sheet) is some(book) {
+    expect reply == if book.is_open() { "ERR sheet-exists" } else { "ERR sheet-closed" }
+  } else {
+    expect reply == published
+    @books[sheet] = Logbook { sheet }
+  }
+}
+
+fn Yard.withdraw(edit self, sheet: Str) {
+  line = "WITHDRAW {sheet}"
+  reply = send("shop", line)
+  edit book = @books.get(sheet) else {
+    expect reply == "ERR no-such-sheet"
+    return
+  }
+
+  if not book.is_open() {
+    expect reply == "ERR sheet-closed"
+  } else if not book.accepted.is_empty() {
+    expect reply == "ERR sheet-started"
+  } else {
+    expect reply == "OK"
+    book.accepted.push(line)
+  }
+}
+
+fn Yard.report(edit self, sheet: Str, attempt: Attempt) {
+  edit book = @books.get(sheet) else return
+  line = attempt.line(sheet, book.accepted.size + 1)
+  reply = send("shop", line)
+  if not book.is_open() { expect reply == "ERR sheet-closed" }
+  if reply == "OK" { book.accepted.push(line) }
+}
+
+fn Yard.play(edit self, sheet: Str, move: Move) {
+  match move {
+    :publish => @publish(sheet)
+    :report(attempt) => @report(sheet, attempt)
+    :withdraw => @withdraw(sheet)
+    :power_failure => {
+      power_loss()
+      start([])
+      connect("shop")
+    }
+  }
+}
+
+// Starts the broker with Ann's orders placed, and the first two sheets published.
+fn with_yard(scenario: fn(edit Yard)) {
+  with_broker(() => {
+    connect("shop")
+    for name in yard_names { expect send("shop", "ORDER ann {name} lid 2") == "OK" }
+
+    var yard = Yard {}
+    for name in yard_names[..2] { yard.publish(name) }
+    scenario(edit yard)
+  })
+}
+
+test "just a sheet with no report can be withdrawn, and then nobody hears of it or counts on it" (
+  moves: Moves,
+) {
+  with_yard(yard => {
+    for (index, move) in moves { yard.play(yard_names[index], move) }
+    for sheet in yard_names {
+      yard.withdraw(sheet)
+      yard.report(sheet, Attempt { is_on_first: true, verb: :close, step: 1, last: 1 })
+    }
+
+    (ann, bob, shortages) = (subscribe("ann"), subscribe("bob"), send("shop", "SHORTAGES"))
+    for sheet, book in yard.books {
+      expect ann.contains(sheet) == not book.is_withdrawn()
+      expect bob.contains(sheet) == not book.is_withdrawn()
+      if book.is_withdrawn() { expect shortages.contains("SHORT ann {sheet} lid 2") }
+    }
+  })
+}
+
 // ## Two orders, from being placed to being complete
 
 const anns_notices: List<Str> = [
