@@ -9,7 +9,7 @@ None.
 3. I receive nothing that names or describes another customer's parts, even by a number, a sequence or a refusal. Nothing that I receive depends on another customer's orders, even ones with the same names.
 4. A hole belongs to the outline directly around it. A part inside that hole is a part of its own.
 5. I hear when my part is finished, spoiled or delayed, in order, even if I was away or the broker crashed. Once an item is full, its other copies are the shop's spares, and I hear nothing of them.
-6. Only the shop can place or reduce an order, publish a sheet, say what the laser did or ask what's short.
+6. Only the shop can place or reduce an order, publish or withdraw a sheet, say what the laser did or ask what's short.
 7. A refusal that the shop may take to mean "already saved" comes only when the same order, sheet or report is on disk. README.md lists those refusals, and gives the one limit, for reports in older data.
 8. Sending the same thing again is always safe: it's never called different, and counts nothing twice.
 9. My count is exactly my finished copies, up to the quantity, whatever is run or sent again and after any crash. I hear once that my order is complete, exactly when every item is full.
@@ -17,6 +17,7 @@ None.
 11. A sheet that's refused under an open sheet's name closes the connection, unless it's a repeat. So a report behind it never runs on the sheet that's saved.
 12. A reduction that got `OK` is kept after any crash, and I hear of it once.
 13. A reduction changes no other item, and no part's status on any sheet.
+14. Nobody ever hears of a part on a withdrawn sheet, and a sheet with an accepted report is never withdrawn, whatever races or crashes.
 
 ## Other rules
 - A spoiled part stays spoiled even if a restart later runs its missing step, because a loose part may have moved.
@@ -28,7 +29,7 @@ None.
 - A notice has only its number, a status and the part's name, and for a copy its order and count. It leaves out the sheet's name, which might name other customers, and each customer's notices are numbered separately.
 - A part's owner or an order's customer needn't have a token yet, and their notices wait for them. So a misspelled name isn't refused, except on a copy, which has to match an order.
 - An inbox belongs to a customer's name, so a name mustn't be passed on to another customer.
-- Orders, reductions, notices and the names of closed sheets are kept for good. An open sheet stays in memory until the shop closes it, even after its program ends, since a restart may follow.
+- Orders, reductions, notices and the names of closed sheets are kept for good. An open sheet stays in memory until the shop closes or withdraws it, even after its program ends, since a restart may follow.
 - The sheet's own edge isn't a contour, and the outermost contours are parts. The shop can name itself as the owner of an offcut.
 - When one report changes several of a customer's parts, their notices are in the order of those parts' outlines.
 - A client has 10 seconds to begin signing in, and may then be silent for any time. One that stops reading what it's sent is dropped after a minute, and loses nothing.

@@ -81,13 +81,17 @@ Each report on a sheet has a number `n`, which counts from 1. The laser starts a
 | `RESTART sheet n step` | It has gone back to this step. What was cut stays cut. |
 | `CLOSE sheet n` | The sheet has left the machine. |
 
+`WITHDRAW sheet` takes back an open sheet that has no accepted report, and gets `OK`. Nobody gets a notice, its copies stop counting in `SHORTAGES`, and from then on it's a closed sheet.
+
+**To correct a sheet,** withdraw it, and publish the corrected one under a new name. Don't use `CLOSE` for that, since it tells each owner that their part is spoiled. Once a report has been accepted, even one that cut nothing, `CLOSE` is the only way.
+
 `STATUS sheet` gives the laser's step, the next report's number and a count of the parts. `OK` means that a change is on disk.
 
 `SHORTAGES` gets `OK short k`, and then k lines of `SHORT customer order part count`, all as of one moment. The count is the item's quantity, less its finished copies, less its waiting and delayed copies on open sheets. Only counts above zero are listed, sorted by customer, order and part, in byte order.
 
 ### Sending again
 
-If no reply comes, it's always safe to send the same order, reduction, sheet or report again. A repeat counts nothing twice, and is never called different. The shop may take just three refusals to mean "already saved":
+If no reply comes, it's always safe to send the same order, reduction, sheet, report or withdrawal again. A repeat counts nothing twice, and is never called different. The shop may take just three refusals to mean "already saved":
 
 - `ERR order-exists`. The customer has an order of that name that was placed with the same items and quantities, listed in any sequence. It may be complete, or have been reduced since, and any reductions stand.
 - `ERR sheet-exists`. The same sheet is open under that name: it has as many steps and the same parts, each with the same owner, name, order or lack of one, outline step, hole steps and cuts that set it loose. Coordinates and the order of `PART` lines don't otherwise matter.
@@ -97,9 +101,9 @@ A repeated `REDUCE` gets `OK`, or `ERR quantity-is q` if the item has been lower
 
 There's one limit. Reports that were accepted by a version of the broker without `report-differs` weren't kept, and can't be compared. Any report under one of their numbers gets `ERR next-report-is n`.
 
-`ERR order-differs`, `ERR sheet-differs` and `ERR report-differs` mean that something else is saved under that name or number, and that it stands. They close the connection, so lines already sent behind them aren't run. So does any fault in a sheet that's sent under an open sheet's name. Publish a corrected sheet under a new name.
+`ERR order-differs`, `ERR sheet-differs` and `ERR report-differs` mean that something else is saved under that name or number, and that it stands. They close the connection, so lines already sent behind them aren't run. So does any fault in a sheet that's sent under an open sheet's name. To correct a sheet, withdraw it and use a new name.
 
-`ERR sheet-closed` doesn't mean "already saved". A closed sheet keeps only its name, so nothing is compared.
+`ERR sheet-closed` doesn't mean "already saved". A closed sheet keeps only its name, so nothing is compared. A repeated `WITHDRAW` gets it too, and it doesn't say whether the sheet was withdrawn or closed.
 
 ### A customer
 
@@ -126,6 +130,7 @@ These change nothing, and the connection stays open, except that those from `emp
 | `quantity-is q` | `REDUCE` asked for more than the item's quantity, which is `q`. |
 | `sheet-exists` | The same sheet is already open under this name. |
 | `no-such-sheet`, `sheet-closed` | No sheet has this name, or a closed one has. That takes no more reports, and its name can't be used again. |
+| `sheet-started` | `WITHDRAW` named a sheet that has an accepted report. |
 | `empty-sheet` | It has no contours. |
 | `contours-touch a b` | These contours touch or cross, or one does that to itself. |
 | `no-owner step`, `not-an-outline step` | An outline has no `PART` line, or a hole has one. |

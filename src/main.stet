@@ -16,11 +16,12 @@ import ./shop
 import ./sign_in
 import ./state { database, State }
 
-// Only the shop can place or reduce an order, publish a sheet, report on one or ask about either.
+// Only the shop can change an order or a sheet, or ask about either.
 claim never uses State.place_order except [shop.serve]
 claim never uses State.reduce except [shop.serve]
 claim never uses State.publish except [shop.serve]
 claim never uses State.record except [shop.serve]
+claim never uses State.withdraw except [shop.serve]
 claim never uses State.progress_of except [shop.serve]
 claim never uses Orders.shortages except [shop.serve]
 

@@ -202,6 +202,7 @@ test "a customer can't use the shop's commands, or ask for another's notices" {
       "REACHED s 1 7",
       "CLOSE s 1",
       "STATUS s",
+      "WITHDRAW s",
       "STATUS x",
       "SHEET x",
       "SUBSCRIBE bob 0",

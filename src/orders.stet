@@ -362,6 +362,15 @@ pub fn Orders.add_pending(edit self, parts: [Part]) {
   }
 }
 
+// Stops counting the copies on a sheet that's being withdrawn, all of which are still waiting.
+pub fn Orders.remove_pending(edit self, parts: [Part]) {
+  for part in parts {
+    if part.item() is some(item) and @unfilled.get(item) is some(tally) {
+      @unfilled.put(item, Tally { ..tally, pending: tally.pending - 1 })
+    }
+  }
+}
+
 // Counts a report's changes in turn, and returns the notices that they make.
 pub fn Orders.count_all(edit self, changes: [Change]) -> List<Notice> {
   claim result == (old self).notices_for(changes)

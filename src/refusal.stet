@@ -9,6 +9,7 @@ pub type Refusal =
   | sheet_exists
   | no_such_sheet
   | sheet_closed
+  | sheet_started               // It has an accepted report, so it can't be withdrawn.
   | contours_touch(Step, Step)  // They touch or cross. A contour may do that to itself.
   | empty_sheet
   | no_owner(Step)        // It's an outline, but no PART line names it.
@@ -28,6 +29,7 @@ pub fn Refusal.reply(self) -> Text {
     :sheet_exists => "ERR sheet-exists"
     :no_such_sheet => "ERR no-such-sheet"
     :sheet_closed => "ERR sheet-closed"
+    :sheet_started => "ERR sheet-started"
     :contours_touch(a, b) => "ERR contours-touch {step_number(a)} {step_number(b)}"
     :empty_sheet => "ERR empty-sheet"
     :no_owner(step) => "ERR no-owner {step_number(step)}"

@@ -36,6 +36,7 @@ fn respond(edit connection: listener.Connection, line: [Str]) -> Text {
       record(sheet, number, :skip(words.step(first), words.step(last)))
     ["RESTART", sheet, number, step] => record(sheet, number, :restart(words.step(step)))
     ["CLOSE", sheet, number] => record(sheet, number, :close)
+    ["WITHDRAW", sheet] => withdraw(words.name(sheet))
     ["STATUS", sheet] => summarize(words.name(sheet))
     ["SHORTAGES"] => list_shortages()
     else => fail Violation.bad_command
@@ -82,6 +83,11 @@ fn lay_out(drawing: Drawing) -> Frozen<Layout> {
 fn record(sheet_word: Str, number_word: Str, report: Report) -> Text {
   (sheet, number) = (words.name(sheet_word), words.number(number_word))
   database.change(rules.no_caller(), (state, _) => state.record(sheet, number, report))
+  "OK"
+}
+
+fn withdraw(sheet: Name) -> Text {
+  database.change(rules.no_caller(), (state, _) => state.withdraw(sheet))
   "OK"
 }
 

@@ -373,10 +373,7 @@ pub fn State.record(edit self, sheet: Name, number: Size, report: Report) {
   @inboxes.deliver_all(@orders.count_all(changes))
 
   if report is :close {
-    @layouts.remove(sheet)
-    @progress.remove(sheet)
-    @history.forget(sheet)
-    @closed.insert(sheet, Closed {})
+    @close(sheet)
   } else {
     @progress.put(sheet, current)
     @history.add(sheet, number, report)
@@ -386,4 +383,19 @@ pub fn State.record(edit self, sheet: Name, number: Size, report: Report) {
     report_keeps_copies(old self, self, sheet, plan, earlier, later, changes)
     report_keeps_completions(old self, self, changes)
   }
+}
+
+// Closes a sheet that has no reports, and tells nobody.
+pub fn State.withdraw(edit self, sheet: Name) {
+  if @progress_of(sheet).report_count > 0 { fail Refusal.sheet_started }
+  plan = @layouts.get(sheet) else panic("an open sheet has a layout")
+  @orders.remove_pending(plan.parts)
+  @close(sheet)
+}
+
+fn State.close(edit self, sheet: Name) {
+  @layouts.remove(sheet)
+  @progress.remove(sheet)
+  @history.forget(sheet)
+  @closed.insert(sheet, Closed {})
 }
