@@ -1328,6 +1328,7 @@ test "a repeat isn't refused until the first one is on disk" {
       (upload("t"), "ERR sheet-exists"),
       ("REACHED s 1 3", "ERR next-report-is 2"),
       ("CLOSE s 1", "ERR sheet-closed"),
+      ("WITHDRAW s", "ERR sheet-closed"),
       ("ORDER ann po-7 lid 1", "ERR order-exists"),
     )
     connect("shop-2")
@@ -1454,6 +1455,32 @@ test "whatever fails, of two rival requests only the one that's kept is called s
         expect send("shop", lines) == repeat
         expect_cut_off(if lines == first { second } else { first }, differs)
       }
+    }
+  })
+}
+
+test "whatever fails, of a withdrawal and a report that race, at most one is ever accepted" {
+  with_orders(["ann po-7 lid 2"], () => {
+    expect send("shop", row_of("m", List.filled(2, "ann lid po-7"[..]))) == "OK steps 4 parts 2"
+    requests = [("shop-1", "WITHDRAW m"), ("shop-2", "REACHED m 1 5")]
+    for (name, _) in requests { connect(name) }
+    replies = simulate(() => tasks.map(requests, ((name, line)) => send(name, line)))
+
+    power_loss()
+    start([])
+    connect("shop")
+    retries = send("shop", "WITHDRAW m\nREACHED m 1 5")
+    if retries == "ERR sheet-started\nERR next-report-is 2" {
+      expect replies[0] != "OK" and replies[1] != "ERR sheet-closed"
+      expect subscribe("ann") == two_lids
+      expect_shortages([])
+    } else {
+      was_withdrawn = replies[0] == "OK" or replies[1] == "ERR sheet-closed"
+      expect retries == "ERR sheet-closed\nERR sheet-closed"
+        or (retries == "OK\nERR sheet-closed" and not was_withdrawn)
+      expect replies[0] != "ERR sheet-started" and replies[1] != "OK"
+      expect subscribe("ann") == "OK latest 0"
+      expect_shortages(["ann po-7 lid 2"])
     }
   })
 }

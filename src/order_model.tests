@@ -1,5 +1,5 @@
 // Compares the broker's counts with a plain model of the shop's order book. The model keeps no
-// totals. It remembers every part that was ever nested, and counts them again for each answer.
+// totals. It keeps every part that's nested and not withdrawn, and counts them for each answer.
 import random
 import ./laser { Report }
 import ./layout
@@ -22,6 +22,8 @@ type Book {
   quantities: Map<Item, Quantity> = Map(),
   pieces: List<Piece> = [],
   open_sheets: List<Name> = [],
+  started_sheets: Set<Name> = Set(),
+  sheet_count: Int = 0,
   heard: List<(Name, Text)> = [],
 }
 
@@ -92,7 +94,7 @@ fn Book.publish(edit self, items: [Item]) {
     lines.add("PART {outline} {customer} {part} {order}\n")
   }
 
-  (sheet, plan) = (Name("s{@pieces.size}"), Frozen.of(layout.of(drawing_of(lines))))
+  (sheet, plan) = (Name("s{@sheet_count}"), Frozen.of(layout.of(drawing_of(lines))))
   if items.find_where(item => not @quantities.has(item)) is some(index) {
     expect @broker.publish(sheet, plan) fails Refusal.not_ordered(step) and step == 2 * index + 1
     return
@@ -100,6 +102,7 @@ fn Book.publish(edit self, items: [Item]) {
 
   @broker.publish(sheet, plan)
   @open_sheets.push(sheet)
+  @sheet_count += 1
   @pieces += items.map(item => Piece { sheet, item })
 }
 
@@ -107,6 +110,7 @@ fn Book.publish(edit self, items: [Item]) {
 fn Book.report(edit self, sheet: Name, report: Report) {
   before = @broker.progress_of(sheet)
   @broker.record(sheet, before.report_count + 1, report)
+  @started_sheets.add(sheet)
   statuses = if report is :close {
     @open_sheets.retain(it => it != sheet)
     before.statuses.map(it => if it is :finished { it } else { Status.spoiled })
@@ -116,6 +120,17 @@ fn Book.report(edit self, sheet: Name, report: Report) {
 
   first = @pieces.find_where(it => it.sheet == sheet) else panic("a sheet has parts")
   for index, status in statuses { @set_status(first + index, status) }
+}
+
+fn Book.withdraw(edit self, sheet: Name) {
+  if @started_sheets.has(sheet) {
+    expect @broker.withdraw(sheet) fails Refusal.sheet_started
+    return
+  }
+
+  @broker.withdraw(sheet)
+  @open_sheets.retain(it => it != sheet)
+  @pieces.retain(it => it.sheet != sheet)
 }
 
 fn Book.set_status(edit self, index: Int, status: Status) {
@@ -143,6 +158,8 @@ fn Book.act(edit self, edit rng: random.Rng) {
   }
 
   sheet = @open_sheets[rng.below(@open_sheets.size)]
+  if rng.below(8) == 0 { return @withdraw(sheet) }
+
   bed = @broker.progress_of(sheet).laser
   (at, left) = (bed.position, bed.cut.size - bed.position)
   @report(sheet, match rng.below(8) {

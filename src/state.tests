@@ -43,6 +43,11 @@ test "in data that has no history, the sheet and its later reports are still com
   expect state.record("s", 2, :restart(1)) fails Violation(:report_differs)
 }
 
+test "in data that has no history, a sheet that had a report can't be withdrawn" {
+  var state = State { ..finished_sheet(), history: History() }
+  expect state.withdraw("s") fails Refusal.sheet_started
+}
+
 test "the store refuses a change that would let a part be finished again" {
   before = finished_sheet()
   var after = copy before, tx = saved_state.fake_tx("", Moment.epoch())
