@@ -189,7 +189,7 @@ That `contours-touch` comes exactly when contours touch is only tested.
 
 **Shortages.**
 - An item is short by its quantity, less its finished copies, less its waiting and delayed copies on open sheets. Each item that's short is listed once, in order and with that number, and no other is.
-- Publishing as many copies as are listed leaves nothing short, and only a spoiled copy can make an item short again.
+- Publishing as many copies as are listed leaves nothing short, and a report can make an item short again only by spoiling a copy.
 - When nothing is short, and no copy is waiting or delayed, every order is complete.
 
 **Sheets, reports and repeats.** "Sheet" here means one with no fault in its contours or `PART` lines.
@@ -199,13 +199,18 @@ That `contours-touch` comes exactly when contours touch is only tested.
 - On an open sheet, a report is `report-differs` exactly when a different one is kept under its number. Otherwise it's `next-report-is` exactly when its number isn't the next.
 - A refusal changes nothing. Neither a sheet nor a report changes another sheet, and an order changes no sheet or inbox.
 
+**Withdrawals.**
+- A sheet is withdrawn exactly when it's open and has no accepted report. Otherwise nothing changes, and the refusal is the one in the table of errors.
+- Until its first report, all of a sheet's parts are waiting. Withdrawing it makes no notice and closes it, so no report on it is ever applied.
+- Its copies no longer count against what's short. No item's `done` or quantity changes, and nor does another sheet.
+
 **What's never undone.**
 - No notice is altered or removed, and an inbox has no gaps.
 - A finished or spoiled part stays so, and a closed sheet stays closed.
 - No item is removed or has its quantity raised, and the record of how it was placed never changes. Its `done` falls only when a reduction makes it full.
 
 **Privacy** (src/privacy.stet).
-- What's added to a customer's inbox depends only on their own orders and parts, on which cuts set those parts loose, and on what the laser does on their sheets. Other parts' names, owners and statuses make no difference. Nor do other customers' orders, reductions, sheets or inboxes.
+- What's added to a customer's inbox depends only on their own orders and parts, on which cuts set those parts loose, and on what the laser does on their sheets. Other parts' names, owners and statuses make no difference. Nor do other customers' orders, reductions, sheets, withdrawals or inboxes.
 - The reply to `SUBSCRIBE`, even a refusal, and each batch of notices depend only on that customer's inbox. A batch has the notices that follow the number asked for, with just the words given above.
 - A customer's connection reads no other inbox, no sheet's progress and no shortages. Until an error closes it, it's sent only those replies, its greeting and `OK`.
 
@@ -216,7 +221,7 @@ Other customers' work can still show in three ways:
 
 It's only tested that a customer hears the same when other parts give their steps different numbers, that each batch starts where the last one ended, and that a subscriber is sent a new notice without asking.
 
-**Who may do what.** Only a connection that passed the check of the shop's token can place or reduce an order, publish, report, or ask for a `STATUS` or `SHORTAGES`. A customer gets the name that the check of their token returned. That check is the library's. It's only tested here, as are giving it the right tokens and the limits on wrong tries and on connections.
+**Who may do what.** Only a connection that passed the check of the shop's token can place or reduce an order, publish or withdraw a sheet, report, or ask for a `STATUS` or `SHORTAGES`. A customer gets the name that the check of their token returned. That check is the library's. It's only tested here, as are giving it the right tokens and the limits on wrong tries and on connections.
 
 ## What's also checked at run time
 
@@ -228,6 +233,7 @@ The store refuses any change that would alter or remove a notice, undo a finishe
 - That all that a customer's connections are sent is the same whether her parts are cut alone or among random others: beside hers, inside them and around them, with other shapes, owners, names, orders, reductions and notices. A part around hers is always cut first, on tabs, so it never sets hers loose.
 - Copies' and reductions' notices and the shortages, against a model that counts every copy again after each random request.
 - The reply to random reports under every number, against the shop's own record of what got `OK`.
+- Random withdrawals among reports and power failures, against the same record, and that nobody hears of those sheets.
 - Parsing, sign-in, each customer's share of the connections, and a subscriber who stops reading.
 - Clients that act at once, crashes, power failures and a full disk, in simulation.
 - The largest sheets, the speed of a report after 20,000 others, 200 subscribers, a customer who leaks connections and a kill, on the built program. The hardest such sheet takes about 2 seconds and 65 MB.

@@ -110,6 +110,11 @@ pub spec fn Orders.standing_with(self, item: Item, parts: [Part]) -> Standing? {
   Standing { ..start, pending: start.pending + copies(item, parts) }
 }
 
+pub spec fn Orders.standing_without(self, item: Item, parts: [Part]) -> Standing? {
+  start = try @standing(item)
+  Standing { ..start, pending: start.pending - copies(item, parts) }
+}
+
 pub spec fn Orders.standing_after(self, item: Item, changes: [Change]) -> Standing? {
   start = try @standing(item)
   done = start.done + finished_copies(item, changes)
@@ -142,6 +147,13 @@ pub spec fn Orders.has_nested(self, before: Orders, parts: [Part]) -> Bool {
   identical(@items, before.items)
     and identical(@reductions, before.reductions)
     and every item: Item { @standing(item) == before.standing_with(item, parts) }
+}
+
+// It has the same orders, and no longer counts the copies among these withdrawn parts.
+pub spec fn Orders.has_withdrawn(self, before: Orders, parts: [Part]) -> Bool {
+  identical(@items, before.items)
+    and identical(@reductions, before.reductions)
+    and every item: Item { @standing(item) == before.standing_without(item, parts) }
 }
 
 // It has the same orders, and has counted these changes.
@@ -364,7 +376,11 @@ pub fn Orders.add_pending(edit self, parts: [Part]) {
 
 // Stops counting the copies on a sheet that's being withdrawn, all of which are still waiting.
 pub fn Orders.remove_pending(edit self, parts: [Part]) {
-  for part in parts {
+  claim @has_withdrawn(old self, parts)
+
+  for at, part in parts {
+    invariant @has_withdrawn(old self, parts[..at])
+
     if part.item() is some(item) and @unfilled.get(item) is some(tally) {
       @unfilled.put(item, Tally { ..tally, pending: tally.pending - 1 })
     }

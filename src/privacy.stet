@@ -91,6 +91,16 @@ pub fn sheet_hides_others(
   publish_or_refuse(edit b, customer, sheet, plan_b)
 }
 
+// So they do after a withdrawal, even if only one accepts it.
+pub fn withdrawal_hides_others(edit a: State, edit b: State, customer: Name, sheet: Name)
+    fails nothing {
+  proved require a.is_valid() and b.is_valid() and look_alike(a, b, customer)
+  claim look_alike(a, b, customer)
+
+  withdraw_or_refuse(edit a, customer, sheet)
+  withdraw_or_refuse(edit b, customer, sheet)
+}
+
 // So they do after an order. If it's another customer's, only one of them is given it.
 pub fn order_hides_others(
   edit a: State,

@@ -45,7 +45,18 @@ pub spec fn State.is_valid(self) -> Bool {
 
 // So is this, of the orders.
 pub spec fn State.has_valid_counts(self) -> Bool {
-  @orders.is_valid() and @counts_open_copies() and @has_announced_completions()
+  @orders.is_valid()
+    and @counts_open_copies()
+    and @has_announced_completions()
+    and every sheet: Name { @waits_for_first_report(sheet) }
+}
+
+// So a sheet that's withdrawn has made no notice, and all of its copies are pending.
+spec fn State.waits_for_first_report(self, sheet: Name) -> Bool {
+  if @open_sheet(sheet) is some((plan, current)) and current.report_count == 0 {
+    current.statuses.size == plan.parts.size
+      and every status in current.statuses { status is :waiting }
+  }
 }
 
 // What an item's tally calls pending is its waiting and delayed copies on all open sheets. There
@@ -387,10 +398,39 @@ pub fn State.record(edit self, sheet: Name, number: Size, report: Report) {
 
 // Closes a sheet that has no reports, and tells nobody.
 pub fn State.withdraw(edit self, sheet: Name) {
-  if @progress_of(sheet).report_count > 0 { fail Refusal.sheet_started }
+  // Just an open sheet with no accepted report is withdrawn. A refusal changes nothing.
+  claim match (old @progress).row(sheet) {
+    some(start) => if start.report_count == 0 { succeeds } else { fails Refusal.sheet_started }
+    none => if (old @closed).row(sheet) is none {
+      fails Refusal.no_such_sheet
+    } else {
+      fails Refusal.sheet_closed
+    }
+  }
+
+  claim if fails { identical(self, old self) }
+
+  // Nobody is told. It's closed, so it takes no reports, and its copies no longer count.
+  claim identical(@inboxes, old @inboxes)
+  claim if succeeds {
+    (old @layouts).row(sheet) is some(published)
+      and @orders.has_withdrawn(old @orders, published.parts)
+  }
+
+  claim if succeeds {
+    @layouts.row(sheet) is none and @progress.row(sheet) is none and @closed.row(sheet) is not none
+  }
+
+  claim @has_same_other_sheets(old self, sheet)
+  claim if (old self).is_valid() { @is_valid() }
+  claim if (old self).has_valid_counts() { @has_valid_counts() }
+
+  current = @progress_of(sheet)
+  if current.report_count > 0 { fail Refusal.sheet_started }
   plan = @layouts.get(sheet) else panic("an open sheet has a layout")
   @orders.remove_pending(plan.parts)
   @close(sheet)
+  proof withdrawal_keeps_counts(old self, self, sheet, plan, current)
 }
 
 fn State.close(edit self, sheet: Name) {

@@ -174,3 +174,50 @@ proof fn all_waiting(customer: Name, parts: [Part], statuses: [Status]) {
     all_waiting(customer, parts[..parts.size - 1], statuses[..parts.size - 1])
   }
 }
+
+// What withdrawing a sheet does for a customer.
+fn withdraw_or_refuse(edit state: State, customer: Name, sheet: Name) {
+  proved require state.is_valid()
+
+  spec before = stake(old state, sheet, customer)
+  spec is_accepted = before is some(own) and own.report_count == 0
+  claim state.inboxes.inbox(customer) == (old state).inboxes.inbox(customer)
+  claim every item: Item {
+    if item.0 == customer {
+      state.orders.has_same_quantities((old state).orders, item)
+        and state.orders.standing(item)
+          == if is_accepted and before is some(own) {
+            (old state).orders.standing_without(item, own.parts.map(it => it.0))
+          } else {
+            (old state).orders.standing(item)
+          }
+    }
+  }
+
+  claim stake(state, sheet, customer) == if is_accepted { none } else { before }
+  claim every other: Name {
+    if other != sheet {
+      stake(state, other, customer) == stake(old state, other, customer)
+    }
+  }
+
+  spec opened = state.open_sheet(sheet)
+  state.withdraw(sheet) catch _ { return }
+  proof {
+    if opened is some((plan, start)) { copies_are_own(customer, plan.parts, start.statuses) }
+  }
+}
+
+proof fn copies_are_own(customer: Name, parts: [Part], statuses: [Status]) {
+  require statuses.size == parts.size
+  claim every item: Item {
+    if item.0 == customer {
+      orders.copies(item, parts)
+        == orders.copies(item, own_parts(customer, parts, statuses).map(it => it.0))
+    }
+  }
+
+  if parts.size > 0 {
+    copies_are_own(customer, parts[..parts.size - 1], statuses[..parts.size - 1])
+  }
+}

@@ -69,6 +69,28 @@ proof fn sheet_keeps_counts(
   }
 }
 
+proof fn withdrawal_keeps_counts(
+  before: State,
+  after: State,
+  sheet: Name,
+  plan: Frozen<Layout>,
+  start: Progress,
+) {
+  require after.has_same_other_sheets(before, sheet) and identical(after.inboxes, before.inboxes)
+  require before.open_sheet(sheet) == (plan, start) and after.open_sheet(sheet) is none
+  require start.report_count == 0 and after.orders.has_withdrawn(before.orders, plan.parts)
+  claim if before.has_valid_counts() { after.has_valid_counts() }
+
+  if before.waits_for_first_report(sheet) {
+    prove every item: Item {
+      0 <= after.open_copies(item) == before.open_copies(item) - orders.copies(item, plan.parts)
+    } by {
+      one_sheet_differs(before, after, sheet, item)
+      all_waiting(item, plan.parts, start.statuses)
+    }
+  }
+}
+
 proof fn all_waiting(item: Item, parts: [Part], statuses: [Status]) {
   require statuses.size == parts.size and every status in statuses { status is :waiting }
   claim unsettled_copies(item, parts, statuses) == orders.copies(item, parts)
