@@ -614,6 +614,20 @@ test "a reduction to the count or below fills the item, and completes the order"
   })
 }
 
+test "a mistyped reduction is refused, and the right one can follow it" {
+  with_orders(["ann po a 300"], () => {
+    sheet = row_of("m", List.filled(12, "ann a po"[..]))
+    expect send("shop", "{sheet}\nREACHED m 1 25") == "OK steps 24 parts 12\nOK"
+    expect subscribe("ann", after: 12) == "OK latest 12"
+
+    expect send("shop", "REDUCE ann po a 3") == "ERR finished-is 12"
+    expect_notices("ann", [])
+    expect_shortages(["ann po a 288"])
+    expect send("shop", "REDUCE ann po a 30") == "OK"
+    expect_notices("ann", ["13 reduced a po 12 of 30"])
+  })
+}
+
 test "an order isn't complete while a reduction leaves another item unfilled" {
   with_three_lids("lid 9 pin 2", () => {
     expect send("shop", "REDUCE ann po-7 lid 3\nREDUCE ann po-7 pin 1\nCLOSE m 2") == "OK\nOK\nOK"
