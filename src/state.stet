@@ -164,6 +164,11 @@ pub State is saved_state.Stored {
     if not tx.skips_proof {
       proved require if before.is_valid() { after.is_valid() }
       proved require if before.has_valid_counts() { after.has_valid_counts() }
+
+      // No change takes back a finished copy.
+      proved require if before.has_valid_counts() {
+        every item: Item { after.orders.done(item) >= before.orders.done(item) }
+      }
     }
   }
 }
