@@ -18,6 +18,7 @@ None.
 12. A reduction that got `OK` is kept after any crash, and I hear of it once.
 13. A reduction changes no other item, and no part's status on any sheet.
 14. Nobody ever hears of a part on a withdrawn sheet, and a sheet with an accepted report is never withdrawn, whatever races or crashes.
+15. My item's count of finished copies never goes down.
 
 ## Other rules
 - A spoiled part stays spoiled even if a restart later runs its missing step, because a loose part may have moved.
@@ -37,7 +38,8 @@ None.
 - No connections are reserved for the shop. Many customers together can fill the broker, which has about 700 under a limit of 1,024 open files. So can strangers who flood it from a private address, such as a proxy's, for as long as they keep that up.
 - There's no limit on open sheets or orders but memory and disk.
 - An item's quantity can be lowered, but not raised or canceled. So `SHORTAGES` lists at least one of a mistaken item until it's cut.
-- An item may be reduced to its count or below, even in a complete order. By rule 9 it's then full, its count is the new quantity, and `complete` follows if it was the last unfilled one.
+- Spares aren't in an item's `done`. So a full item's `finished-is` gives its quantity, however many copies were cut.
+- An item that an older broker reduced below its count stays full at that quantity, and its notices stay as they were.
 - By rules 7 and 8, an `ORDER` is compared with the order as it was placed, whatever has been reduced since.
 - A malformed `ORDER` gets its own error, and not `order-differs`, even under a used name.
 - A customer who heard that a copy was delayed hears no more of it if other copies, or a reduction, fill the item first.

@@ -62,7 +62,7 @@ It's lines of words over TCP, and begins with `HELLO token`, where the token is 
 
 `ORDER customer order part quantity part quantity …` places an order, and gets `OK`. Each pair is an item. An order has up to 1,000 items, and a quantity is from 1 to 1,000,000. Each customer's order names are separate, and are used for good. Nobody gets a notice.
 
-`REDUCE customer order part quantity` lowers an item's quantity, and gets `OK`. That's its quantity from then on, in notices and in `SHORTAGES`, whatever copies are on sheets or already finished. Those that aren't needed are spares. The quantity that it already has gets `OK` too, but changes nothing and makes no notice. For more parts, place another order.
+`REDUCE customer order part quantity` lowers an item's quantity, and gets `OK`. That's its quantity from then on, in notices and in `SHORTAGES`, whatever copies are on sheets or already finished. Those that aren't needed are spares. The quantity that it already has gets `OK` too, but changes nothing and makes no notice. A quantity can go as low as the item's count of finished copies, and one below that gets `ERR finished-is d`. That's the only guard against a mistyped reduction. Any other slip is accepted and can't be undone, and the cure is to place another order for the missing parts.
 
 A sheet is `SHEET name`, then the lines below, then `END`. It gets one reply.
 
@@ -117,7 +117,7 @@ There's one limit. Reports that were accepted by a version of the broker without
 
 A copy's notice is `NOTICE number status part order done of quantity`, such as `NOTICE 7 finished bracket po-7 12 of 30`. `done` counts the item's finished copies on all sheets, as of that notice. An item is full when `done` reaches its quantity. From then on, even within that report, its other copies are the shop's spares, which make no notices, though `STATUS` counts them. Directly after the notice that fills an order's last unfilled item comes `NOTICE number complete order`.
 
-A reduction's notice is `NOTICE number reduced part order done of quantity`, with the new quantity, such as `NOTICE 9 reduced bracket po-7 12 of 20`. Earlier notices read as they did. `done` never exceeds the quantity, so had that item been reduced to 10, the notice would say `10 of 10`. The item is then full, and `complete` follows if it was the order's last unfilled one. An item that's already full can be reduced too, and `complete` isn't said again.
+A reduction's notice is `NOTICE number reduced part order done of quantity`, with the new quantity, such as `NOTICE 9 reduced bracket po-7 12 of 20`. Earlier notices read as they did. Had that item been reduced to 12, it would be full, and `complete` would follow if it was the order's last unfilled one. An item that's already full can't be lowered.
 
 ### Errors
 
@@ -128,6 +128,7 @@ These change nothing, and the connection stays open, except that those from `emp
 | `order-exists` | The customer already has the same order under this name. |
 | `no-such-item` | `REDUCE` named an order that the customer doesn't have, or an item that isn't in it. |
 | `quantity-is q` | `REDUCE` asked for more than the item's quantity, which is `q`. |
+| `finished-is d` | `REDUCE` asked for less than the item's `done`, which is `d`. |
 | `sheet-exists` | The same sheet is already open under this name. |
 | `no-such-sheet`, `sheet-closed` | No sheet has this name, or a closed one has. That takes no more reports, and its name can't be used again. |
 | `sheet-started` | `WITHDRAW` named a sheet that has an accepted report. |
@@ -178,13 +179,13 @@ That `contours-touch` comes exactly when contours touch is only tested.
 
 **Orders.**
 - An order is stored exactly when its name is new for that customer. Otherwise nothing changes: it's `order-exists` if it has the items and quantities that were first placed, and `order-differs` if not.
-- An item's `done` goes up by one for each finished copy, as far as its quantity. It changes in no other way, except that a reduction below it brings it down to the new quantity.
+- An item's `done` goes up by one for each finished copy, as far as its quantity. It changes in no other way.
 - A copy's notice has `done` as of that copy. Once the item is full, its copies make no notices.
 - A customer's inbox says once that an order is complete if every item is full, and otherwise never. That comes directly after the notice that filled the last item.
 
 **Reductions.**
-- A reduction is refused as `no-such-item` exactly when the item wasn't ordered, and as `quantity-is`, with the item's quantity, exactly when it asks for more. Those change nothing, and nor does asking for the same quantity.
-- A lower quantity becomes the item's. Its customer gets one `reduced` notice, with the new `done` and quantity, and then `complete` if that's due. Nobody gets anything else.
+- A reduction is refused as `no-such-item` exactly when the item wasn't ordered, as `quantity-is`, with the item's quantity, exactly when it asks for more, and as `finished-is`, with the item's `done`, exactly when it asks for less than that. Those change nothing, and nor does asking for the same quantity.
+- Any other quantity becomes the item's. Its customer gets one `reduced` notice, with its `done` and the new quantity, and then `complete` if that's due. Nobody gets anything else.
 - A reduction changes no other item and no sheet, and never adds to what's short.
 
 **Shortages.**
@@ -207,7 +208,7 @@ That `contours-touch` comes exactly when contours touch is only tested.
 **What's never undone.**
 - No notice is altered or removed, and an inbox has no gaps.
 - A finished or spoiled part stays so, and a closed sheet stays closed.
-- No item is removed or has its quantity raised, and the record of how it was placed never changes. Its `done` falls only when a reduction makes it full.
+- No item is removed or has its quantity raised, and the record of how it was placed never changes. Its `done` never goes down.
 
 **Privacy** (src/privacy.stet).
 - What's added to a customer's inbox depends only on their own orders and parts, on which cuts set those parts loose, and on what the laser does on their sheets. Other parts' names, owners and statuses make no difference. Nor do other customers' orders, reductions, sheets, withdrawals or inboxes.
@@ -225,7 +226,7 @@ It's only tested that a customer hears the same when other parts give their step
 
 ## What's also checked at run time
 
-The store refuses any change that would alter or remove a notice, undo a finished or spoiled part, reopen a closed sheet, remove an item, alter the record of how it was placed, raise its quantity, or lower its count while leaving it unfilled.
+The store refuses any change that would alter or remove a notice, undo a finished or spoiled part, reopen a closed sheet, remove an item, alter the record of how it was placed, raise its quantity, lower that below its count, or lower its count.
 
 ## What's tested
 

@@ -597,20 +597,19 @@ fn with_three_lids(items: Str, scenario: fn()) {
   })
 }
 
-test "a reduction to the count or below fills the item, and completes the order" {
+test "a reduction to the count fills the item, and completes the order" {
   with_three_lids("lid 9", () => {
-    quantity = each(3, 2)
-    expect send("shop", "REDUCE ann po-7 lid {quantity}") == "OK"
-    expect_notices("ann", ["4 reduced lid po-7 {quantity} of {quantity}", "5 complete po-7"])
+    expect send("shop", "REDUCE ann po-7 lid 2\nREDUCE ann po-7 lid 3") == "ERR finished-is 3\nOK"
+    expect_notices("ann", ["4 reduced lid po-7 3 of 3", "5 complete po-7"])
     expect_shortages([])
     expect send("shop", "STATUS m")
       == "OK step 7 next-report 2 waiting 1 delayed 0 finished 3 spoiled 0"
 
-    // The fourth lid is a spare, and the order isn't completed a second time.
-    expect send("shop", "REACHED m 2 9\nREDUCE ann po-7 lid 1") == "OK\nOK"
-    expect_notices("ann", ["6 reduced lid po-7 1 of 1"])
-    expect send("shop", "REDUCE ann po-7 lid 1\nREDUCE ann po-7 lid 2") == "OK\nERR quantity-is 1"
-    expect subscribe("ann").lines()[..2] == ["OK latest 6", "NOTICE 1 finished lid po-7 1 of 9"]
+    // The fourth lid is a spare, so it adds nothing to the count.
+    expect send("shop", "REACHED m 2 9\nREDUCE ann po-7 lid 1") == "OK\nERR finished-is 3"
+    expect send("shop", "REDUCE ann po-7 lid 3\nREDUCE ann po-7 lid 4") == "OK\nERR quantity-is 3"
+    expect_notices("ann", [])
+    expect subscribe("ann").lines()[..2] == ["OK latest 5", "NOTICE 1 finished lid po-7 1 of 9"]
   })
 }
 
@@ -1150,6 +1149,14 @@ fn tell_broker(lines: Str) {
   expect not replies.is_empty() and replies.all(reply => reply.starts_with("OK"))
 }
 
+// No quantity is above 2, so these are refused only for an item with both of its copies finished.
+fn reduce_to_one(lines: Str) {
+  for line in lines.lines() {
+    reply = send("shop", line)
+    expect reply is "OK" | "ERR finished-is 2"
+  }
+}
+
 // Ann subscribes on a new connection, and starts from the beginning if that's refused.
 fn resubscribe(after: Int) -> Text {
   close("ann")
@@ -1164,7 +1171,7 @@ fn play(event: Event, edit shop: neighbors.Shop) -> Text {
     :skip(count) => tell_broker(shop.advance(count, is_skip: true))
     :restart(count) => tell_broker(shop.restart(count))
     :next_sheet => tell_broker(shop.close() + shop.publish())
-    :reduce(includes_ann) => tell_broker(shop.reduce(includes_ann))
+    :reduce(includes_ann) => reduce_to_one(shop.reduce(includes_ann))
     :resubscribe(after) => return resubscribe(after)
     :pry => return "{send("ann", "STATUS s1")}\n{resubscribe(0)}"
     :power_failure => {
@@ -1321,6 +1328,20 @@ test "when two reductions race with an item's last copy, each is heard once, and
   })
 }
 
+test "when a reduction to the count races with one more copy, the count never goes down" {
+  with_three_lids("lid 9", () => {
+    requests = [("shop-1", "REDUCE ann po-7 lid 3"), ("shop-2", "REACHED m 2 9")]
+    for (name, _) in requests { connect(name) }
+    replies = simulate(only: [], () => tasks.map(requests, ((name, line)) => send(name, line)))
+    if replies == ["OK", "OK"] {
+      expect_notices("ann", ["4 reduced lid po-7 3 of 3", "5 complete po-7"])
+    } else {
+      expect replies == ["ERR finished-is 4", "OK"]
+      expect_notices("ann", ["4 finished lid po-7 4 of 9"])
+    }
+  })
+}
+
 test "nobody hears of a report that couldn't be saved" {
   with_sheet(() => {
     expect subscribe("bob") == "OK latest 0"
@@ -1435,17 +1456,17 @@ test "whatever fails, a shop that sends it all again has each copy counted once"
 
 test "whatever fails, a reduction that got OK is kept, and is heard once however often it's sent" {
   with_three_lids("lid 9", () => {
-    (shops, request) = (["shop-1", "shop-2"], "REDUCE ann po-7 lid 2")
+    (shops, request) = (["shop-1", "shop-2"], "REDUCE ann po-7 lid 3")
     for name in shops { connect(name) }
     replies = simulate(() => tasks.map(shops, name => send(name, request)))
 
     power_loss()
     start([])
-    notices = "OK latest 5\nNOTICE 4 reduced lid po-7 2 of 2\nNOTICE 5 complete po-7"
+    notices = "OK latest 5\nNOTICE 4 reduced lid po-7 3 of 3\nNOTICE 5 complete po-7"
     if replies.has("OK") { expect subscribe("ann", after: 3) == notices }
 
     connect("shop")
-    expect send("shop", "{request}\nREDUCE ann po-7 lid 3") == "OK\nERR quantity-is 2"
+    expect send("shop", "{request}\nREDUCE ann po-7 lid 4") == "OK\nERR quantity-is 3"
     expect subscribe("ann", after: 3) == notices
   })
 }

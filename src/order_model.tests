@@ -72,6 +72,11 @@ fn Book.reduce(edit self, item: Item, quantity: Quantity) {
     return
   }
 
+  if quantity < @done(item) {
+    expect @broker.reduce(item, quantity) fails Refusal.finished_is(told) and told == @done(item)
+    return
+  }
+
   @broker.reduce(item, quantity)
   if quantity == current { return }
 

@@ -183,8 +183,8 @@ pub spec fn Orders.has_placed(
   }
 }
 
-pub spec fn Orders.exceeds(self, item: Item, quantity: Quantity) -> Bool {
-  @quantity(item) is some(current) and current > quantity
+pub spec fn Orders.can_lower(self, item: Item, quantity: Quantity) -> Bool {
+  @quantity(item) is some(current) and @done(item) <= quantity < current
 }
 
 // The item has this quantity and the same copies, which may now fill it. All else is as it was.
@@ -205,11 +205,10 @@ pub spec fn Orders.notices_for_reduction(self, item: Item, quantity: Quantity) -
 }
 
 pub spec fn Orders.messages_for_reduction(self, item: Item, quantity: Quantity) -> [Message] {
-  if not @exceeds(item, quantity) { return [] }
+  if not @can_lower(item, quantity) { return [] }
   (customer, order, part) = item
-  reduced = Message.reduced(part, order, min(@done(item), quantity), quantity)
-  fills_order = @standing(item) is not none
-    and @done(item) >= quantity
+  reduced = Message.reduced(part, order, @done(item), quantity)
+  fills_order = @done(item) == quantity
     and every other: Name { other == part or @standing((customer, order, other)) is none }
 
   if fills_order { [reduced, :complete(order)] } else { [reduced] }
@@ -295,18 +294,21 @@ pub fn Orders.place(edit self, customer: Name, order: Name, quantities: Map<Name
 
 // Returns what the item's customer is to be told.
 pub fn Orders.reduce(edit self, item: Item, quantity: Quantity) -> List<Message> {
-  // It's refused exactly if there's no such item, or the quantity is higher than the item's.
+  // It's refused exactly if there's no such item, or the quantity is higher than the item's or
+  // lower than its count.
   claim match (old self).quantity(item) {
     none => fails Refusal.no_such_item
     some(ordered) => if quantity > ordered {
       fails Refusal.quantity_is(told) and told == ordered
+    } else if quantity < (old self).done(item) {
+      fails Refusal.finished_is(told) and told == (old self).done(item)
     } else {
       succeeds and @quantity(item) == quantity
     }
   }
 
   // Only a lower quantity changes anything.
-  claim if (old self).exceeds(item, quantity) {
+  claim if (old self).can_lower(item, quantity) {
     @has_reduced(old self, item, quantity)
   } else {
     identical(self, old self)
@@ -314,11 +316,8 @@ pub fn Orders.reduce(edit self, item: Item, quantity: Quantity) -> List<Message>
 
   claim if succeeds { result == (old self).messages_for_reduction(item, quantity) }
 
-  // No finished copy is lost that's still wanted, and the shop is never asked to cut more.
-  claim if succeeds and (old self).is_valid() {
-    @done(item) == min((old self).done(item), quantity)
-  }
-
+  // No finished copy is lost, and the shop is never asked to cut more.
+  claim @done(item) == (old self).done(item)
   claim if (old self).is_valid() {
     every other: Item { @shortfall(other) <= max((old self).shortfall(other), 0) }
   }
@@ -326,18 +325,21 @@ pub fn Orders.reduce(edit self, item: Item, quantity: Quantity) -> List<Message>
   placed = @items.get(item) else fail Refusal.no_such_item
   current = @reductions.get(item) else placed
   if quantity > current { fail Refusal.quantity_is(current) }
+
+  tally = @unfilled.get(item)
+  done = tally?.done else current  // A full item has no tally.
+  if quantity < done { fail Refusal.finished_is(done) }
   if quantity == current { return [] }
 
   @reductions.put(item, quantity)
   (_, order, part) = item
+  reduced = Message.reduced(part, order, done, quantity)
+  if tally is some(unfilled) and done < quantity {
+    @unfilled.put(item, Tally { ..unfilled, quantity })
+    return [reduced]
+  }
 
-  // The count stops at the quantity. Any finished copies beyond that are now spares.
-  full = Message.reduced(part, order, quantity, quantity)
-  tally = @unfilled.get(item) else return [full]
-  if tally.done >= quantity { return @fill(item, full) }
-
-  @unfilled.put(item, Tally { ..tally, quantity })
-  [:reduced(part, order, tally.done, quantity)]
+  @fill(item, reduced)
 }
 
 pub fn Orders.first_unordered(self, parts: [Part]) -> Step? {
@@ -478,12 +480,14 @@ pub fn Orders.shortages(self) -> List<Shortage> {
   found
 }
 
-// No item is removed or raised, none is changed from how it was placed, and none that's unfilled
-// has less done than before.
+// No item is removed or raised, none is changed from how it was placed, and none has less done than
+// before.
 pub fn Orders.keeps_all_of(self, before: Orders) -> Bool {
   @items.all_old_rows(before.items, _ => false)
     and @reductions.all_changes(before.reductions, (item, earlier, later) => {
-      later is some(quantity) and quantity <= (earlier else before.items.get(item) else 0)
+      current = earlier else before.items.get(item) else 0
+      done = before.unfilled.get(item)?.done else current
+      later is some(quantity) and done <= quantity <= current
     })
     and @unfilled.all_changes(before.unfilled, (item, earlier, later) => match (earlier, later) {
       (none, _) => not before.items.has(item)

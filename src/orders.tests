@@ -20,8 +20,8 @@ test "an item may be filled, but not changed or counted again" {
   expect not changed.keeps_all_of(before) and not recounted.keeps_all_of(before)
 }
 
-test "an item may be reduced, even below its count, but not raised again" {
-  placed = two_lids_with_done(each(0, 1, 2))
+test "an item may be reduced as far as its count, but not raised again" {
+  placed = two_lids_with_done(each(0, 1))
   var reduced = copy placed
   _ = reduced.reduce(lid, 1)
   expect reduced.keeps_all_of(placed)
@@ -32,4 +32,18 @@ test "an item may be reduced, even below its count, but not raised again" {
   above_placed.reductions.put(lid, 3)
   expect not raised.keeps_all_of(reduced) and not forgotten.keeps_all_of(reduced)
   expect not above_placed.keeps_all_of(placed)
+}
+
+test "an item can't be reduced below its count, whether or not it's full" {
+  var before = two_lids_with_done(2)
+  if each(true, false) {
+    before.items.put(lid, 3)
+    before.unfilled.put(lid, Tally { quantity: 3, done: 2 })
+  }
+
+  var after = copy before
+  expect after.reduce(lid, 1) fails Refusal.finished_is(2)
+  after.reductions.put(lid, 1)
+  after.unfilled.remove(lid)
+  expect not after.keeps_all_of(before)
 }

@@ -6,6 +6,7 @@ pub type Refusal =
   | order_exists
   | no_such_item
   | quantity_is(Quantity)  // An item's quantity can't be raised.
+  | finished_is(Size)      // Nor can it be lowered below this many finished copies.
   | sheet_exists
   | no_such_sheet
   | sheet_closed
@@ -26,6 +27,7 @@ pub fn Refusal.reply(self) -> Text {
     :order_exists => "ERR order-exists"
     :no_such_item => "ERR no-such-item"
     :quantity_is(quantity) => "ERR quantity-is {quantity}"
+    :finished_is(done) => "ERR finished-is {done}"
     :sheet_exists => "ERR sheet-exists"
     :no_such_sheet => "ERR no-such-sheet"
     :sheet_closed => "ERR sheet-closed"

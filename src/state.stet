@@ -156,7 +156,7 @@ pub State is saved_state.Stored {
     proved require kept_closed
 
     kept_orders = tx.keeps_rule(
-      "an item stays ordered, is never raised, and keeps its count up to its quantity",
+      "an item stays ordered, is never raised, and keeps its count",
       after.orders.keeps_all_of(before.orders),
     )
     proved require kept_orders
@@ -215,11 +215,13 @@ pub fn State.place_order(edit self, customer: Name, order: Name, quantities: Map
 
 // A reduction and its notices are one change, so a crash can't keep one without the other.
 pub fn State.reduce(edit self, item: Item, quantity: Quantity) {
-  claim succeeds == ((old @orders).quantity(item) is some(ordered) and quantity <= ordered)
+  claim succeeds
+    == ((old @orders).quantity(item) is some(ordered)
+      and (old @orders).done(item) <= quantity <= ordered)
 
   // No sheet changes. Nor does anything else, unless the quantity is lower.
   claim identical(self, State { ..old self, orders: @orders, inboxes: @inboxes })
-  claim if (old @orders).exceeds(item, quantity) {
+  claim if (old @orders).can_lower(item, quantity) {
     @orders.has_reduced(old @orders, item, quantity)
   } else {
     identical(@orders, old @orders)

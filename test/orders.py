@@ -36,7 +36,7 @@ def largest_orders():
 
 
 def largest_reductions():
-    """Each item of the largest order is reduced below its count, with its copies' sheet open."""
+    """Each item of the largest order is reduced to its count, with its copies' sheet open."""
     shop, customer, order = Client("shop"), long_name(0), long_name(99)
     parts = [long_name(i) for i in range(MAX_ITEMS)]
     placing = f"ORDER {customer} {order} " + " ".join(f"{part} 1000000" for part in parts)
@@ -50,8 +50,9 @@ def largest_reductions():
     client = Client(customer)
     client.ask(f"SUBSCRIBE {latest}", f"OK latest {latest}")
     for number, part in enumerate(parts, latest + 1):
-        shop.ask(f"REDUCE {customer} {order} {part} 10", "OK")
-        client.expect(f"NOTICE {number} reduced {part} {order} 10 of 10")
+        shop.ask(f"REDUCE {customer} {order} {part} 14", "ERR finished-is 15")
+        shop.ask(f"REDUCE {customer} {order} {part} 15", "OK")
+        client.expect(f"NOTICE {number} reduced {part} {order} 15 of 15")
     client.expect(f"NOTICE {latest + MAX_ITEMS + 1} complete {order}")
     shop.ask(placing, "ERR order-exists")
     shop.ask("SHORTAGES", "OK short 0")
@@ -109,7 +110,7 @@ def many_complete_orders():
 def orders_after_a_kill():
     shop = Client("shop")
     shop.ask("ORDER cy po-10000 lid 1", "ERR order-exists")
-    shop.ask(f"REDUCE {long_name(0)} {long_name(99)} {long_name(999)} 11", "ERR quantity-is 10")
+    shop.ask(f"REDUCE {long_name(0)} {long_name(99)} {long_name(999)} 16", "ERR quantity-is 15")
     shop.ask("SHORTAGES", "OK short 1")
     shop.expect("SHORT cy open pin 999400")
 

@@ -58,7 +58,7 @@ pub proof fn reduction_completes_once(
   customer: Name,
   order: Name,
 ) {
-  require before.exceeds(item, quantity) and after.has_reduced(before, item, quantity)
+  require before.can_lower(item, quantity) and after.has_reduced(before, item, quantity)
   claim completions(order, share_of(customer, before.notices_for_reduction(item, quantity)))
     == Int(after.is_complete(customer, order)) - Int(before.is_complete(customer, order))
 

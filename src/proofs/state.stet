@@ -18,7 +18,7 @@ proof fn order_keeps_counts(
 
 proof fn reduction_keeps_counts(before: State, after: State, item: Item, quantity: Quantity) {
   require identical(after, State { ..before, orders: after.orders, inboxes: after.inboxes })
-  require if before.orders.exceeds(item, quantity) {
+  require if before.orders.can_lower(item, quantity) {
     after.orders.has_reduced(before.orders, item, quantity)
   } else {
     identical(after.orders, before.orders)
@@ -32,7 +32,7 @@ proof fn reduction_keeps_counts(before: State, after: State, item: Item, quantit
 
   prove every other: Item { after.open_copies(other) == before.open_copies(other) }
 
-  if before.orders.exceeds(item, quantity) {
+  if before.orders.can_lower(item, quantity) {
     prove every customer: Name {
       every order: Name {
         completions(order, after.inboxes.inbox(customer))
