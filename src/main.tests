@@ -785,6 +785,26 @@ test "just a sheet with no report can be withdrawn, and then nobody hears of it 
   })
 }
 
+// ## Open sheets
+
+// The shop is sent just these open sheets, each without its first word.
+fn expect_open(sheets: [Str]) {
+  lines = sheets.map(sheet => "\nOPEN {sheet}").join("")
+  expect send("shop", "SHEETS") == "OK open {sheets.size}{lines}"
+}
+
+test "a forgotten sheet that hides a shortage can be found" {
+  with_orders(["ann po a 1"], () => {
+    expect send("shop", "{row_of("d", ["ann a po"])}\nSKIP d 1 1 2") == "OK steps 2 parts 1\nOK"
+    expect_shortages([])
+    expect_open(["d step 3 next-report 2 waiting 0 delayed 1 finished 0 spoiled 0"])
+
+    expect send("shop", "CLOSE d 2") == "OK"
+    expect_shortages(["ann po a 1"])
+    expect_open([])
+  })
+}
+
 // ## Two orders, from being placed to being complete
 
 const anns_notices: List<Str> = [
