@@ -805,6 +805,17 @@ test "a forgotten sheet that hides a shortage can be found" {
   })
 }
 
+test "after every request, the list has just the open sheets, each with its status" (moves: Moves) {
+  with_yard(yard => {
+    for (index, move) in moves {
+      yard.play(yard_names[index], move)
+      names = yard.books.values().filter(book => book.is_open()).map(book => book.sheet).sorted()
+      lines = names.map(name => send("shop", "STATUS {name}").replace("OK", name))
+      expect_open(lines.map(line => line[..]))
+    }
+  })
+}
+
 // ## Two orders, from being placed to being complete
 
 const anns_notices: List<Str> = [
