@@ -9,7 +9,7 @@ None.
 3. I receive nothing that names or describes another customer's parts, even by a number, a sequence or a refusal. Nothing that I receive depends on another customer's orders, even ones with the same names.
 4. A hole belongs to the outline directly around it. A part inside that hole is a part of its own.
 5. I hear when my part is finished, spoiled or delayed, in order, even if I was away or the broker crashed. Once an item is full, its other copies are the shop's spares, and I hear nothing of them.
-6. Only the shop can place or reduce an order, publish or withdraw a sheet, say what the laser did or ask what's short.
+6. Only the shop can place or reduce an order, publish or withdraw a sheet, say what the laser did or ask what's short or open.
 7. A refusal that the shop may take to mean "already saved" comes only when the same order, sheet or report is on disk. README.md lists those refusals, and gives the one limit, for reports in older data.
 8. Sending the same thing again is always safe: it's never called different, and counts nothing twice.
 9. My count is exactly my finished copies, up to the quantity, whatever is run or sent again and after any crash. I hear once that my order is complete, exactly when every item is full.
@@ -19,6 +19,7 @@ None.
 13. A reduction changes no other item, and no part's status on any sheet.
 14. Nobody ever hears of a part on a withdrawn sheet, and a sheet with an accepted report is never withdrawn, whatever races or crashes.
 15. My item's count of finished copies never goes down.
+16. `SHEETS` lists exactly the open sheets.
 
 ## Other rules
 - A spoiled part stays spoiled even if a restart later runs its missing step, because a loose part may have moved.
@@ -43,5 +44,5 @@ None.
 - By rules 7 and 8, an `ORDER` is compared with the order as it was placed, whatever has been reduced since.
 - A malformed `ORDER` gets its own error, and not `order-differs`, even under a used name.
 - A customer who heard that a copy was delayed hears no more of it if other copies, or a reduction, fill the item first.
-- Neither reports nor `SHORTAGES` slow down as complete orders gather, even if their sheets are left open.
+- Neither reports nor `SHORTAGES` slow down as complete orders gather, even if their sheets are left open. Nor does `SHEETS` as closed sheets gather.
 - If the data folder goes back in time, the lost notices' numbers are used again. A customer who had them is told `ERR latest-notice-is` only until their inbox has grown back.

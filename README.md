@@ -87,7 +87,9 @@ Each report on a sheet has a number `n`, which counts from 1. The laser starts a
 
 `STATUS sheet` gives the laser's step, the next report's number and a count of the parts. `OK` means that a change is on disk.
 
-`SHORTAGES` gets `OK short k`, and then k lines of `SHORT customer order part count`, all as of one moment. The count is the item's quantity, less its finished copies, less its waiting and delayed copies on open sheets. Only counts above zero are listed, sorted by customer, order and part, in byte order.
+`SHEETS` gets `OK open k`, and then a line for each open sheet, all as of one moment and sorted by name in byte order. A line is `OPEN`, the name, and the words that follow `OK` in its `STATUS`.
+
+`SHORTAGES` gets `OK short k`, and then k lines of `SHORT customer order part count`, all as of one moment. The count is the item's quantity, less its finished copies, less its waiting and delayed copies on open sheets. Only counts above zero are listed, sorted by customer, order and part, in byte order. A skipped copy isn't short until it's spoiled, so use `SHEETS` to find any sheet that you forgot to close.
 
 ### Sending again
 
@@ -198,6 +200,7 @@ That `contours-touch` comes exactly when contours touch is only tested.
 - If its copies were ordered but its name is used, it's `sheet-exists` when the same sheet is open, `sheet-differs` when another is, and `sheet-closed` when that one is closed. Two sheets that count as the same would lead to the same notices, for any report.
 - A report is applied exactly when its sheet is open, it has the next number, and it fits the laser's position. The report and the sheet's new progress are kept until `CLOSE`, and after that just the sheet's name.
 - On an open sheet, a report is `report-differs` exactly when a different one is kept under its number. Otherwise it's `next-report-is` exactly when its number isn't the next.
+- The list for `SHEETS` has each open sheet once, in order, and no other. Its words for a sheet are the ones that `STATUS` gives. That those words are right is only tested.
 - A refusal changes nothing. Neither a sheet nor a report changes another sheet, and an order changes no sheet or inbox.
 
 **Withdrawals.**
@@ -213,7 +216,7 @@ That `contours-touch` comes exactly when contours touch is only tested.
 **Privacy** (src/privacy.stet).
 - What's added to a customer's inbox depends only on their own orders and parts, on which cuts set those parts loose, and on what the laser does on their sheets. Other parts' names, owners and statuses make no difference. Nor do other customers' orders, reductions, sheets, withdrawals or inboxes.
 - The reply to `SUBSCRIBE`, even a refusal, and each batch of notices depend only on that customer's inbox. A batch has the notices that follow the number asked for, with just the words given above.
-- A customer's connection reads no other inbox, no sheet's progress and no shortages. Until an error closes it, it's sent only those replies, its greeting and `OK`.
+- A customer's connection reads no other inbox, no sheet's progress, no list of sheets and no shortages. Until an error closes it, it's sent only those replies, its greeting and `OK`.
 
 Other customers' work can still show in three ways:
 - A skipped part is spoiled when a contour around it is cut, even another customer's. So the same reports can spoil a part that's inside someone else's, and only delay one that's beside it.
@@ -222,7 +225,7 @@ Other customers' work can still show in three ways:
 
 It's only tested that a customer hears the same when other parts give their steps different numbers, that each batch starts where the last one ended, and that a subscriber is sent a new notice without asking.
 
-**Who may do what.** Only a connection that passed the check of the shop's token can place or reduce an order, publish or withdraw a sheet, report, or ask for a `STATUS` or `SHORTAGES`. A customer gets the name that the check of their token returned. That check is the library's. It's only tested here, as are giving it the right tokens and the limits on wrong tries and on connections.
+**Who may do what.** Only a connection that passed the check of the shop's token can place or reduce an order, publish or withdraw a sheet, report, or ask for `STATUS`, `SHEETS` or `SHORTAGES`. A customer gets the name that the check of their token returned. That check is the library's. It's only tested here, as are giving it the right tokens and the limits on wrong tries and on connections.
 
 ## What's also checked at run time
 
@@ -234,7 +237,7 @@ The store refuses any change that would alter or remove a notice, undo a finishe
 - That all that a customer's connections are sent is the same whether her parts are cut alone or among random others: beside hers, inside them and around them, with other shapes, owners, names, orders, reductions and notices. A part around hers is always cut first, on tabs, so it never sets hers loose.
 - Copies' and reductions' notices and the shortages, against a model that counts every copy again after each random request.
 - The reply to random reports under every number, against the shop's own record of what got `OK`.
-- Random withdrawals among reports and power failures, against the same record, and that nobody hears of those sheets.
+- Random withdrawals among reports and power failures, against the same record, with the list of open sheets after each, and that nobody hears of a withdrawn one.
 - Parsing, sign-in, each customer's share of the connections, and a subscriber who stops reading.
 - Clients that act at once, crashes, power failures and a full disk, in simulation.
 - The largest sheets, the speed of a report after 20,000 others, 200 subscribers, a customer who leaks connections and a kill, on the built program. The hardest such sheet takes about 2 seconds and 65 MB.

@@ -23,6 +23,7 @@ claim never uses State.publish except [shop.serve]
 claim never uses State.record except [shop.serve]
 claim never uses State.withdraw except [shop.serve]
 claim never uses State.progress_of except [shop.serve]
+claim never uses State.open_sheets except [shop.serve]
 claim never uses Orders.shortages except [shop.serve]
 
 data Options is cli.Cli {

@@ -209,6 +209,7 @@ test "a customer can't use the shop's commands, or ask for another's notices" {
       "ORDER ann po-7 lid 1",
       "REDUCE ann po-7 lid 1",
       "SHORTAGES",
+      "SHEETS",
     ] {
       connect("ann")
       expect send("ann", command) == "ERR bad-command"

@@ -5,7 +5,7 @@ import server/store
 import ./laser { Laser, Report }
 import ./layout { Layout, Part }
 import ./refusal { Refusal }
-import ./terms { Item, Name, Step }
+import ./terms { Item, Name, Step, step_number }
 
 pub type Status = waiting | delayed | finished | spoiled
 
@@ -34,6 +34,12 @@ pub fn Progress.new(plan: Layout) -> Progress {
   claim result.is_up_to_date(plan.parts)
 
   Progress { laser: Laser(plan.step_count), statuses: List.filled(plan.parts.size, Status.waiting) }
+}
+
+// What the shop is told of an open sheet.
+pub fn Progress.summary(self) -> Text {
+  counts = Status.all.map(status => "{status.name} {@statuses.count(it => it == status)}")
+  "step {step_number(@laser.position)} next-report {@report_count + 1} {counts.join(" ")}"
 }
 
 pub fn Status.is_final(self) -> Bool { self is :finished | :spoiled }

@@ -6,11 +6,10 @@ import server/store
 import ./drawing { Drawing }
 import ./laser { Report }
 import ./layout { Layout }
-import ./progress { Status }
 import ./refusal { Refusal, Violation }
 import ./sign_in
 import ./state { database }
-import ./terms { Item, Name, Quantity, step_number }
+import ./terms { Item, Name, Quantity }
 import ./words
 
 const max_line_size = 1 << 20  // A contour is one line.
@@ -38,6 +37,7 @@ fn respond(edit connection: listener.Connection, line: [Str]) -> Text {
     ["CLOSE", sheet, number] => record(sheet, number, :close)
     ["WITHDRAW", sheet] => withdraw(words.name(sheet))
     ["STATUS", sheet] => summarize(words.name(sheet))
+    ["SHEETS"] => list_open_sheets()
     ["SHORTAGES"] => list_shortages()
     else => fail Violation.bad_command
   }
@@ -93,9 +93,15 @@ fn withdraw(sheet: Name) -> Text {
 
 fn summarize(sheet: Name) -> Text {
   current = store.read_state(database.state(), state => state.progress_of(sheet))
-  counts = Status.all.map(status => "{status.name} {current.statuses.count(it => it == status)}")
-  step = step_number(current.laser.position)
-  "OK step {step} next-report {current.report_count + 1} {counts.join(" ")}"
+  "OK {current.summary()}"
+}
+
+fn list_open_sheets() -> Text {
+  sheets = store.read_state(database.state(), state => state.open_sheets())
+  var reply = "OK open {sheets.size}"
+  for sheet in take sheets { reply.add("\nOPEN {sheet.name} {sheet.summary}") }
+
+  reply
 }
 
 fn list_shortages() -> Text {

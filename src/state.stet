@@ -16,6 +16,8 @@ import ./terms { Item, Name, Quantity }
 // parts counted, again.
 data Closed {}
 
+pub data OpenSheet { name: Name, summary: Text }
+
 // An open sheet has a layout and a progress. They're separate rows, since every report rewrites the
 // second, and the first is much larger.
 pub type State {
@@ -315,6 +317,28 @@ pub fn State.publish(edit self, sheet: Name, plan: Frozen<Layout>) {
 pub fn State.progress_of(self, sheet: Name) -> Progress {
   @progress.get(sheet)
     else fail if @closed.has(sheet) { Refusal.sheet_closed } else { Refusal.no_such_sheet }
+}
+
+pub fn State.open_sheets(self) -> List<OpenSheet> {
+  // It lists just the open sheets, each once, in order and with its own summary.
+  claim every sheet in result {
+    @progress.row(sheet.name) is some(current) and sheet.summary == current.summary()
+  }
+
+  claim every name: Name {
+    if @progress.row(name) is not none {
+      any sheet in result { sheet.name == name }
+    }
+  }
+
+  claim every i in 1..result.size { result[i - 1].name < result[i].name }
+
+  var found = List<OpenSheet>()
+  for row in @progress.all() {
+    found.push(OpenSheet { name: row.key(), summary: row.value().summary() })
+  }
+
+  found
 }
 
 // A report, its counts and its notices are one change, so a crash can't keep one without the rest.

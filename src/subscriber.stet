@@ -36,6 +36,7 @@ pub fn serve(edit connection: listener.Connection, customer: Customer) {
   claim before Inboxes.count(_, name) { name == customer.name }
   claim before Inboxes.read(_, name, _, _) { name == customer.name }
   claim never uses State.progress_of
+  claim never uses State.open_sheets
   claim never uses Orders.shortages
 
   connection.send("OK customer {customer.name}\n")
