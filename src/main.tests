@@ -251,25 +251,27 @@ fn expect_cut_off(lines: Str, error: Str) {
   connect("shop")
 }
 
+fn correct_a_sheet() {
+  connect("shop")
+  squares = [square(0, 0, 10), square(20, 0, 10)]
+  original = sheet_of("a", squares, ["1 ann plate", "2 bob shim"])
+  expect send("shop", original) == "OK steps 2 parts 2"
+  expect send("shop", original) == "ERR sheet-exists"
+  moved = sheet_of("a", [square(100, 0, 10), square(120, 0, 10)], ["2 bob shim", "1 ann plate"])
+  expect send("shop", moved) == "ERR sheet-exists"
+
+  swapped = sheet_of("a", squares.reversed(), ["1 bob shim", "2 ann plate"])
+  expect_cut_off("{swapped}\nREACHED a 1 2", "ERR sheet-differs")
+  expect send("shop", "STATUS a")
+    == "OK step 1 next-report 1 waiting 2 delayed 0 finished 0 spoiled 0"
+  for name in ["ann", "bob", "cat"] { expect subscribe(name) == "OK latest 0" }
+
+  expect_cut_off(original.replace("plate", "Plate"), "ERR sheet-differs")
+  expect_cut_off(sheet_of("a", squares, ["1 ann plate"]), "ERR no-owner 2")
+}
+
 test "a corrected sheet isn't taken for a repeat, and the report behind it isn't run" {
-  with_broker(() => {
-    connect("shop")
-    squares = [square(0, 0, 10), square(20, 0, 10)]
-    original = sheet_of("a", squares, ["1 ann plate", "2 bob shim"])
-    expect send("shop", original) == "OK steps 2 parts 2"
-    expect send("shop", original) == "ERR sheet-exists"
-    moved = sheet_of("a", [square(100, 0, 10), square(120, 0, 10)], ["2 bob shim", "1 ann plate"])
-    expect send("shop", moved) == "ERR sheet-exists"
-
-    swapped = sheet_of("a", squares.reversed(), ["1 bob shim", "2 ann plate"])
-    expect_cut_off("{swapped}\nREACHED a 1 2", "ERR sheet-differs")
-    expect send("shop", "STATUS a")
-      == "OK step 1 next-report 1 waiting 2 delayed 0 finished 0 spoiled 0"
-    for name in ["ann", "bob", "cat"] { expect subscribe(name) == "OK latest 0" }
-
-    expect_cut_off(original.replace("plate", "Plate"), "ERR sheet-differs")
-    expect_cut_off(sheet_of("a", squares, ["1 ann plate"]), "ERR no-owner 2")
-  })
+  with_broker(() => correct_a_sheet())
 }
 
 test "a faulty sheet closes the connection only under an open sheet's name" {
@@ -295,13 +297,15 @@ fn sheet_with_hole_at(x: Int, y: Int) -> Text {
   sheet_of("h", contours, ["2 ann left", "3 bob right"])
 }
 
+fn move_a_hole() {
+  connect("shop")
+  expect send("shop", sheet_with_hole_at(4, 4)) == "OK steps 3 parts 2"
+  expect send("shop", sheet_with_hole_at(3, 3)) == "ERR sheet-exists"
+  expect_cut_off(sheet_with_hole_at(24, 4), "ERR sheet-differs")
+}
+
 test "in a repeat, a hole may move within its part but not to another" {
-  with_broker(() => {
-    connect("shop")
-    expect send("shop", sheet_with_hole_at(4, 4)) == "OK steps 3 parts 2"
-    expect send("shop", sheet_with_hole_at(3, 3)) == "ERR sheet-exists"
-    expect_cut_off(sheet_with_hole_at(24, 4), "ERR sheet-differs")
-  })
+  with_broker(() => move_a_hole())
 }
 
 // Bob's disc lies in the window of one of Ann's frames, which lies in the window of the other. Each
@@ -327,34 +331,36 @@ test "a repeat has the same cuts that set a part loose, however those nest" {
   })
 }
 
+fn contradict_reports() {
+  connect("shop")
+  ring = sheet_of("r", [square(4, 4, 2), square(0, 0, 10)], ["2 cat ring"])
+  expect send("shop", ring) == "OK steps 2 parts 1"
+  expect send("shop", "REACHED r 1 1") == "OK"
+  expect send("shop", "REACHED r 1 1") == "ERR next-report-is 2"
+  expect_cut_off("SKIP r 1 1 1\nREACHED r 2 3", "ERR report-differs")
+  expect subscribe("cat") == "OK latest 0"
+
+  expect send("shop", "SKIP r 2 1 1\nRESTART r 3 1\nREACHED r 4 3") == "OK\nOK\nOK"
+  kill()
+  start([])
+  connect("shop")
+  for line in ["REACHED r 1 1", "SKIP r 2 1 1", "REACHED r 9 3"] {
+    expect send("shop", line) == "ERR next-report-is 5"
+  }
+
+  for line in ["SKIP r 2 1 2", "REACHED r 3 1", "REACHED r 4 99", "CLOSE r 4"] {
+    expect_cut_off(line, "ERR report-differs")
+  }
+
+  expect subscribe("cat") == "OK latest 2\nNOTICE 1 delayed ring\nNOTICE 2 finished ring"
+
+  expect send("shop", "CLOSE r 5") == "OK"
+  expect send("shop", "CLOSE r 5\nSKIP r 1 1 1\n{ring}\nSTATUS r").lines()
+    == List.filled(4, "ERR sheet-closed")
+}
+
 test "a different report isn't taken for a repeat, and the report behind it isn't run" {
-  with_broker(() => {
-    connect("shop")
-    ring = sheet_of("r", [square(4, 4, 2), square(0, 0, 10)], ["2 cat ring"])
-    expect send("shop", ring) == "OK steps 2 parts 1"
-    expect send("shop", "REACHED r 1 1") == "OK"
-    expect send("shop", "REACHED r 1 1") == "ERR next-report-is 2"
-    expect_cut_off("SKIP r 1 1 1\nREACHED r 2 3", "ERR report-differs")
-    expect subscribe("cat") == "OK latest 0"
-
-    expect send("shop", "SKIP r 2 1 1\nRESTART r 3 1\nREACHED r 4 3") == "OK\nOK\nOK"
-    kill()
-    start([])
-    connect("shop")
-    for line in ["REACHED r 1 1", "SKIP r 2 1 1", "REACHED r 9 3"] {
-      expect send("shop", line) == "ERR next-report-is 5"
-    }
-
-    for line in ["SKIP r 2 1 2", "REACHED r 3 1", "REACHED r 4 99", "CLOSE r 4"] {
-      expect_cut_off(line, "ERR report-differs")
-    }
-
-    expect subscribe("cat") == "OK latest 2\nNOTICE 1 delayed ring\nNOTICE 2 finished ring"
-
-    expect send("shop", "CLOSE r 5") == "OK"
-    expect send("shop", "CLOSE r 5\nSKIP r 1 1 1\n{ring}\nSTATUS r").lines()
-      == List.filled(4, "ERR sheet-closed")
-  })
+  with_broker(() => contradict_reports())
 }
 
 type Verb = reached | skip | restart | close
@@ -985,12 +991,104 @@ fn reduce_and_then_spoil() {
   expect_shortages(["ann po-9 lid 2", "bob po-9 bracket 2"])
 }
 
+fn cut_and_reduce_orders() {
+  cut_both_orders()
+  reduce_before_nesting()
+  reduce_while_cutting()
+  reduce_and_then_spoil()
+}
+
 test "a reduced item has its new quantity in later notices and in the shortages" {
+  with_broker(() => cut_and_reduce_orders())
+}
+
+// ## Mistakes, on a broker that has been through all of the above
+
+const untouched = "step 1 next-report 1 waiting 2 delayed 0 finished 0 spoiled 0"
+const open_n1 = "n1 step 9 next-report 3 waiting 0 delayed 0 finished 4 spoiled 0"
+const left_short: List<Str> = ["ann po-9 lid 2", "bob po-9 bracket 2"]
+
+fn expect_leftover_sheets() {
+  expect_open(["a {untouched}", "h {untouched}", "m4 {untouched}", open_n1])
+}
+
+fn send_malformed_requests() {
+  for line in ["SHEETS a", "WITHDRAW", "WITHDRAW a 1"] { expect_cut_off(line, "ERR bad-command") }
+  expect_cut_off("WITHDRAW a/b", "ERR bad-name")
+  for line in ["SHEETS", "WITHDRAW a"] {
+    connect("ann-office")
+    reply = write_bytes("ann-office", "{line}\n", 1s)
+    expect reply.bytes() == "ERR bad-command\n" and reply.is_closed()
+  }
+}
+
+fn withdraw_a_mistaken_sheet() {
+  sheet = row_of("w", ["ann lid po-9", "ann lid po-9", "bob anns-tag"])
+  expect send("shop", sheet) == "OK steps 6 parts 3"
+  expect_shortages(["bob po-9 bracket 2"])
+  expect send("shop", "REACHED w 1 99") == "ERR no-such-step"
+  expect_ok("WITHDRAW w")
+
+  kill()
+  start([])
+  connect("shop")
+  expect subscribe("ann", after: 12) == "OK latest 12"
+  expect subscribe("bob", after: 8) == "OK latest 8"
+  expect_shortages(left_short)
+  expect send("shop", "WITHDRAW w\nREACHED w 1 3\nCLOSE w 1\nSTATUS w\n{sheet}").lines()
+    == List.filled(5, "ERR sheet-closed")
+  expect_leftover_sheets()
+}
+
+fn withdraw_leftover_sheets() {
+  expect send("shop", "WITHDRAW zz") == "ERR no-such-sheet"
+  expect send("shop", "WITHDRAW r") == "ERR sheet-closed"
+  expect send("shop", "WITHDRAW n1") == "ERR sheet-started"
+  expect_ok("REACHED h 1 1")
+  expect send("shop", "WITHDRAW h") == "ERR sheet-started"
+  for line in ["WITHDRAW a", "WITHDRAW m4"] { expect_ok(line) }
+}
+
+fn find_a_skipped_copy() {
+  expect send("shop", row_of("W2", ["ann lid po-9"])) == "OK steps 2 parts 1"
+  expect_ok("SKIP W2 1 1 2", ann: ["13 delayed lid po-9 0 of 2"])
+  expect_shortages(["ann po-9 lid 1", "bob po-9 bracket 2"])
+  open_h = "h step 1 next-report 2 waiting 2 delayed 0 finished 0 spoiled 0"
+  expect_open(["W2 step 3 next-report 2 waiting 0 delayed 1 finished 0 spoiled 0", open_h, open_n1])
+  expect_ok("CLOSE W2 2", ann: ["14 spoiled lid po-9 0 of 2"])
+  expect_open([open_h, open_n1])
+}
+
+fn reduce_to_the_count() {
+  expect subscribe("cat", after: 2) == "OK latest 2"
+  expect_ok("ORDER cat po-3 pin 300")
+  expect send("shop", row_of("p", List.filled(3, "cat pin po-3"[..]))) == "OK steps 6 parts 3"
+  expect_ok("REACHED p 1 5")
+  expect_notices("cat", ["3 finished pin po-3 1 of 300", "4 finished pin po-3 2 of 300"])
+  expect send("shop", "REDUCE cat po-3 pin 1") == "ERR finished-is 2"
+  expect_ok("REDUCE cat po-3 pin 2")
+  expect_notices("cat", ["5 reduced pin po-3 2 of 2", "6 complete po-3"])
+
+  for line in ["REACHED p 2 7", "REDUCE cat po-3 pin 2"] { expect_ok(line) }
+  expect send("shop", "REDUCE cat po-3 pin 1") == "ERR finished-is 2"
+  expect send("shop", "REDUCE cat po-3 pin 3") == "ERR quantity-is 2"
+  expect_notices("cat", [])
+  expect_shortages(left_short)
+}
+
+test "mistaken sheets are found and withdrawn, and a mistyped reduction is refused" {
   with_broker(() => {
-    cut_both_orders()
-    reduce_before_nesting()
-    reduce_while_cutting()
-    reduce_and_then_spoil()
+    correct_a_sheet()
+    move_a_hole()
+    contradict_reports()
+    cut_and_reduce_orders()
+
+    expect_leftover_sheets()
+    send_malformed_requests()
+    withdraw_a_mistaken_sheet()
+    withdraw_leftover_sheets()
+    find_a_skipped_copy()
+    reduce_to_the_count()
   })
 }
 
