@@ -70,9 +70,38 @@ def give_up(connection):
     ask(connection, "SUBSCRIBE 0\n", INBOX, patience=2)
 
 
+def hang_up(connection):
+    connection.sendall(b"SUBSCRIBE 0\n")
+
+
+def stop_reading(connection):
+    connection.sendall(b"SUBSCRIBE 0\n")
+    time.sleep(1)
+
+
+def flood(connection, request, reply):
+    end = time.monotonic() + 3
+    while time.monotonic() < end:
+        assert ask(connection, request * 5_000, reply.encode() * 5_000)
+
+
+def flood_with_pings(connection):
+    assert ask(connection, f"SUBSCRIBE {LATEST}\n", f"OK latest {LATEST}\n".encode())
+    flood(connection, "PING\n", "OK\n")
+
+
+def flood_with_refusals(connection):
+    flood(connection, f"SUBSCRIBE {LATEST + 1}\n", f"ERR latest-notice-is {LATEST}\n")
+
+
 def repeated_replays():
     for visit in [replay, give_up]:
         expect_prompt_sign_ins(visit, seconds=5)
 
 
-run_and_kill([fill_anns_inbox, repeated_replays])
+def other_ways_to_keep_it_busy():
+    for visit in [flood_with_refusals, flood_with_pings, hang_up, stop_reading]:
+        expect_prompt_sign_ins(visit, seconds=2)
+
+
+run_and_kill([fill_anns_inbox, other_ways_to_keep_it_busy, repeated_replays])
