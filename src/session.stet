@@ -1,6 +1,7 @@
 // The start and the end of every connection.
 import error
 import net
+import tasks
 import server/listener
 import server/slots
 import ./refusal { FaultyCorrection, Violation }
@@ -13,12 +14,18 @@ pub const options: listener.Options = listener.Options {
   read_timeout: 1m,
   request_read_timeout: 5m,  // A whole sheet is one request.
   shutdown_timeout: 4s,
+  queues_new_callers: false,  // or a sign-in would wait behind a customer's long replays
   files_per_connection: 0,
   memory_per_connection: 64 << 10,  // for a batch of notices
 }
 
 // A customer may keep a connection for good, so without this one of them could take them all.
 const customer_share = slots.Limit { name: "customer connections", max_per_key: 32 }
+
+// On a busy broker, a connection that the customer has closed keeps its place until its next turn
+// to run. So a new one gives the others some turns before it's refused, if few enough are waiting.
+const turns_to_wait = 20
+const waiting_share = slots.Limit { name: "customer connections, held or waiting", max_per_key: 64 }
 
 pub fn handle_connection(edit connection: listener.Connection, tokens: sign_in.Tokens) {
   serve(edit connection, tokens) catch e {
@@ -40,11 +47,25 @@ fn serve(edit connection: listener.Connection, tokens: sign_in.Tokens) {
   match caller {
     :shop(signed_in) => shop.serve(edit connection, signed_in)
     :customer(customer) => slots.try_run(
+      waiting_share,
+      customer.name,
+      () => serve_customer(edit connection, customer),
+    ) else fail Violation.too_many_connections
+  }
+}
+
+fn serve_customer(edit connection: listener.Connection, customer: sign_in.Customer) {
+  for _ in 0..turns_to_wait {
+    served = slots.try_run(
       customer_share,
       customer.name,
       () => subscriber.serve(edit connection, customer),
-    ) else fail Violation.too_many_connections
+    )
+    if served is not none { return }
+    if tasks.sleep(1ms) is not :woke { break }
   }
+
+  fail Violation.too_many_connections
 }
 
 pub fn send_goodbye(socket: net.Conn, reason: listener.EndReason) {
