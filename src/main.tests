@@ -1192,6 +1192,40 @@ test "each wrong token uses one of an address's 30 tries, and a right one uses n
   }
 }
 
+// ## Slow requests
+
+fn expect_too_slow(connection: Str, within: Duration) {
+  reply = write_bytes(connection, "", within)
+  expect reply.bytes().utf8_lossy() == "ERR too-slow\n"
+  expect reply.is_closed()
+}
+
+test "a request that stops for a minute is told so, and isn't saved" {
+  with_broker(() => {
+    connect("shop")
+    part = each("SHEET s\nCONTOUR 1 {square(0, 0, 10)}\n", "ORDER ann po-7 lid 1")
+    expect write_bytes("shop", part, 59s).bytes() == ""
+    expect_too_slow("shop", within: 2s)
+
+    connect("shop")
+    expect_open([])
+    expect_shortages([])
+  })
+}
+
+test "so is a sheet that's still arriving after five minutes" {
+  with_broker(() => {
+    connect("shop")
+    for line in upload("s").lines()[..6] {
+      expect write_bytes("shop", "{line}\n", 49s).bytes() == ""
+    }
+
+    expect_too_slow("shop", within: 7s)
+    connect("shop")
+    expect send("shop", upload("s")) == published
+  })
+}
+
 // ## Sharing the connections
 
 type Sharer = ann | bob | shop
