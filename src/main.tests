@@ -1226,6 +1226,71 @@ test "so is a sheet that's still arriving after five minutes" {
   })
 }
 
+type Offset = Int where 0 <= it <= 100
+
+// Each of a user's requests, with its reply.
+fn requests_of(user: Str) -> List<(Text, Text)> {
+  greeting = "HELLO {token_of(user)}\n"
+  if user == "ann" {
+    return [(greeting, "OK customer ann"), ("SUBSCRIBE 0\n", "OK latest 0"), ("PING\n", "OK")]
+  }
+
+  [
+    (greeting, "OK shop"),
+    ("ORDER bob po lid 1\r\n", "OK"),
+    ("SHEET t\nCONTOUR 1 0,0 2,0 0,2\nPART 1 bob lid po\nEND\n", "OK steps 1 parts 1"),
+    ("WITHDRAW t\n", "OK"),
+  ]
+}
+
+test "wherever a client falls silent, it either stays connected or is told why not" (
+  is_shop: Bool,
+  index: Offset,
+  offset: Offset,
+  is_one_write: Bool,
+) {
+  user = if is_shop { "shop" } else { "ann" }
+  requests = requests_of(user)
+  whole = requests[..index % requests.size]
+  (next, next_reply) = requests[whole.size]
+  begun = next[..offset % next.size]
+  with_broker(() => {
+    pieces = whole.map(it => it.0) + [begun]
+    writes: List<Text> = if is_one_write { [pieces.join("")] } else { pieces }
+    replies = writes.map(text => write_bytes(user, text, 1s).bytes().utf8_lossy())
+    expect replies.join("").lines() == whole.map(it => it.1[..])
+
+    wait(10m, jumps: 10)
+    if whole.is_empty() {
+      stranger = write_bytes(user, "", 1s)
+      expect stranger.bytes() == "" and stranger.is_closed()
+      return
+    }
+
+    // Nothing of a request that was dropped is saved, so it can be sent again as new.
+    if not begun.is_empty() {
+      expect_too_slow(user, within: 1s)
+      connect(user)
+      if whole.size == 2 and not is_shop { expect subscribe(user) == "OK latest 0" }
+    }
+
+    expect send(user, next.trim_end()) == next_reply
+  })
+}
+
+test "notices don't excuse a subscriber's half of a line, and she loses none" {
+  with_sheet(() => {
+    expect subscribe("ann") == "OK latest 0"
+    expect write_bytes("ann", "PI", 30s).bytes() == ""
+    expect send("shop", "REACHED s 1 6") == "OK"
+    expect_notices("ann", ["1 finished frame"])
+    expect_too_slow("ann", within: 31s)
+
+    expect send("shop", "REACHED s 2 7") == "OK"
+    expect subscribe("ann", after: 1) == "OK latest 2\nNOTICE 2 finished tag"
+  })
+}
+
 // ## Sharing the connections
 
 type Sharer = ann | bob | shop
