@@ -34,7 +34,8 @@ None.
 - Orders, reductions, notices and the names of closed sheets are kept for good. An open sheet stays in memory until the shop closes or withdraws it, even after its program ends, since a restart may follow.
 - The sheet's own edge isn't a contour, and the outermost contours are parts. The shop can name itself as the owner of an offcut.
 - When one report changes several of a customer's parts, their notices are in the order of those parts' outlines.
-- A client has 10 seconds to begin signing in, and may then be silent for any time. One that stops reading what it's sent is dropped after a minute, and loses nothing.
+- A client has 10 seconds to begin signing in, and may then be silent for any time between requests. Within one, it may be silent for 60 seconds, and the whole request has to arrive in 5 minutes. Otherwise it gets `ERR too-slow`, or no reply if it hasn't signed in, and nothing of that request is saved.
+- A client that stops reading what it's sent is dropped after a minute. A very slow reader of a long backlog may be dropped too. Neither loses anything.
 - A customer may hold 32 connections. Their next is refused, unless one of those ends within a moment, and the older ones stay.
 - However busy one customer keeps their connections, the shop and other customers can sign in within 2 seconds. That customer's replays share the broker's time, so each takes longer.
 - No connections are reserved for the shop. Many customers together can fill the broker, which has about 700 under a limit of 1,024 open files. So can strangers who flood it from a private address, such as a proxy's, for as long as they keep that up.

@@ -58,6 +58,8 @@ Bob connects afterward. Had he been there, he'd have had each notice as it arose
 
 It's lines of words over TCP, and begins with `HELLO token`, where the token is the rest of the line. A name is 1 to 64 of `A-Z a-z 0-9 - _ .`, and case matters.
 
+Once signed in, a client may be silent between requests for any time. Within a request it may be silent for 60 seconds, and the whole request, such as a sheet from `SHEET` to `END`, has to arrive in 5 minutes. A client that reads nothing for a minute while the broker has more to send is dropped, and a very slow reader of a long backlog may be too. It loses nothing, and can subscribe again from its last number.
+
 ### The shop
 
 `ORDER customer order part quantity part quantity …` places an order, and gets `OK`. Each pair is an item. An order has up to 1,000 items, and a quantity is from 1 to 1,000,000. Each customer's order names are separate, and are used for good. Nobody gets a notice.
@@ -152,6 +154,7 @@ These close the connection:
 | `bad-command`, `bad-name`, `bad-number`, `bad-point`, `too-few-points` | The line is malformed, or isn't one that this client may send. A coordinate has to be within a billion of zero, and a quantity from 1 to 1,000,000. |
 | `out-of-order`, `duplicate-part` | A `CONTOUR` isn't the next, or a `PART` comes before its contour, or repeats a step or a customer's name for a part with no order. Or an `ORDER` lists a part twice. |
 | `too-large` | A sheet may have 20,000 steps and 500,000 points, and a line of it 1 MiB. An order may have 1,000 items. |
+| `too-slow` | A request paused for 60 seconds, or took 5 minutes to arrive. Nothing of it is saved. |
 | `order-differs` | The customer has a different order under this name. Nothing is changed. |
 | `sheet-differs` | A different sheet is open under this name. Nothing is changed. |
 | `report-differs` | A different report was accepted under this number. Nothing is changed. |
@@ -238,7 +241,7 @@ The store refuses any change that would alter or remove a notice, undo a finishe
 - Copies' and reductions' notices and the shortages, against a model that counts every copy again after each random request.
 - The reply to random reports under every number, against the shop's own record of what got `OK`.
 - Random withdrawals among reports and power failures, against the same record, with the list of open sheets after each, and that nobody hears of a withdrawn one.
-- Parsing, sign-in, each customer's share of the connections, and a subscriber who stops reading.
+- Parsing, sign-in, each customer's share of the connections, a client that falls silent at any byte, and a subscriber who stops reading.
 - Clients that act at once, crashes, power failures and a full disk, in simulation.
 - The largest sheets, the speed of a report after 20,000 others, 200 subscribers, a customer who leaks connections and a kill, on the built program. The hardest such sheet takes about 2 seconds and 65 MB.
 - That the shop and another customer sign in within 2 seconds while one customer replays 135,000 notices, gives up on them or floods, on 30 connections to the built program.

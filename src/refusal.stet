@@ -63,6 +63,7 @@ pub table Violation    | reply: Str {
   out_of_order         | "ERR out-of-order"
   duplicate_part       | "ERR duplicate-part"
   too_large            | "ERR too-large"
+  too_slow             | "ERR too-slow"
   order_differs        | "ERR order-differs"
   sheet_differs        | "ERR sheet-differs"
   report_differs       | "ERR report-differs"

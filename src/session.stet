@@ -44,6 +44,12 @@ pub fn handle_connection(edit connection: listener.Connection, tokens: sign_in.T
 fn serve(edit connection: listener.Connection, tokens: sign_in.Tokens) {
   caller = sign_in.read_hello(edit connection, tokens)
   connection.idle_timeout = forever  // A laser may stand still all night.
+
+  // So from here on, a client can only be `:idle` partway through a request.
+  serve_caller(edit connection, caller) catch listener.EndReason(:idle) { fail Violation.too_slow }
+}
+
+fn serve_caller(edit connection: listener.Connection, caller: sign_in.Caller) {
   match caller {
     :shop(signed_in) => shop.serve(edit connection, signed_in)
     :customer(customer) => slots.try_run(
