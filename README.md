@@ -246,6 +246,7 @@ The store refuses any change that would alter or remove a notice, undo a finishe
 - The largest sheets, the speed of a report after 20,000 others, 200 subscribers, a customer who leaks connections and a kill, on the built program. The hardest such sheet takes about 2 seconds and 65 MB.
 - That the shop and another customer sign in within 2 seconds while one customer replays 135,000 notices, gives up on them or floods, on 30 connections to the built program.
 - The largest orders, reducing every item of one, and the speed of a report and of `SHORTAGES` after 20,000 complete orders, on the built program.
+- The largest withdrawal, and `SHEETS` with 20,000 open sheets and after as many closed ones, on the built program.
 
 ## The code
 
