@@ -2,7 +2,7 @@
 
 A broker that turns a laser cutter's position in its program into separate progress notices for each customer whose parts share the sheet.
 
-The shop publishes each sheet's contours, cutting order and part owners, and then what the laser does. The broker works out which holes belong to which outlines, including parts placed inside other parts' holes. Each customer hears as their own parts are finished, spoiled or delayed. Copies of a part count toward the customer's order, over any number of sheets, and the shop can lower a quantity or ask what's still short.
+The shop publishes each sheet's contours, cutting order and part owners, and then what the laser does. The broker works out which holes belong to which outlines, including parts placed inside other parts' holes. Each customer hears as their own parts are finished, spoiled or delayed. Copies of a part count toward the customer's order, over any number of sheets, and the shop can lower a quantity, withdraw a mistaken sheet, or ask what's still short or open.
 
 ## Running it
 
@@ -217,7 +217,7 @@ That `contours-touch` comes exactly when contours touch is only tested.
 - No item is removed or has its quantity raised, and the record of how it was placed never changes. Its `done` never goes down.
 
 **Privacy** (src/privacy.stet).
-- What's added to a customer's inbox depends only on their own orders and parts, on which cuts set those parts loose, and on what the laser does on their sheets. Other parts' names, owners and statuses make no difference. Nor do other customers' orders, reductions, sheets, withdrawals or inboxes.
+- What's added to a customer's inbox depends only on their own orders and parts, on which cuts set those parts loose, and on what the laser does on their sheets. Other parts' names, owners and statuses make no difference. Nor do other customers' orders, reductions, sheets or inboxes, or whether those sheets are withdrawn.
 - The reply to `SUBSCRIBE`, even a refusal, and each batch of notices depend only on that customer's inbox. A batch has the notices that follow the number asked for, with just the words given above.
 - A customer's connection reads no other inbox, no sheet's progress, no list of sheets and no shortages. Until an error closes it, it's sent only those replies, its greeting and `OK`.
 

@@ -1,5 +1,7 @@
 # Reviews
 
+Cases 1 and 7 to 10 have since been mended. The owner lets cases 2 to 6 stand.
+
 ## 2027-01-08, at 37215d6 (after `REDUCE`)
 
 **No bug found.**
