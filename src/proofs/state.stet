@@ -86,7 +86,7 @@ proof fn withdrawal_keeps_counts(
       0 <= after.open_copies(item) == before.open_copies(item) - orders.copies(item, plan.parts)
     } by {
       one_sheet_differs(before, after, sheet, item)
-      all_waiting(item, plan.parts, start.statuses)
+      all_waiting(item, plan.parts, start.statuses)  // So each of its copies was pending.
     }
   }
 }
