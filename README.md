@@ -13,9 +13,9 @@ The shop publishes each sheet's contours, cutting order and part owners, and the
 
 Make each real token from 16 random bytes or more. To add or withdraw one, restart the broker, which keeps its orders, sheets and notices in the data folder. It doesn't speak TLS, so put a TLS proxy in front of it for customers outside your network. Have the proxy limit each address's connections, since the broker sees only the proxy's address.
 
-**When memory is nearly full,** the log says so. Open sheets stay in memory, nothing limits their number, and the largest take about 10 MB each. Closing one briefly takes about 65 MB for each million reports that it has. An order's items stay in memory until they're full, at about 150 MB a million with long names, and `SHORTAGES` briefly takes about 600 MB for each million lines. Near the limit, orders, reductions, sheets and reports may get `ERR down`, and closing a large sheet may drop the connection with nothing saved. Restart the broker with a higher limit, as in `STET_MEMORY=2G`. By default it has all of the machine's or the container's memory, so that may have to grow. Or have the shop close the sheets that it's done with, smallest first, but no others, since closing spoils any unfinished part. The shop then sends again whatever didn't get `OK`.
+**When memory is nearly full,** the log says so. Nothing but memory and disk limits the number of orders or open sheets, and orders, reductions, notices and the names of closed sheets are kept for good. Open sheets stay in memory, and the largest take about 10 MB each. Closing one briefly takes about 65 MB for each million reports that it has. An order's items stay in memory until they're full, at about 150 MB a million with long names, and `SHORTAGES` briefly takes about 600 MB for each million lines. Near the limit, orders, reductions, sheets and reports may get `ERR down`, and closing a large sheet may drop the connection with nothing saved. Restart the broker with a higher limit, as in `STET_MEMORY=2G`. By default it has all of the machine's or the container's memory, so that may have to grow. Or have the shop close the sheets that it's done with, smallest first, but no others, since closing spoils any unfinished part. The shop then sends again whatever didn't get `OK`.
 
-**After you restore older data,** every customer must start again from `SUBSCRIBE 0`. The lost notices' numbers are used again, so a customer who carries on from their last number can miss new ones. The shop has to send again what was lost, and `STATUS` shows how far each sheet has got.
+**After you restore older data,** every customer must start again from `SUBSCRIBE 0`. The lost notices' numbers are used again, so a customer who carries on from their last number can miss new ones. They get `ERR latest-notice-is` only until their inbox has grown back to that number. The shop has to send again what was lost, and `STATUS` shows how far each sheet has got.
 
 **Before you upgrade** from a broker without `REDUCE`, back up the data folder. This one opens the older data, but the older one won't open it again.
 
@@ -58,7 +58,7 @@ Bob connects afterward. Had he been there, he'd have had each notice as it arose
 
 It's lines of words over TCP, and begins with `HELLO token`, where the token is the rest of the line. A name is 1 to 64 of `A-Z a-z 0-9 - _ .`, and case matters.
 
-Once signed in, a client may be silent between requests for any time. Within a request it may be silent for 60 seconds, and the whole request, such as a sheet from `SHEET` to `END`, has to arrive in 5 minutes. A client that reads nothing for a minute while the broker has more to send is dropped, and a very slow reader of a long backlog may be too. It loses nothing, and can subscribe again from its last number.
+A client has 10 seconds to begin signing in, and one that's too slow to sign in is dropped with no reply. Once signed in, it may be silent between requests for any time. Within a request it may be silent for 60 seconds, and the whole request, such as a sheet from `SHEET` to `END`, has to arrive in 5 minutes. A client that reads nothing for a minute while the broker has more to send is dropped, and a very slow reader of a long backlog may be too. It loses nothing, and can subscribe again from its last number.
 
 ### The shop
 
@@ -111,12 +111,12 @@ There's one limit. Reports that were accepted by a version of the broker without
 
 ### A customer
 
-`SUBSCRIBE after` sends every notice after the one with that number, and then each new one, as `NOTICE number status part`. Begin with 0, and after a break give the last number that you dealt with. Once subscribed, `PING` gets `OK`.
+`SUBSCRIBE after` sends every notice after the one with that number, and then each new one, as `NOTICE number status part`. Each customer's notices are numbered separately, and none names a sheet or gives a reason. Begin with 0, and after a break give the last number that you dealt with. Once subscribed, `PING` gets `OK`.
 
 | Status | When |
 |-|-|
 | `finished` | The part's outline and all of its holes have been cut. This is final. |
-| `spoiled` | It was cut loose, by its outline or a contour around it, while one of its steps was still skipped. Or its sheet was closed first. This is final. A cut that the program makes before the part's last step doesn't set it loose, since tabs must be holding it. |
+| `spoiled` | It was cut loose, by its outline or a contour around it, while one of its steps was still skipped. Or its sheet was closed first. This is final, even if a restart runs the missing step, since a loose part may have moved. A cut that the program makes before the part's last step doesn't set it loose, since tabs must be holding it. |
 | `delayed` | One of its uncut steps was skipped, or the laser restarted, but it can still be finished. This is said once at most. |
 
 A copy's notice is `NOTICE number status part order done of quantity`, such as `NOTICE 7 finished bracket po-7 12 of 30`. `done` counts the item's finished copies on all sheets, as of that notice. An item is full when `done` reaches its quantity. From then on, even within that report, its other copies are the shop's spares, which make no notices, though `STATUS` counts them. Directly after the notice that fills an order's last unfilled item comes `NOTICE number complete order`.
@@ -137,7 +137,7 @@ These change nothing, and the connection stays open, except that those from `emp
 | `no-such-sheet`, `sheet-closed` | No sheet has this name, or a closed one has. That takes no more reports, and its name can't be used again. |
 | `sheet-started` | `WITHDRAW` named a sheet that has an accepted report. |
 | `empty-sheet` | It has no contours. |
-| `contours-touch a b` | These contours touch or cross, or one does that to itself. |
+| `contours-touch a b` | These contours touch or cross, or one does that to itself. So parts can't share an edge, and a step can't cut an open line. |
 | `no-owner step`, `not-an-outline step` | An outline has no `PART` line, or a hole has one. |
 | `too-deep step` | The part has more than 32 contours around it. |
 | `not-ordered step` | It's the first copy whose customer has no such order, or no such item in it. This comes after the sheet's other faults, and before `sheet-exists`, `sheet-differs` and `sheet-closed`. |
