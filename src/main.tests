@@ -5,42 +5,14 @@ import server/scenarios {
   checkpoint, close, kill, power_loss, send_sigterm, set_disk_fault, start, wait, write_bytes,
 }
 import ./neighbors
-import ./samples { frame_and_washer }
+import ./samples { published, row_of, sheet_of, square, upload }
+import ./scenes/harness {
+  connect, expect_cut_off, expect_notices, expect_ok, expect_open, expect_shortages,
+  expect_too_slow, receive, send, subscribe, token_of, with_broker, with_orders, with_sheet,
+  with_three_lids,
+}
 
 with scenarios
-
-fn token_of(user: Str) -> Text { "the-test-token-of-{user}" }
-
-fn with_broker(scenario: fn()) {
-  customers = ["ann", "bob", "cat", "cy"].map(name => "{name}:{token_of(name)}").join(",")
-  scenarios.run(
-    main,
-    settings: [
-      "--listen",
-      "127.0.0.1:8090",
-      "SHOP_TOKEN={token_of("shop")}",
-      "CUSTOMER_TOKENS={customers}",
-    ],
-    scenario,
-  )
-}
-
-// Sends lines on the named connection, which stays open, and returns the lines that come back.
-fn send(connection: Str, lines: Str) -> Text {
-  write_bytes(connection, "{lines}\n", 10s).bytes().utf8_lossy().trim_end()
-}
-
-// Opens the named connection afresh, and signs in as the user whose name it begins with.
-fn connect(connection: Str) {
-  (user, _) = connection.cut('-')
-  _ = write_bytes(connection, "", 1ms)  // Only a connection that has been used can be closed.
-  close(connection)
-  expect send(connection, "HELLO {token_of(user)}").starts_with("OK ")
-}
-
-fn upload(sheet: Str) -> Text { "SHEET {sheet}\n{frame_and_washer}\nEND" }
-
-const published = "OK steps 6 parts 3"
 
 test "a published sheet survives a power failure" {
   with_broker(() => {
@@ -104,15 +76,6 @@ test "a sheet that's refused can be mended and sent again" {
   })
 }
 
-// Starts the broker, with the shop connected and the sample published as sheet s.
-fn with_sheet(scenario: fn()) {
-  with_broker(() => {
-    connect("shop")
-    expect send("shop", upload("s")) == published
-    scenario()
-  })
-}
-
 test "the shop reports progress, skips and restarts, and can ask where it left off" {
   with_sheet(() => {
     expect send("shop", "REACHED s 1 3\nSKIP s 2 3 3\nREACHED s 3 6\nRESTART s 4 2")
@@ -143,15 +106,6 @@ test "a closed sheet takes no more reports, and can't be published again" {
     expect send("shop", upload("s").replace("washer", "shim")) == "ERR sheet-closed"
     expect send("shop", upload("s").replace("PART 6 ann tag\n", "")) == "ERR no-owner 6"
   })
-}
-
-fn receive(connection: Str) -> Text {
-  write_bytes(connection, "", 1s).bytes().utf8_lossy().trim_end()
-}
-
-fn subscribe(connection: Str, after: Int = 0) -> Text {
-  connect(connection)
-  send(connection, "SUBSCRIBE {after}")
 }
 
 test "each customer hears of their own parts as it happens, and of nobody else's" {
@@ -229,27 +183,6 @@ test "the broker won't start if a customer has the shop's token, or an impossibl
 }
 
 // ## Repeats, and what only looks like one
-
-fn square(x: Int, y: Int, side: Int) -> Text {
-  "{x},{y} {x + side},{y} {x + side},{y + side} {x},{y + side}"
-}
-
-// Each of `parts` is a step, an owner and a name.
-fn sheet_of(name: Str, contours: [Text], parts: [Text]) -> Text {
-  var lines = "SHEET {name}\n"
-  for index, points in contours { lines.add("CONTOUR {index + 1} {points}\n") }
-  for part in parts { lines.add("PART {part}\n") }
-
-  lines + "END"
-}
-
-// The shop gets this one reply, loses its connection and signs in again.
-fn expect_cut_off(lines: Str, error: Str) {
-  reply = write_bytes("shop", "{lines}\n", 10s)
-  expect reply.bytes().utf8_lossy() == "{error}\n"
-  expect reply.is_closed()
-  connect("shop")
-}
 
 fn correct_a_sheet() {
   connect("shop")
@@ -463,28 +396,6 @@ test "a malformed order closes the connection, and doesn't use its name" {
   })
 }
 
-// The k-th part has its hole at step 2k-1 and its outline at step 2k. Each is given by the words
-// that follow the step in its PART line.
-fn row_of(name: Str, labels: [Str]) -> Text {
-  var contours = List<Text>(), parts = List<Text>()
-  for index, label in labels {
-    x = 20 * (index + 1)
-    contours += [square(x + 4, 4, 2), square(x, 0, 10)]
-    parts.push("{contours.size} {label}")
-  }
-
-  sheet_of(name, contours, parts.reversed())
-}
-
-// Starts the broker, with the shop connected and these orders placed.
-fn with_orders(orders: [Str], scenario: fn()) {
-  with_broker(() => {
-    connect("shop")
-    for order in orders { expect send("shop", "ORDER {order}") == "OK" }
-    scenario()
-  })
-}
-
 test "a copy has to be of an item that its own customer ordered" {
   with_orders(["ann po-7 lid 1", "bob po-8 pin 1"], () => {
     for label in ["bob lid po-7", "ann pin po-7", "ann pin po-8", "ann lid po-8"] {
@@ -509,11 +420,6 @@ test "in a repeat, each part has the same order or none" {
     expect send("shop", row_of("m", ["ann lid po-9"])) == "ERR not-ordered 2"
     expect send("shop", row_of("m", ["ann lid po-7"])) == "ERR sheet-closed"
   })
-}
-
-// The customer is sent just these notices, each without its first word.
-fn expect_notices(connection: Str, notices: [Str]) {
-  expect receive(connection) == notices.map(notice => "NOTICE {notice}").join("\n")
 }
 
 test "within a report, copies count in the order of their outlines until the item is full" {
@@ -548,12 +454,6 @@ test "an order is complete when its own items are full, whatever others' names b
       "5 complete po",
     ])
   })
-}
-
-// The shop is sent just these shortages, each without its first word.
-fn expect_shortages(shortages: [Str]) {
-  lines = shortages.map(shortage => "\nSHORT {shortage}").join("")
-  expect send("shop", "SHORTAGES") == "OK short {shortages.size}{lines}"
 }
 
 test "shortages are in byte order, by customer, then order, then part" {
@@ -592,17 +492,6 @@ test "extra copies cover for spoiled ones, and a refused sheet covers for none" 
 }
 
 // ## Reductions
-
-// Starts the broker with Ann's order po-7 of these items, and three of her lids finished. A fourth
-// is waiting on sheet m. She's subscribed, and has had her three notices.
-fn with_three_lids(items: Str, scenario: fn()) {
-  with_orders(["ann po-7 {items}"], () => {
-    sheet = row_of("m", List.filled(4, "ann lid po-7"[..]))
-    expect send("shop", "{sheet}\nREACHED m 1 7") == "OK steps 8 parts 4\nOK"
-    expect subscribe("ann", after: 3) == "OK latest 3"
-    scenario()
-  })
-}
 
 test "a reduction to the count fills the item, and completes the order" {
   with_three_lids("lid 9", () => {
@@ -794,12 +683,6 @@ test "just a sheet with no report can be withdrawn, and then nobody hears of it 
 
 // ## Open sheets
 
-// The shop is sent just these open sheets, each without its first word.
-fn expect_open(sheets: [Str]) {
-  lines = sheets.map(sheet => "\nOPEN {sheet}").join("")
-  expect send("shop", "SHEETS") == "OK open {sheets.size}{lines}"
-}
-
 test "a forgotten sheet that hides a shortage can be found" {
   with_orders(["ann po a 1"], () => {
     expect send("shop", "{row_of("d", ["ann a po"])}\nSKIP d 1 1 2") == "OK steps 2 parts 1\nOK"
@@ -835,13 +718,6 @@ const anns_notices: List<Str> = [
   "7 finished lid po-7 1 of 1",
   "8 complete po-7",
 ]
-
-// The request gets OK, and Ann and Bob hear just these notices.
-fn expect_ok(line: Str, ann: [Str] = [], bob: [Str] = []) {
-  expect send("shop", line) == "OK"
-  expect_notices("ann", ann)
-  expect_notices("bob", bob)
-}
 
 fn place_both_orders() {
   expect send("shop", "ORDER bob po-7 bracket 2\nORDER ann po-7 lid 1 bracket 3") == "OK\nOK"
@@ -1193,12 +1069,6 @@ test "each wrong token uses one of an address's 30 tries, and a right one uses n
 }
 
 // ## Slow requests
-
-fn expect_too_slow(connection: Str, within: Duration) {
-  reply = write_bytes(connection, "", within)
-  expect reply.bytes().utf8_lossy() == "ERR too-slow\n"
-  expect reply.is_closed()
-}
 
 test "a request that stops for a minute is told so, and isn't saved" {
   with_broker(() => {

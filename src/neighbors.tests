@@ -1,6 +1,7 @@
 // A shop that cuts the same job for Ann again and again, either alone or among random parts for
 // other customers. It returns the lines to send, and main.tests checks that Ann can't tell which.
 import random
+import ./samples { square }
 
 // Ann's contours, in cutting order: a frame with two holes, a clip whose outline is cut before its
 // hole, and a tag.
@@ -58,9 +59,7 @@ pub fn Shop.reduce(edit self, includes_ann: Bool) -> Text {
   if includes_ann { lines + "REDUCE ann po-7 clip 1\n" } else { lines }
 }
 
-fn square(x: Int, y: Int, r: Int) -> Text {
-  "{x - r},{y - r} {x + r},{y - r} {x + r},{y + r} {x - r},{y + r}"
-}
+fn square_around(x: Int, y: Int, reach: Int) -> Text { square(x - reach, y - reach, 2 * reach) }
 
 // The contours that are cut just before Ann's one in this slot, each with any owner and name. The
 // first part may surround all of hers, on tabs. The rest are in her frame's window, or beside it.
@@ -69,12 +68,12 @@ fn Shop.neighbor(edit self, slot: Int) -> List<(Text, Text?)> {
   var label = "{owners[@rng.below(owners.size)]} {names[(slot + @sheet) % names.size]}"
   if @has_orders and @rng.below(4) > 0 { label.add(" po-7") }
   if slot == 0 {
-    return [(square(0, 0, 900), none), (square(0, 0, 999), label)]
+    return [(square_around(0, 0, 900), none), (square_around(0, 0, 999), label)]
   }
 
   (x, y) = (20 + 25 * slot, if @rng.below(2) == 0 { 100 } else { -100 })
-  var contours: List<(Text, Text?)> = [(square(x, y, 5 + @rng.below(6)), label)]
-  for hole in 0..@rng.below(3) { contours.push((square(x - 2 + 4 * hole, y, 1), none)) }
+  var contours: List<(Text, Text?)> = [(square_around(x, y, 5 + @rng.below(6)), label)]
+  for hole in 0..@rng.below(3) { contours.push((square_around(x - 2 + 4 * hole, y, 1), none)) }
 
   @rng.shuffle(edit contours)
   contours
@@ -106,7 +105,7 @@ pub fn Shop.publish(edit self) -> Text {
 fn Shop.other_sheet(self) -> Text {
   if not @has_neighbors { return "" }
   name = "other{@sheet}"
-  "SHEET {name}\nCONTOUR 1 {square(0, 0, 9)}\nPART 1 bob frame\nEND\nREACHED {name} 1 2\n"
+  "SHEET {name}\nCONTOUR 1 {square_around(0, 0, 9)}\nPART 1 bob frame\nEND\nREACHED {name} 1 2\n"
 }
 
 fn Shop.report(edit self, command: Str, steps: Str) -> Text {

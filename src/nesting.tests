@@ -1,26 +1,32 @@
 import random
+import ./samples { square }
 import ./words
 
 fn polygon(points: Str) -> Contour { words.contour(points.words().list()) }
 
-fn square(low: Int, high: Int) -> Contour {
-  polygon("{low},{low} {high},{low} {high},{high} {low},{high}")
-}
+// It runs from low to high on both axes.
+fn square_between(low: Int, high: Int) -> Contour { polygon(square(low, low, high - low)) }
 
 const outermost = Placement { parent: none, is_hole: false }
 
 test "a part inside a hole has holes of its own" {
-  expect place([square(3, 4), square(0, 7), square(2, 5), square(1, 6)]) == [
-    Placement { parent: 2, is_hole: true },
-    outermost,
-    Placement { parent: 3, is_hole: false },
-    Placement { parent: 1, is_hole: true },
-  ]
+  expect place([
+    square_between(3, 4),
+    square_between(0, 7),
+    square_between(2, 5),
+    square_between(1, 6),
+  ])
+    == [
+      Placement { parent: 2, is_hole: true },
+      outermost,
+      Placement { parent: 3, is_hole: false },
+      Placement { parent: 1, is_hole: true },
+    ]
 }
 
 test "a part in the notch of another isn't inside it" {
   notched = polygon("0,0 9,0 9,2 2,2 2,7 9,7 9,9 0,9")
-  expect place([notched, square(4, 5)]) == [outermost, outermost]
+  expect place([notched, square_between(4, 5)]) == [outermost, outermost]
 }
 
 test "a gap of one unit is told from a touch, at the largest coordinates" {
@@ -30,8 +36,13 @@ test "a gap of one unit is told from a touch, at the largest coordinates" {
 }
 
 test "contours may not cross, share an edge or share a corner" {
-  other = each(square(2, 6), square(0, 4), square(4, 6), polygon("4,1 6,1 6,3 4,3"))
-  expect place([square(0, 4), other]) fails :contours_touch(0, 1)
+  other = each(
+    square_between(2, 6),
+    square_between(0, 4),
+    square_between(4, 6),
+    polygon("4,1 6,1 6,3 4,3"),
+  )
+  expect place([square_between(0, 4), other]) fails :contours_touch(0, 1)
 }
 
 test "a contour may not cross itself or be flat" {
@@ -115,7 +126,7 @@ fn random_contour(edit rng: random.Rng) -> Contour? {
 test "the sweep agrees with the plain model, as random contours are added to a sheet" {
   var rng = random.new(1), inner_parts = 0
   for _ in 0..500 {
-    var contours: List<Contour> = if rng.below(2) == 0 { [square(-1, 21)] } else { [] }
+    var contours: List<Contour> = if rng.below(2) == 0 { [square_between(-1, 21)] } else { [] }
     for _ in 0..100 {
       contour = random_contour(edit rng) else continue
       if meets_itself(contour) or contours.any(other => meet(other, contour)) {

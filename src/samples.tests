@@ -22,3 +22,36 @@ pub fn drawing_of(text: Str) -> Drawing {
 
   drawing
 }
+
+// ## Sheets as the shop sends them
+
+pub fn upload(sheet: Str) -> Text { "SHEET {sheet}\n{frame_and_washer}\nEND" }
+
+pub const published = "OK steps 6 parts 3"  // the reply to an upload
+
+// Its lower left corner is at x,y.
+pub fn square(x: Int, y: Int, side: Int) -> Text {
+  "{x},{y} {x + side},{y} {x + side},{y + side} {x},{y + side}"
+}
+
+// Each of `parts` is a step, an owner and a name.
+pub fn sheet_of(name: Str, contours: [Text], parts: [Text]) -> Text {
+  var lines = "SHEET {name}\n"
+  for index, points in contours { lines.add("CONTOUR {index + 1} {points}\n") }
+  for part in parts { lines.add("PART {part}\n") }
+
+  lines + "END"
+}
+
+// The k-th part has its hole at step 2k-1 and its outline at step 2k. Each is given by the words
+// that follow the step in its PART line.
+pub fn row_of(name: Str, labels: [Str]) -> Text {
+  var contours = List<Text>(), parts = List<Text>()
+  for index, label in labels {
+    x = 20 * (index + 1)
+    contours += [square(x + 4, 4, 2), square(x, 0, 10)]
+    parts.push("{contours.size} {label}")
+  }
+
+  sheet_of(name, contours, parts.reversed())
+}
