@@ -8,8 +8,8 @@ import ./neighbors
 import ./samples { published, row_of, sheet_of, square, upload }
 import ./scenes/harness {
   connect, expect_cut_off, expect_notices, expect_ok, expect_open, expect_shortages,
-  expect_too_slow, receive, send, subscribe, token_of, with_broker, with_orders, with_sheet,
-  with_three_lids,
+  expect_last_reply, restart, restart_after_kill, restart_after_power_loss, receive, send,
+  subscribe, token_of, with_broker, with_orders, with_sheet, with_three_lids,
 }
 
 with scenarios
@@ -18,9 +18,7 @@ test "a published sheet survives a power failure" {
   with_broker(() => {
     connect("shop")
     expect send("shop", upload("s")) == published
-    power_loss()
-    start([])
-    connect("shop")
+    restart_after_power_loss()
     expect send("shop", upload("s")) == "ERR sheet-exists"
   })
 }
@@ -37,20 +35,15 @@ test "a sheet that's cut off before END isn't published" {
 test "a bad line closes the connection, and the lines after it aren't run" {
   with_broker(() => {
     connect("shop")
-    reply = write_bytes("shop", "SHEET a/b\n{upload("s")}\n", 1s)
-    expect reply.bytes() == "ERR bad-name\n"
-    expect reply.is_closed()
-    connect("shop")
+    expect_cut_off("SHEET a/b\n{upload("s")}", "ERR bad-name")
     expect send("shop", upload("s")) == published
   })
 }
 
 test "a stranger can't publish a sheet" {
   with_broker(() => {
-    (greeting, answer) = each(("", "ERR bad-command\n"), ("HELLO guess\n", "ERR bad-token\n"))
-    reply = write_bytes("stranger", "{greeting}{upload("s")}\n", 1s)
-    expect reply.bytes() == answer
-    expect reply.is_closed()
+    (greeting, error) = each(("", "ERR bad-command"), ("HELLO guess\n", "ERR bad-token"))
+    expect_last_reply(write_bytes("stranger", "{greeting}{upload("s")}\n", 1s), error)
 
     connect("shop")
     expect send("shop", upload("s")) == published
@@ -80,9 +73,7 @@ test "the shop reports progress, skips and restarts, and can ask where it left o
   with_sheet(() => {
     expect send("shop", "REACHED s 1 3\nSKIP s 2 3 3\nREACHED s 3 6\nRESTART s 4 2")
       == "OK\nOK\nOK\nOK"
-    power_loss()
-    start([])
-    connect("shop")
+    restart_after_power_loss()
     expect send("shop", "STATUS s")
       == "OK step 2 next-report 5 waiting 0 delayed 1 finished 1 spoiled 1"
   })
@@ -274,9 +265,7 @@ fn contradict_reports() {
   expect subscribe("cat") == "OK latest 0"
 
   expect send("shop", "SKIP r 2 1 1\nRESTART r 3 1\nREACHED r 4 3") == "OK\nOK\nOK"
-  kill()
-  start([])
-  connect("shop")
+  restart_after_kill()
   for line in ["REACHED r 1 1", "SKIP r 2 1 1", "REACHED r 9 3"] {
     expect send("shop", line) == "ERR next-report-is 5"
   }
@@ -342,11 +331,7 @@ test "under a used number, just the line that got OK is refused as a repeat" (
       if send("shop", line) == "OK" { book.accepted.push(line) }
     }
 
-    if has_crash {
-      power_loss()
-      start([])
-      connect("shop")
-    }
+    if has_crash { restart_after_power_loss() }
 
     for book in books {
       next = book.accepted.size + 1
@@ -364,9 +349,7 @@ test "an order's name is used for good, and only the same items are a repeat" {
   with_broker(() => {
     connect("shop")
     expect send("shop", "ORDER ann po-7 lid 1 bracket 3") == "OK"
-    power_loss()
-    start([])
-    connect("shop")
+    restart_after_power_loss()
     for items in ["lid 1", "lid 1 bracket 3 pin 1", "lid 3 bracket 1", "lid 1 Bracket 3"] {
       expect_cut_off("ORDER ann po-7 {items}\nORDER ann behind lid 1", "ERR order-differs")
     }
@@ -642,11 +625,7 @@ fn Yard.play(edit self, sheet: Str, move: Move) {
     :publish => @publish(sheet)
     :report(attempt) => @report(sheet, attempt)
     :withdraw => @withdraw(sheet)
-    :power_failure => {
-      power_loss()
-      start([])
-      connect("shop")
-    }
+    :power_failure => restart_after_power_loss()
   }
 }
 
@@ -755,9 +734,7 @@ fn complete_anns_order() {
   expect_shortages([])
   expect_ok("REACHED m2 1 3", ann: anns_notices[4..5])
 
-  kill()
-  start([])
-  connect("shop")
+  restart_after_kill()
   expect subscribe("ann", after: 5) == "OK latest 5"
   expect subscribe("bob", after: 1) == "OK latest 1"
   expect send("shop", "REACHED m2 1 3") == "ERR next-report-is 2"
@@ -847,9 +824,7 @@ fn reduce_while_cutting() {
   expect send("shop", "STATUS n1")
     == "OK step 3 next-report 2 waiting 3 delayed 0 finished 1 spoiled 0"
 
-  kill()
-  start([])
-  connect("shop")
+  restart_after_kill()
   expect subscribe("ann", after: 11) == "OK latest 11"
   expect subscribe("bob", after: 5) == "OK latest 5"
   expect send("shop", "REDUCE ann po-9 bracket 3") == "ERR quantity-is 2"
@@ -893,8 +868,7 @@ fn send_malformed_requests() {
   expect_cut_off("WITHDRAW a/b", "ERR bad-name")
   for line in ["SHEETS", "WITHDRAW a"] {
     connect("ann-office")
-    reply = write_bytes("ann-office", "{line}\n", 1s)
-    expect reply.bytes() == "ERR bad-command\n" and reply.is_closed()
+    expect_cut_off(line, "ERR bad-command", on: "ann-office")
   }
 }
 
@@ -905,9 +879,7 @@ fn withdraw_a_mistaken_sheet() {
   expect send("shop", "REACHED w 1 99") == "ERR no-such-step"
   expect_ok("WITHDRAW w")
 
-  kill()
-  start([])
-  connect("shop")
+  restart_after_kill()
   expect subscribe("ann", after: 12) == "OK latest 12"
   expect subscribe("bob", after: 8) == "OK latest 8"
   expect_shortages(left_short)
@@ -1070,12 +1042,12 @@ test "each wrong token uses one of an address's 30 tries, and a right one uses n
 
 // ## Slow requests
 
-test "a request that stops for a minute is told so, and isn't saved" {
+test "a request that stops for a minute is told that it's too slow, and isn't saved" {
   with_broker(() => {
     connect("shop")
     part = each("SHEET s\nCONTOUR 1 {square(0, 0, 10)}\n", "ORDER ann po-7 lid 1")
     expect write_bytes("shop", part, 59s).bytes() == ""
-    expect_too_slow("shop", within: 2s)
+    expect_last_reply(write_bytes("shop", "", 2s), "ERR too-slow")
 
     connect("shop")
     expect_open([])
@@ -1083,14 +1055,14 @@ test "a request that stops for a minute is told so, and isn't saved" {
   })
 }
 
-test "so is a sheet that's still arriving after five minutes" {
+test "a sheet that's still arriving after five minutes is told that it's too slow, and isn't saved" {
   with_broker(() => {
     connect("shop")
     for line in upload("s").lines()[..6] {
       expect write_bytes("shop", "{line}\n", 49s).bytes() == ""
     }
 
-    expect_too_slow("shop", within: 7s)
+    expect_last_reply(write_bytes("shop", "", 7s), "ERR too-slow")
     connect("shop")
     expect send("shop", upload("s")) == published
   })
@@ -1139,7 +1111,7 @@ test "wherever a client falls silent, it either stays connected or is told why n
 
     // Nothing of a request that was dropped is saved, so it can be sent again as new.
     if not begun.is_empty() {
-      expect_too_slow(user, within: 1s)
+      expect_last_reply(write_bytes(user, "", 1s), "ERR too-slow")
       connect(user)
       if whole.size == 2 and not is_shop { expect subscribe(user) == "OK latest 0" }
     }
@@ -1154,7 +1126,7 @@ test "notices don't excuse a subscriber's half of a line, and she loses none" {
     expect write_bytes("ann", "PI", 30s).bytes() == ""
     expect send("shop", "REACHED s 1 6") == "OK"
     expect_notices("ann", ["1 finished frame"])
-    expect_too_slow("ann", within: 31s)
+    expect_last_reply(write_bytes("ann", "", 31s), "ERR too-slow")
 
     expect send("shop", "REACHED s 2 7") == "OK"
     expect subscribe("ann", after: 1) == "OK latest 2\nNOTICE 2 finished tag"
@@ -1176,7 +1148,7 @@ const max_per_customer = 32
 fn add_connection(user: Sharer, name: Text, edit open: List<Text>) -> Bool {
   reply = write_bytes(name, "HELLO {token_of(user.name)}\n", 1s)
   if user is not :shop and open.size == max_per_customer {
-    expect reply.bytes() == "ERR too-many-connections\n" and reply.is_closed()
+    expect_last_reply(reply, "ERR too-many-connections")
     close(name)
     return false
   }
@@ -1274,9 +1246,7 @@ fn play(event: Event, edit shop: neighbors.Shop) -> Text {
     :resubscribe(after) => return resubscribe(after)
     :pry => return "{send("ann", "STATUS s1")}\n{resubscribe(0)}"
     :power_failure => {
-      power_loss()
-      start([])
-      connect("shop")
+      restart_after_power_loss()
       return resubscribe(0)
     }
   }
@@ -1472,8 +1442,7 @@ test "a repeat isn't refused until the first one is on disk" {
 
     power_loss()
     set_disk_fault(:ok)
-    start([])
-    connect("shop")
+    restart()
     expect send("shop", request) == refusal
   })
 }
@@ -1545,9 +1514,7 @@ test "whatever fails, a shop that sends it all again has each copy counted once"
     _ = send("shop", "{first_half}\nREACHED m 2 5")
     expect send("shop", "RESTART m 3 1\nREACHED m 4 5\nCLOSE m 5") == "OK\nOK\nOK"
 
-    power_loss()
-    start([])
-    connect("shop")
+    restart_after_power_loss()
     expect_shortages([])
     expect subscribe("ann") == two_lids
   })
@@ -1600,9 +1567,7 @@ test "whatever fails, of a withdrawal and a report that race, at most one is eve
     for (name, _) in requests { connect(name) }
     replies = simulate(() => tasks.map(requests, ((name, line)) => send(name, line)))
 
-    power_loss()
-    start([])
-    connect("shop")
+    restart_after_power_loss()
     retries = send("shop", "WITHDRAW m\nREACHED m 1 5")
     if retries == "ERR sheet-started\nERR next-report-is 2" {
       expect replies[0] != "OK" and replies[1] != "ERR sheet-closed"

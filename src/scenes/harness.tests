@@ -1,6 +1,6 @@
 // What the scenes in this folder share. A scene runs the real main on a simulated network, disk and
 // clock.
-import server/scenarios { close, write_bytes }
+import server/scenarios { close, kill, power_loss, Reply, start, write_bytes }
 import ../main
 import ../samples { published, row_of, upload }
 
@@ -51,6 +51,23 @@ pub fn with_three_lids(items: Str, scenario: fn()) {
   })
 }
 
+// Starts the broker again on the same data, and signs the shop in. Each of `settings` changes a
+// variable from then on. If the broker is running, it's shut down first.
+pub fn restart(settings: [Text] = []) {
+  start(settings)
+  connect("shop")
+}
+
+pub fn restart_after_kill() {
+  kill()
+  restart()
+}
+
+pub fn restart_after_power_loss() {
+  power_loss()
+  restart()
+}
+
 // ## Talking to it
 
 // Sends lines on the named connection, which stays open, and returns the lines that come back.
@@ -77,18 +94,16 @@ pub fn subscribe(connection: Str, after: Int = 0) -> Text {
 
 // ## What it should answer
 
-// The shop gets this one reply, loses its connection and signs in again.
-pub fn expect_cut_off(lines: Str, error: Str) {
-  reply = write_bytes("shop", "{lines}\n", 10s)
+// The broker sent just this error, and then closed the connection.
+pub fn expect_last_reply(reply: Reply, error: Str) {
   expect reply.bytes().utf8_lossy() == "{error}\n"
   expect reply.is_closed()
-  connect("shop")
 }
 
-pub fn expect_too_slow(connection: Str, within: Duration) {
-  reply = write_bytes(connection, "", within)
-  expect reply.bytes().utf8_lossy() == "ERR too-slow\n"
-  expect reply.is_closed()
+// Sends lines that are to lose their connection with this error, and then signs in again.
+pub fn expect_cut_off(lines: Str, error: Str, on: Str = "shop") {
+  expect_last_reply(write_bytes(on, "{lines}\n", 10s), error)
+  connect(on)
 }
 
 // The customer is sent just these notices, each without its first word.
