@@ -9,7 +9,7 @@ import ./samples { published, row_of, sheet_of, square, upload }
 import ./scenes/harness {
   connect, expect_cut_off, expect_last_reply, expect_notices, expect_ok, expect_open,
   expect_shortages, receive, restart, restart_after_power_loss, send, subscribe, token_of,
-  with_broker, with_orders, with_sheet, with_three_lids,
+  with_broker, with_orders, with_settings, with_sheet, with_three_lids,
 }
 
 with scenarios
@@ -633,11 +633,7 @@ PublicPeer is Net {
 }
 
 fn with_tokens(shop: Str, ann: Str, scenario: fn()) {
-  scenarios.run(
-    main,
-    settings: ["--listen", "127.0.0.1:8090", "SHOP_TOKEN={shop}", "CUSTOMER_TOKENS=ann:{ann}"],
-    scenario,
-  )
+  with_settings("SHOP_TOKEN={shop}", "CUSTOMER_TOKENS=ann:{ann}", scenario)
 }
 
 // Returns the reply to HELLO on a new connection.

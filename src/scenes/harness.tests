@@ -8,18 +8,17 @@ import ../samples { published, row_of, upload }
 
 pub fn token_of(user: Str) -> Text { "the-test-token-of-{user}" }
 
+// The setting that gives just these customers their tokens.
+pub fn tokens_for(customers: [Str]) -> Text {
+  "CUSTOMER_TOKENS={customers.map(name => "{name}:{token_of(name)}").join(",")}"
+}
+
+pub fn with_settings(shop: Str, customers: Str, scenario: fn()) {
+  scenarios.run(main.main, settings: ["--listen", "127.0.0.1:8090", shop, customers], scenario)
+}
+
 pub fn with_broker(scenario: fn()) {
-  customers = ["ann", "bob", "cat", "cy"].map(name => "{name}:{token_of(name)}").join(",")
-  scenarios.run(
-    main.main,
-    settings: [
-      "--listen",
-      "127.0.0.1:8090",
-      "SHOP_TOKEN={token_of("shop")}",
-      "CUSTOMER_TOKENS={customers}",
-    ],
-    scenario,
-  )
+  with_settings("SHOP_TOKEN={token_of("shop")}", tokens_for(["ann", "bob", "cat", "cy"]), scenario)
 }
 
 // Starts the broker, with the shop connected and the sample published as sheet s.

@@ -1,20 +1,21 @@
 // The tickets' cases, which tell one story on one broker. Each chapter is a ticket's, and goes on
 // from what the earlier ones left. So add a new ticket's cases at the end.
-import server/scenarios
+import server/scenarios { write_bytes }
 import ../samples { row_of, sheet_of, square }
 import ./harness {
-  connect, expect_cut_off, expect_notices, expect_ok, expect_open, expect_shortages,
-  restart_after_kill, send, subscribe, with_broker,
+  connect, expect_cut_off, expect_last_reply, expect_notices, expect_ok, expect_open,
+  expect_shortages, restart, restart_after_kill, send, subscribe, token_of, tokens_for, with_broker,
 }
 
 with scenarios
 
-test "mistaken sheets are found and withdrawn, and a mistyped reduction is refused" {
+test "every ticket's cases hold, one after another on one broker" {
   with_broker(() => {
     send_repeats_and_corrections()
     cut_both_orders()
     reduce_two_more_orders()
     mend_mistakes()
+    try_the_odd_cases()
   })
 }
 
@@ -351,4 +352,97 @@ fn reduce_to_the_count() {
   expect send("shop", "REDUCE cat po-3 pin 3") == "ERR quantity-is 2"
   expect_notices("cat", [])
   expect_shortages(left_short)
+}
+
+// ## 5. Odd lines, odd copies and changes of tokens
+
+fn try_the_odd_cases() {
+  send_lines_with_two_faults()
+  send_odd_lines()
+  withdraw_a_sheet_with_a_spare()
+  spoil_a_copy_in_a_window()
+  make_a_delayed_copy_a_spare()
+  change_the_tokens()
+}
+
+const only_anns_lids: List<Str> = ["ann po-9 lid 2"]
+const lids_and_a_bracket: List<Str> = ["ann po-9 lid 2", "bob po-9 bracket 1"]
+
+fn send_lines_with_two_faults() {
+  expect_cut_off("REACHED a/b 1 x", "ERR bad-number")
+  expect_cut_off("ORDER a/b po-4 lid 0", "ERR bad-number")
+  expect_cut_off("REACHED a/b x 1", "ERR bad-name")
+  expect_cut_off("REDUCE a/b po-4 lid 0", "ERR bad-name")
+  expect_cut_off("ORDER cat po-4 lid 1 lid 0", "ERR duplicate-part")
+  expect_cut_off("SHEET x\nCONTOUR 2 0,0", "ERR too-few-points")
+}
+
+fn send_odd_lines() {
+  expect send("shop", " STATUS\th \r")
+    == "OK step 1 next-report 2 waiting 2 delayed 0 finished 0 spoiled 0"
+  expect send("shop", "REACHED h 01 001") == "ERR next-report-is 2"
+  for line in ["", "status h", "PING", "HELLO {token_of("shop")}"] {
+    expect_cut_off(line, "ERR bad-command")
+  }
+
+  connect("bob-office")
+  expect_cut_off("PING", "ERR bad-command", on: "bob-office")
+  expect send("bob-office", "SUBSCRIBE 8") == "OK latest 8"
+  expect_cut_off("SUBSCRIBE 8", "ERR bad-command", on: "bob-office")
+}
+
+fn withdraw_a_sheet_with_a_spare() {
+  bracket = "bob bracket po-9"[..]
+  expect send("shop", row_of("q1", [bracket, bracket, "cat pin po-3"])) == "OK steps 6 parts 3"
+  expect send("shop", row_of("q2", [bracket])) == "OK steps 2 parts 1"
+  expect_ok("REACHED q2 1 3", bob: ["9 finished bracket po-9 2 of 3"])
+  expect_shortages(only_anns_lids)
+  expect_ok("WITHDRAW q1")
+  expect_shortages(lids_and_a_bracket)
+  expect_notices("cat", [])
+}
+
+fn spoil_a_copy_in_a_window() {
+  contours = [square(45, 45, 10), square(30, 30, 40), square(20, 20, 60), square(0, 0, 100)]
+  sheet = sheet_of("t", contours, ["2 bob bracket po-9", "4 cat frame"])
+  expect send("shop", sheet) == "OK steps 4 parts 2"
+  expect_ok("SKIP t 1 1 2", bob: ["10 delayed bracket po-9 2 of 3"])
+  expect_shortages(only_anns_lids)
+  expect_ok("REACHED t 2 4", bob: ["11 spoiled bracket po-9 2 of 3"])
+  expect_shortages(lids_and_a_bracket)
+  expect_notices("cat", [])
+
+  expect_ok("RESTART t 3 1")
+  expect_notices("cat", ["7 delayed frame"])
+  expect_ok("REACHED t 4 5")
+  expect_notices("cat", ["8 finished frame"])
+  expect send("shop", "STATUS t")
+    == "OK step 5 next-report 5 waiting 0 delayed 0 finished 1 spoiled 1"
+}
+
+fn make_a_delayed_copy_a_spare() {
+  expect send("shop", row_of("u", ["bob bracket po-9"])) == "OK steps 2 parts 1"
+  expect_ok("SKIP u 1 1 1", bob: ["12 delayed bracket po-9 2 of 3"])
+  expect_ok("REDUCE bob po-9 bracket 2", bob: [
+    "13 reduced bracket po-9 2 of 2",
+    "14 complete po-9",
+  ])
+  expect_ok("CLOSE u 2")
+  expect_shortages(only_anns_lids)
+}
+
+fn change_the_tokens() {
+  expect_ok("ORDER dan po-1 tab 1")
+  expect send("shop", row_of("v", ["dan tab po-1"])) == "OK steps 2 parts 1"
+  expect_ok("REACHED v 1 3")
+  expect_notices("cat", [])
+
+  restart([tokens_for(["ann", "bob", "dan"])])
+  expect_last_reply(write_bytes("cat-office", "HELLO {token_of("cat")}\n", 1s), "ERR bad-token")
+  expect send("dan", "HELLO {token_of("dan")}") == "OK customer dan"
+  expect send("dan", "SUBSCRIBE 0")
+    == "OK latest 2\nNOTICE 1 finished tab po-1 1 of 1\nNOTICE 2 complete po-1"
+
+  restart([tokens_for(["ann", "bob", "cat", "dan"])])
+  expect subscribe("cat", after: 7) == "OK latest 8\nNOTICE 8 finished frame"
 }
