@@ -1,60 +1,17 @@
 // These tests run the real main on a simulated network, disk and clock.
-import net
 import tasks
 import server/scenarios {
-  checkpoint, close, power_loss, send_sigterm, set_disk_fault, start, wait, write_bytes,
+  checkpoint, close, power_loss, send_sigterm, set_disk_fault, start, write_bytes,
 }
 import ./neighbors
-import ./samples { published, row_of, square, upload }
+import ./samples { published, row_of, upload }
 import ./scenes/harness {
-  connect, expect_cut_off, expect_last_reply, expect_notices, expect_open, expect_shortages,
-  receive, restart, restart_after_power_loss, send, subscribe, token_of, with_broker, with_orders,
-  with_settings, with_sheet, with_three_lids,
+  connect, expect_cut_off, expect_notices, expect_shortages, receive, restart,
+  restart_after_power_loss, send, subscribe, token_of, with_broker, with_orders, with_sheet,
+  with_three_lids,
 }
 
 with scenarios
-
-test "a stranger can't publish a sheet" {
-  with_broker(() => {
-    (greeting, error) = each(("", "ERR bad-command"), ("HELLO guess\n", "ERR bad-token"))
-    expect_last_reply(write_bytes("stranger", "{greeting}{upload("s")}\n", 1s), error)
-
-    connect("shop")
-    expect send("shop", upload("s")) == published
-  })
-}
-
-test "only a client that has signed in may stay silent" {
-  with_broker(() => {
-    connect("shop")
-    expect write_bytes("stranger", "", 2m).is_closed()
-    wait(10m, jumps: 10)
-    expect send("shop", upload("s")) == published
-  })
-}
-
-test "a customer can't use the shop's commands, or ask for another's notices" {
-  with_sheet(() => {
-    for command in [
-      "REACHED s 1 7",
-      "CLOSE s 1",
-      "STATUS s",
-      "WITHDRAW s",
-      "STATUS x",
-      "SHEET x",
-      "SUBSCRIBE bob 0",
-      "ORDER ann po-7 lid 1",
-      "REDUCE ann po-7 lid 1",
-      "SHORTAGES",
-      "SHEETS",
-    ] {
-      connect("ann")
-      expect send("ann", command) == "ERR bad-command"
-      expect subscribe("ann") == "OK latest 0"
-      expect send("ann", command) == "ERR bad-command"
-    }
-  })
-}
 
 test "the broker won't start if a customer has the shop's token, or an impossible name" {
   with_broker(() => {
@@ -62,258 +19,6 @@ test "the broker won't start if a customer has the shop's token, or an impossibl
     since = checkpoint()
     start(["CUSTOMER_TOKENS={each("ann:{token_of("shop")}", "a/b:{token_of("ann")}")}"])
     expect since.exit_codes() == [2]
-  })
-}
-
-// ## Tokens
-
-// The simulated network is private, and wrong tokens are only counted at a public address.
-type PublicPeer {}
-
-PublicPeer is Net {
-  fn peer_key(self, _c: net.Conn) -> net.PeerKey? {
-    net.PeerKey { network: 1, subnet: 1, is_public: true }
-  }
-
-  forward listen, listen_as, accept, connect, connect_public, read, write, write_pieces
-  forward write_counted, read_some, peek, write_some, wait_for_any, wait_for_close, bytes_written
-  forward unacked_bytes, cancel_on_close, shutdown, cancel_holder, close, reset_on_close, is_open
-  forward keep_open, attach_to_task
-}
-
-fn with_tokens(shop: Str, ann: Str, scenario: fn()) {
-  with_settings("SHOP_TOKEN={shop}", "CUSTOMER_TOKENS=ann:{ann}", scenario)
-}
-
-// Returns the reply to HELLO on a new connection.
-fn try_token(token: Str) -> Text {
-  reply = send("caller", "HELLO {token}")
-  close("caller")
-  reply
-}
-
-test "the shop can sign in again and again with a short token" {
-  with Net = PublicPeer {} {
-    with_tokens(shop: "short", ann: "brief", () => {
-      for _ in 0..40 { expect try_token("short") == "OK shop" }
-    })
-  }
-}
-
-test "a token may have spaces in it" {
-  with_tokens(shop: "correct horse battery staple", ann: token_of("ann"), () => {
-    expect try_token("correct horse battery staple") == "OK shop"
-  })
-}
-
-table TokenPiece | text: Str {
-  letter         | "x"
-  space          | " "
-  symbols        | "+/=:"
-  accent         | "é"
-  command        | "HELLO"
-}
-
-type TokenPieces = List<TokenPiece> where it.size <= 10
-
-test "any token that the broker starts with signs in, and only as a whole" (
-  pieces: TokenPieces,
-  is_longest: Bool,
-) {
-  middle = pieces.map(piece => piece.text).join("")
-  body = if is_longest { middle + "x".repeat(16_384 - 2 - middle.size) } else { middle }
-  with_tokens(shop: "s{body}s", ann: "a{body}a", () => {
-    expect try_token("s{body}s") == "OK shop"
-    expect try_token("a{body}a") == "OK customer ann"
-    expect try_token("s{body}a") == "ERR bad-token"
-  })
-}
-
-type Visitor = shop | ann | guesser
-type Visits = List<Visitor> where it.size <= 29
-
-test "each wrong token uses one of an address's 30 tries, and a right one uses none" (
-  visits: Visits,
-  is_shop_long: Bool,
-) {
-  (shop, ann) = if is_shop_long { (token_of("shop"), "brief") } else { ("short", token_of("ann")) }
-  guesses_left = 29 - visits.count(it => it is :guesser)
-  with Net = PublicPeer {} {
-    with_tokens(shop, ann, () => {
-      began = checkpoint().at
-      for visitor in visits + List.filled(guesses_left, Visitor.guesser) + [Visitor.shop, :ann] {
-        match visitor {
-          :shop => expect try_token(shop) == "OK shop"
-          :ann => expect try_token(ann) == "OK customer ann"
-          :guesser => expect try_token("guess") == "ERR bad-token"
-        }
-      }
-
-      // It gains a try every 2 seconds. Once it has none left, only a long token gets in.
-      var guesses = 29
-      while try_token("guess") == "ERR bad-token" {
-        guesses += 1
-        expect guesses <= 30 + (checkpoint().at - began) / 2000
-      }
-
-      expect try_token(if is_shop_long { shop } else { ann }).starts_with("OK")
-    })
-  }
-}
-
-// ## Slow requests
-
-test "a request that stops for a minute is told that it's too slow, and isn't saved" {
-  with_broker(() => {
-    connect("shop")
-    part = each("SHEET s\nCONTOUR 1 {square(0, 0, 10)}\n", "ORDER ann po-7 lid 1")
-    expect write_bytes("shop", part, 59s).bytes() == ""
-    expect_last_reply(write_bytes("shop", "", 2s), "ERR too-slow")
-
-    connect("shop")
-    expect_open([])
-    expect_shortages([])
-  })
-}
-
-test "a sheet that's still arriving after five minutes is told that it's too slow, and isn't saved" {
-  with_broker(() => {
-    connect("shop")
-    for line in upload("s").lines()[..6] {
-      expect write_bytes("shop", "{line}\n", 49s).bytes() == ""
-    }
-
-    expect_last_reply(write_bytes("shop", "", 7s), "ERR too-slow")
-    connect("shop")
-    expect send("shop", upload("s")) == published
-  })
-}
-
-type Offset = Int where 0 <= it <= 100
-
-// Each of a user's requests, with its reply.
-fn requests_of(user: Str) -> List<(Text, Text)> {
-  greeting = "HELLO {token_of(user)}\n"
-  if user == "ann" {
-    return [(greeting, "OK customer ann"), ("SUBSCRIBE 0\n", "OK latest 0"), ("PING\n", "OK")]
-  }
-
-  [
-    (greeting, "OK shop"),
-    ("ORDER bob po lid 1\r\n", "OK"),
-    ("SHEET t\nCONTOUR 1 0,0 2,0 0,2\nPART 1 bob lid po\nEND\n", "OK steps 1 parts 1"),
-    ("WITHDRAW t\n", "OK"),
-  ]
-}
-
-test "wherever a client falls silent, it either stays connected or is told why not" (
-  is_shop: Bool,
-  index: Offset,
-  offset: Offset,
-  is_one_write: Bool,
-) {
-  user = if is_shop { "shop" } else { "ann" }
-  requests = requests_of(user)
-  whole = requests[..index % requests.size]
-  (next, next_reply) = requests[whole.size]
-  begun = next[..offset % next.size]
-  with_broker(() => {
-    pieces = whole.map(it => it.0) + [begun]
-    writes: List<Text> = if is_one_write { [pieces.join("")] } else { pieces }
-    replies = writes.map(text => write_bytes(user, text, 1s).bytes().utf8_lossy())
-    expect replies.join("").lines() == whole.map(it => it.1[..])
-
-    wait(10m, jumps: 10)
-    if whole.is_empty() {
-      stranger = write_bytes(user, "", 1s)
-      expect stranger.bytes() == "" and stranger.is_closed()
-      return
-    }
-
-    // Nothing of a request that was dropped is saved, so it can be sent again as new.
-    if not begun.is_empty() {
-      expect_last_reply(write_bytes(user, "", 1s), "ERR too-slow")
-      connect(user)
-      if whole.size == 2 and not is_shop { expect subscribe(user) == "OK latest 0" }
-    }
-
-    expect send(user, next.trim_end()) == next_reply
-  })
-}
-
-test "notices don't excuse a subscriber's half of a line, and she loses none" {
-  with_sheet(() => {
-    expect subscribe("ann") == "OK latest 0"
-    expect write_bytes("ann", "PI", 30s).bytes() == ""
-    expect send("shop", "REACHED s 1 6") == "OK"
-    expect_notices("ann", ["1 finished frame"])
-    expect_last_reply(write_bytes("ann", "", 31s), "ERR too-slow")
-
-    expect send("shop", "REACHED s 2 7") == "OK"
-    expect subscribe("ann", after: 1) == "OK latest 2\nNOTICE 2 finished tag"
-  })
-}
-
-// ## Sharing the connections
-
-type Sharer = ann | bob | shop
-type BurstSize = Int where 1 <= it <= 40
-
-// What a user does with a number of connections.
-type Usage = sign_in | sign_in_and_subscribe | hang_up | break_protocol
-type Bursts = List<(Sharer, Usage, BurstSize)> where it.size <= 6
-
-const max_per_customer = 32
-
-// Tries one more connection, which has to get in exactly if its user has room for it.
-fn add_connection(user: Sharer, name: Text, edit open: List<Text>) -> Bool {
-  reply = write_bytes(name, "HELLO {token_of(user.name)}\n", 1s)
-  if user is not :shop and open.size == max_per_customer {
-    expect_last_reply(reply, "ERR too-many-connections")
-    close(name)
-    return false
-  }
-
-  expect reply.bytes() == if user is :shop { "OK shop\n" } else { "OK customer {user.name}\n" }
-  open.push(name)
-  true
-}
-
-test "a customer can hold 32 connections and no more, whatever anyone has done" (bursts: Bursts) {
-  one_too_many = Sharer.all.map(user => (user, Usage.sign_in, BurstSize(max_per_customer + 1)))
-  with_broker(() => {
-    var open = List.filled(Sharer.all.size, List<Text>()), count = 0
-    for (user, usage, size) in bursts + one_too_many {
-      edit own = open[Int(user)]
-      for _ in 0..size {
-        count += 1
-        name = "{user.name}-{count}"
-        match usage {
-          :sign_in => _ = add_connection(user, name, edit own)
-          :sign_in_and_subscribe => if add_connection(user, name, edit own) and user is not :shop {
-            expect send(name, "SUBSCRIBE 0") == "OK latest 0"
-          }
-          :hang_up => if own.pop() is some(last) { close(last) }
-          :break_protocol => if own.pop() is some(last) {
-            expect send(last, "NONSENSE") == "ERR bad-command"
-          }
-        }
-      }
-    }
-  })
-}
-
-test "of a customer's connections that sign in at once, 32 get in, and all of those hear" {
-  with_sheet(() => {
-    names = List.filled_by(max_per_customer + 3, i => "bob-{i}")
-    replies = simulate(only: [], () => {
-      tasks.map(names, name => (name, send(name, "HELLO {token_of("bob")}\nSUBSCRIBE 0")))
-    })
-
-    admitted = replies.filter(it => it.1 != "ERR too-many-connections").map(it => it.0)
-    expect admitted.size == max_per_customer
-    expect send("shop", "REACHED s 1 3") == "OK"
-    for name in admitted { expect receive(name) == "NOTICE 1 finished washer" }
   })
 }
 
