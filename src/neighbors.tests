@@ -1,5 +1,6 @@
 // A shop that cuts the same job for Ann again and again, either alone or among random parts for
-// other customers. It returns the lines to send, and main.tests checks that Ann can't tell which.
+// other customers. It returns the lines to send, and scenes/privacy.tests checks that Ann can't
+// tell which.
 import random
 import ./samples { square }
 
