@@ -1,5 +1,5 @@
 // Compares the broker's counts with a plain model of the shop's order book. The model keeps no
-// totals. It keeps every part that's nested and not withdrawn, and counts them for each answer.
+// totals. It keeps every part that's published and not withdrawn, and counts them for each answer.
 import random
 import ./laser { Report }
 import ./layout
@@ -197,7 +197,7 @@ test "after every request, the notices and the shortages are just what the model
   }
 }
 
-test "cutting what's listed, and what's already nested, completes every order once" (seed: Int) {
+test "cutting what's listed, and what's already published, completes every order once" (seed: Int) {
   var rng = random.new(seed), book = Book {}
   book.place_order(edit rng)
   for _ in 0..rng.below(40) { book.act(edit rng) }

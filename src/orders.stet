@@ -17,6 +17,8 @@ data Tally {
 
 pub data Shortage { item: Item, count: Size }
 
+pub type SheetEvent = published | withdrawn
+
 // Every item is kept for good, but it has a tally only until it's full. Reports and shortages read
 // just the tallies, so complete orders take no memory and slow nothing down.
 //
@@ -154,33 +156,28 @@ pub fn Orders.first_unordered(self, parts: [Part]) -> Step? {
   lowest
 }
 
-// Counts the copies on a sheet that's being published.
-pub fn Orders.add_pending(edit self, parts: [Part]) {
-  claim @has_nested(old self, parts)
+// Adds a sheet's copies to what's pending, or takes them off again. Either way, all of them are
+// still waiting.
+pub fn Orders.count_sheet(edit self, event: SheetEvent, parts: [Part]) {
+  claim @has_counted_sheet(old self, event, parts)
 
   // Publishing as many copies as are listed leaves none short.
-  claim every item: Item {
-    if copies(item, parts) >= (old self).shortfall(item) { @shortfall(item) <= 0 }
-  }
-
-  for at, part in parts {
-    invariant @has_nested(old self, parts[..at])
-
-    if part.item() is some(item) and @unfilled.get(item) is some(tally) {
-      @unfilled.put(item, Tally { ..tally, pending: tally.pending + 1 })
+  claim if event is :published {
+    every item: Item {
+      if copies(item, parts) >= (old self).shortfall(item) { @shortfall(item) <= 0 }
     }
   }
-}
 
-// Stops counting the copies on a sheet that's being withdrawn, all of which are still waiting.
-pub fn Orders.remove_pending(edit self, parts: [Part]) {
-  claim @has_withdrawn(old self, parts)
+  per_copy = match event {
+    :published => 1
+    :withdrawn => -1
+  }
 
   for at, part in parts {
-    invariant @has_withdrawn(old self, parts[..at])
+    invariant @has_counted_sheet(old self, event, parts[..at])
 
     if part.item() is some(item) and @unfilled.get(item) is some(tally) {
-      @unfilled.put(item, Tally { ..tally, pending: tally.pending - 1 })
+      @unfilled.put(item, Tally { ..tally, pending: tally.pending + per_copy })
     }
   }
 }

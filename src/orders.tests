@@ -4,7 +4,7 @@ fn two_lids_with_done(done: Size) -> Orders {
   var orders = Orders()
   orders.place("ann", "po-7", Map.of_pairs([(Name("lid"), Quantity(2))]))
   part = Part { owner: "ann", name: "lid", order: "po-7", outline: 0, holes: [], freed_by: [0] }
-  orders.add_pending([part, part])
+  orders.count_sheet(:published, [part, part])
   _ = orders.count_all(List.filled(done, Change.of(part, :finished)))
   orders
 }

@@ -288,7 +288,7 @@ pub fn State.publish(edit self, sheet: Name, plan: Frozen<Layout>) {
   claim if succeeds {
     @layouts.row(sheet) == plan
       and @progress.row(sheet) == Progress(plan)
-      and @orders.has_nested(old @orders, plan.parts)
+      and @orders.has_counted_sheet(old @orders, :published, plan.parts)
   }
 
   claim identical(@inboxes, old @inboxes) and identical(@closed, old @closed)
@@ -308,7 +308,7 @@ pub fn State.publish(edit self, sheet: Name, plan: Frozen<Layout>) {
   }
 
   if @closed.has(sheet) { fail Refusal.sheet_closed }
-  @orders.add_pending(plan.parts)
+  @orders.count_sheet(:published, plan.parts)
   @progress.insert(sheet, Progress(plan))
   @layouts.insert(sheet, plan)
   proof sheet_keeps_counts(old self, self, sheet, plan, Progress(plan))
@@ -445,7 +445,7 @@ pub fn State.withdraw(edit self, sheet: Name) {
   claim identical(@inboxes, old @inboxes)
   claim if succeeds {
     (old @layouts).row(sheet) is some(published)
-      and @orders.has_withdrawn(old @orders, published.parts)
+      and @orders.has_counted_sheet(old @orders, :withdrawn, published.parts)
   }
 
   claim if succeeds {
@@ -459,7 +459,7 @@ pub fn State.withdraw(edit self, sheet: Name) {
   current = @progress_of(sheet)
   if current.report_count > 0 { fail Refusal.sheet_started }
   plan = @layouts.get(sheet) else panic("an open sheet has a layout")
-  @orders.remove_pending(plan.parts)
+  @orders.count_sheet(:withdrawn, plan.parts)
   @close(sheet)
   proof withdrawal_keeps_counts(old self, self, sheet, plan, current)
 }

@@ -133,7 +133,7 @@ fn publish_or_refuse(edit state: State, customer: Name, sheet: Name, plan: Froze
       state.orders.has_same_quantities((old state).orders, item)
         and state.orders.standing(item)
           == if (old state).accepts(sheet, plan) {
-            (old state).orders.standing_with(item, own)
+            (old state).orders.standing_after_sheet(item, :published, own)
           } else {
             (old state).orders.standing(item)
           }
@@ -187,7 +187,7 @@ fn withdraw_or_refuse(edit state: State, customer: Name, sheet: Name) {
       state.orders.has_same_quantities((old state).orders, item)
         and state.orders.standing(item)
           == if is_accepted and before is some(own) {
-            (old state).orders.standing_without(item, own.parts.map(it => it.0))
+            (old state).orders.standing_after_sheet(item, :withdrawn, own.parts.map(it => it.0))
           } else {
             (old state).orders.standing(item)
           }

@@ -58,7 +58,7 @@ proof fn sheet_keeps_counts(
   require start.statuses.size == plan.parts.size
     and every status in start.statuses { status is :waiting }
   require before.orders.has_ordered(plan.parts)
-    and after.orders.has_nested(before.orders, plan.parts)
+    and after.orders.has_counted_sheet(before.orders, :published, plan.parts)
   claim if before.has_valid_counts() { after.has_valid_counts() }
 
   prove every item: Item {
@@ -78,7 +78,8 @@ proof fn withdrawal_keeps_counts(
 ) {
   require after.has_same_other_sheets(before, sheet) and identical(after.inboxes, before.inboxes)
   require before.open_sheet(sheet) == (plan, start) and after.open_sheet(sheet) is none
-  require start.report_count == 0 and after.orders.has_withdrawn(before.orders, plan.parts)
+  require start.report_count == 0
+    and after.orders.has_counted_sheet(before.orders, :withdrawn, plan.parts)
   claim if before.has_valid_counts() { after.has_valid_counts() }
 
   if before.waits_for_first_report(sheet) {

@@ -62,7 +62,7 @@ pub spec fn Orders.is_complete(self, customer: Name, order: Name) -> Bool {
   @has_order(customer, order) and not @has_unfilled_item(customer, order)
 }
 
-// It has this order, with nothing done or nested, and is otherwise as it was.
+// It has this order, with nothing done or pending, and is otherwise as it was.
 pub spec fn Orders.has_placed(
   self,
   before: Orders,
@@ -139,28 +139,33 @@ pub spec fn Orders.is_first_unordered(self, step: Step, parts: [Part]) -> Bool {
 
 pub spec fn copies(item: Item, parts: [Part]) -> Int { parts.count(part => part.item() == item) }
 
-pub spec fn Orders.standing_with(self, item: Item, parts: [Part]) -> Standing? {
+pub spec fn Orders.standing_after_sheet(
+  self,
+  item: Item,
+  event: SheetEvent,
+  parts: [Part],
+) -> Standing? {
   start = try @standing(item)
-  Standing { ..start, pending: start.pending + copies(item, parts) }
+  pending = match event {
+    :published => start.pending + copies(item, parts)
+    :withdrawn => start.pending - copies(item, parts)
+  }
+
+  Standing { ..start, pending }
 }
 
-pub spec fn Orders.standing_without(self, item: Item, parts: [Part]) -> Standing? {
-  start = try @standing(item)
-  Standing { ..start, pending: start.pending - copies(item, parts) }
-}
-
-// It has the same orders, and has counted the copies among these newly published parts.
-pub spec fn Orders.has_nested(self, before: Orders, parts: [Part]) -> Bool {
+// It has the same orders, and has begun or ceased to count the copies among this sheet's parts.
+pub spec fn Orders.has_counted_sheet(
+  self,
+  before: Orders,
+  event: SheetEvent,
+  parts: [Part],
+) -> Bool {
   identical(@items, before.items)
     and identical(@reductions, before.reductions)
-    and every item: Item { @standing(item) == before.standing_with(item, parts) }
-}
-
-// It has the same orders, and no longer counts the copies among these withdrawn parts.
-pub spec fn Orders.has_withdrawn(self, before: Orders, parts: [Part]) -> Bool {
-  identical(@items, before.items)
-    and identical(@reductions, before.reductions)
-    and every item: Item { @standing(item) == before.standing_without(item, parts) }
+    and every item: Item {
+      @standing(item) == before.standing_after_sheet(item, event, parts)
+    }
 }
 
 // ## A report
