@@ -226,22 +226,23 @@ fn Orders.count(edit self, change: Change) -> List<Message> {
   tally = @unfilled.get(item) else return []  // The item is full, so this copy is a spare.
 
   done = tally.done + if change.status is :finished { 1 } else { 0 }
-  progress = Message.counted(change.part, change.status, order, done, tally.quantity)
+  counted = Message.counted(change.part, change.status, order, done, tally.quantity)
   if done < tally.quantity {
     pending = tally.pending - if change.status.is_final() { 1 } else { 0 }
     @unfilled.put(item, Tally { ..tally, done, pending })
-    return [progress]
+    return [counted]
   }
 
-  @fill(item, progress)
+  @fill(item, counted)
 }
 
-// Makes an unfilled item full. Returns the message that says so, and `complete` if it was the last.
-fn Orders.fill(edit self, item: Item, progress: Message) -> List<Message> {
+// Makes an unfilled item full. `message` tells of the copy or the reduction that filled it. Returns
+// that, and then `complete` if this was its order's last unfilled item.
+fn Orders.fill(edit self, item: Item, message: Message) -> List<Message> {
   (customer, order, _) = item
   @unfilled.remove(item)
   is_complete = @unfilled.count_under((customer, order)) == 0
-  if is_complete { [progress, :complete(order)] } else { [progress] }
+  if is_complete { [message, :complete(order)] } else { [message] }
 }
 
 pub fn Orders.shortages(self) -> List<Shortage> {
@@ -273,7 +274,10 @@ pub fn Orders.shortages(self) -> List<Shortage> {
 pub fn Orders.keeps_all_of(self, before: Orders) -> Bool {
   @items.all_old_rows(before.items, _ => false)
     and @reductions.all_changes(before.reductions, (item, earlier, later) => {
-      current = earlier else before.items.get(item) else 0
+      // An item that wasn't ordered has no quantity to lower.
+      current = earlier else before.items.get(item) else return false
+
+      // A full item has no tally, and its count is its quantity.
       done = before.unfilled.get(item)?.done else current
       later is some(quantity) and done <= quantity <= current
     })

@@ -34,6 +34,13 @@ test "an item may be reduced as far as its count, but not raised again" {
   expect not above_placed.keeps_all_of(placed)
 }
 
+test "an item that wasn't ordered can't have a reduction" {
+  before = two_lids_with_done(0)
+  var after = copy before
+  after.reductions.put(("ann", "po-7", "pin"), 1)
+  expect not after.keeps_all_of(before)
+}
+
 test "an item can't be reduced below its count, whether or not it's full" {
   var before = two_lids_with_done(2)
   if each(true, false) {

@@ -206,12 +206,12 @@ pub spec fn Orders.messages_for(self, earlier: [Change], change: Change) -> [Mes
   before = @standing_after(item, earlier) else return []
 
   done = before.done + finished_copies(item, [change])
-  progress = Message.counted(change.part, change.status, order, done, before.quantity)
+  counted = Message.counted(change.part, change.status, order, done, before.quantity)
   is_complete = every part: Name {
     @standing_after((change.owner, order, part), earlier + [change]) is none
   }
 
-  if is_complete { [progress, :complete(order)] } else { [progress] }
+  if is_complete { [counted, :complete(order)] } else { [counted] }
 }
 
 // ## What one customer sees
