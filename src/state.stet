@@ -1,5 +1,6 @@
-// The stored data, and the changes that the shop can make to it.
-part proofs/state
+// The stored data, and the changes that the shop can make to it. What's always true of it is in
+// specs/state.stet, and store_rules.stet has what the store checks of every change.
+part specs/state, store_rules, proofs/state
 
 import server/saved_state
 import server/store
@@ -35,171 +36,7 @@ pub const database = saved_state.Database<State>.new()
 
 pub fn State.new() -> State { State {} }
 
-pub spec fn State.open_sheet(self, sheet: Name) -> (Frozen<Layout>, Progress)? {
-  (try @layouts.row(sheet), try @progress.row(sheet))
-}
-
-// What's true of a new store, and after every change.
-pub spec fn State.is_valid(self) -> Bool {
-  @inboxes.has_no_gaps()
-    and every sheet: Name { @is_valid_sheet(sheet) and @has_valid_history(sheet) }
-}
-
-// So is this, of the orders.
-pub spec fn State.has_valid_counts(self) -> Bool {
-  @orders.is_valid()
-    and @counts_open_copies()
-    and @has_announced_completions()
-    and every sheet: Name { @waits_for_first_report(sheet) }
-}
-
-// So a sheet that's withdrawn has made no notice, and all of its copies are pending.
-spec fn State.waits_for_first_report(self, sheet: Name) -> Bool {
-  if @open_sheet(sheet) is some((plan, current)) and current.report_count == 0 {
-    current.statuses.size == plan.parts.size
-      and every status in current.statuses { status is :waiting }
-  }
-}
-
-// What an item's tally calls pending is its waiting and delayed copies on all open sheets. There
-// are none of an item that wasn't ordered.
-spec fn State.counts_open_copies(self) -> Bool {
-  every item: Item {
-    match @orders.standing(item) {
-      some(now) => now.pending == @open_copies(item)
-      none => @orders.quantity(item) is not none or @open_copies(item) == 0
-    }
-  }
-}
-
-spec fn State.open_copies(self, item: Item) -> Int {
-  opaque
-
-  @layouts.contents().keys().sum(sheet => @open_copies_on(sheet, item))
-}
-
-spec fn State.open_copies_on(self, sheet: Name, item: Item) -> Int {
-  (plan, current) = @open_sheet(sheet) else return 0
-  unsettled_copies(item, plan.parts, current.statuses)
-}
-
-spec fn unsettled_copies(item: Item, parts: [Part], statuses: [Status]) -> Int {
-  claim result >= 0
-
-  part = parts.last() else return 0
-  status = statuses.last() else return 0
-  unsettled_copies(item, parts[..parts.size - 1], statuses[..statuses.size - 1])
-    + Int(part.item() == item and status is :waiting | :delayed)
-}
-
-// A customer has been told once of each order that's complete, and never of any other.
-spec fn State.has_announced_completions(self) -> Bool {
-  every customer: Name {
-    every order: Name {
-      completions(order, @inboxes.inbox(customer)) == Int(@orders.is_complete(customer, order))
-    }
-  }
-}
-
-spec fn State.is_valid_sheet(self, sheet: Name) -> Bool {
-  match (@layouts.row(sheet), @progress.row(sheet)) {
-    (none, none) => true
-    (some(plan), some(current)) => @closed.row(sheet) is none
-      and current.is_up_to_date(plan.parts)
-      and @orders.has_ordered(plan.parts)
-    else => false
-  }
-}
-
-// Only an open sheet has reports, and only under the numbers that it has used.
-spec fn State.has_valid_history(self, sheet: Name) -> Bool {
-  every number: Size {
-    if @history.saved(sheet, number) is not none {
-      @progress.row(sheet) is some(current) and 1 <= number <= current.report_count
-    }
-  }
-}
-
-pub proof fn new_state_is_valid() { claim State().is_valid() and State().has_valid_counts() }
-
-// Once nothing is short, and no copy is still waiting or delayed, every customer has been told that
-// each of their orders is complete.
-pub proof fn nothing_left_means_complete(state: State, customer: Name, order: Name) {
-  require state.has_valid_counts() and state.orders.has_order(customer, order)
-  require every item: Item {
-    state.orders.shortfall(item) <= 0 and state.open_copies(item) == 0
-  }
-
-  claim completions(order, state.inboxes.inbox(customer)) == 1
-}
-
-pub State is saved_state.Stored {
-  // This runs after every change, and nothing is saved if a rule is broken.
-  fn rules(before: State, after: State, edit tx: saved_state.Tx) {
-    kept_notices = tx.keeps_rule(
-      "a notice is never changed or removed",
-      after.inboxes.keeps_all_of(before.inboxes),
-    )
-    proved require kept_notices
-
-    stays_final = after.progress.all_changes(
-      before.progress,
-      (sheet, earlier, later) => match (earlier, later) {
-        (none, _) => not before.closed.has(sheet)
-        (some(_), none) => after.closed.has(sheet)
-        (some(first), some(second)) => keeps_final_statuses(first, second)
-      },
-    )
-    kept_final = tx.keeps_rule("finished and spoiled are final", stays_final)
-    proved require kept_final
-
-    kept_closed =
-      tx.keeps_rule("a sheet stays closed", after.closed.all_old_rows(before.closed, _ => false))
-    proved require kept_closed
-
-    kept_orders = tx.keeps_rule(
-      "an item stays ordered, is never raised, and keeps its count",
-      after.orders.keeps_all_of(before.orders),
-    )
-    proved require kept_orders
-
-    if not tx.skips_proof {
-      proved require if before.is_valid() { after.is_valid() }
-      proved require if before.has_valid_counts() { after.has_valid_counts() }
-
-      // No change takes back a finished copy.
-      proved require if before.has_valid_counts() {
-        every item: Item { after.orders.done(item) >= before.orders.done(item) }
-      }
-    }
-  }
-}
-
-fn keeps_final_statuses(before: Progress, after: Progress) -> Bool {
-  for index, status in before.statuses {
-    if status.is_final() and after.statuses.get(index) != status { return false }
-  }
-
-  true
-}
-
-spec fn State.has_same_other_sheets(self, before: State, sheet: Name) -> Bool {
-  every other: Name {
-    if other != sheet {
-      @layouts.row(other) == before.layouts.row(other)
-        and @progress.row(other) == before.progress.row(other)
-        and @closed.row(other) == before.closed.row(other)
-    }
-  }
-}
-
-spec fn State.is_new(self, sheet: Name) -> Bool {
-  @layouts.row(sheet) is none and @closed.row(sheet) is none
-}
-
-pub spec fn State.accepts(self, sheet: Name, plan: Layout) -> Bool {
-  @orders.has_ordered(plan.parts) and @is_new(sheet)
-}
+// ## The five changes
 
 pub fn State.place_order(edit self, customer: Name, order: Name, quantities: Map<Name, Quantity>) {
   claim succeeds == not (old @orders).has_order(customer, order)
@@ -312,33 +149,6 @@ pub fn State.publish(edit self, sheet: Name, plan: Frozen<Layout>) {
   @progress.insert(sheet, Progress(plan))
   @layouts.insert(sheet, plan)
   proof sheet_keeps_counts(old self, self, sheet, plan, Progress(plan))
-}
-
-pub fn State.progress_of(self, sheet: Name) -> Progress {
-  @progress.get(sheet)
-    else fail if @closed.has(sheet) { Refusal.sheet_closed } else { Refusal.no_such_sheet }
-}
-
-pub fn State.open_sheets(self) -> List<OpenSheet> {
-  // It lists just the open sheets, each once, in order and with its own summary.
-  claim every sheet in result {
-    @progress.row(sheet.name) is some(current) and sheet.summary == current.summary()
-  }
-
-  claim every name: Name {
-    if @progress.row(name) is not none {
-      any sheet in result { sheet.name == name }
-    }
-  }
-
-  claim every i in 1..result.size { result[i - 1].name < result[i].name }
-
-  var found = List<OpenSheet>()
-  for row in @progress.all() {
-    found.push(OpenSheet { name: row.key(), summary: row.value().summary() })
-  }
-
-  found
 }
 
 // A report, its counts and its notices are one change, so a crash can't keep one without the rest.
@@ -469,4 +279,33 @@ fn State.close(edit self, sheet: Name) {
   @progress.remove(sheet)
   @history.forget(sheet)
   @closed.insert(sheet, Closed {})
+}
+
+// ## What the shop can ask
+
+pub fn State.progress_of(self, sheet: Name) -> Progress {
+  @progress.get(sheet)
+    else fail if @closed.has(sheet) { Refusal.sheet_closed } else { Refusal.no_such_sheet }
+}
+
+pub fn State.open_sheets(self) -> List<OpenSheet> {
+  // It lists just the open sheets, each once, in order and with its own summary.
+  claim every sheet in result {
+    @progress.row(sheet.name) is some(current) and sheet.summary == current.summary()
+  }
+
+  claim every name: Name {
+    if @progress.row(name) is not none {
+      any sheet in result { sheet.name == name }
+    }
+  }
+
+  claim every i in 1..result.size { result[i - 1].name < result[i].name }
+
+  var found = List<OpenSheet>()
+  for row in @progress.all() {
+    found.push(OpenSheet { name: row.key(), summary: row.value().summary() })
+  }
+
+  found
 }
