@@ -94,7 +94,9 @@ pub fn sheet_hides_others(
 // So they do after a withdrawal, even if only one accepts it.
 pub fn withdrawal_hides_others(edit a: State, edit b: State, customer: Name, sheet: Name)
     fails nothing {
-  proved require a.is_valid() and b.is_valid() and look_alike(a, b, customer)
+  proved require a.has_sound_sheets_and_inboxes()
+    and b.has_sound_sheets_and_inboxes()
+    and look_alike(a, b, customer)
   claim look_alike(a, b, customer)
 
   withdraw_or_refuse(edit a, customer, sheet)

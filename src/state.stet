@@ -45,8 +45,8 @@ pub fn State.place_order(edit self, customer: Name, order: Name, quantities: Map
   claim identical(self, State { ..old self, orders: @orders })
   claim if succeeds { @orders.has_placed(old @orders, customer, order, quantities) }
   claim if fails { identical(self, old self) }
-  claim if (old self).is_valid() { @is_valid() }
-  claim if (old self).has_valid_counts() { @has_valid_counts() }
+  claim if (old self).has_sound_sheets_and_inboxes() { @has_sound_sheets_and_inboxes() }
+  claim if (old self).counts_match_sheets_and_inboxes() { @counts_match_sheets_and_inboxes() }
 
   @orders.place(customer, order, quantities)
   proof order_keeps_counts(old self, self, customer, order, quantities)
@@ -68,8 +68,8 @@ pub fn State.reduce(edit self, item: Item, quantity: Quantity) {
 
   // The item's customer is told once, and nobody else is.
   claim @inboxes.has_gained(old @inboxes, (old @orders).notices_for_reduction(item, quantity))
-  claim if (old self).is_valid() { @is_valid() }
-  claim if (old self).has_valid_counts() { @has_valid_counts() }
+  claim if (old self).has_sound_sheets_and_inboxes() { @has_sound_sheets_and_inboxes() }
+  claim if (old self).counts_match_sheets_and_inboxes() { @counts_match_sheets_and_inboxes() }
 
   messages = @orders.reduce(item, quantity)
   @inboxes.deliver_all(messages.map(message => Notice { owner: item.0, message }))
@@ -106,7 +106,7 @@ pub fn State.publish(edit self, sheet: Name, plan: Frozen<Layout>) {
 
   // The shop takes this refusal to mean "already saved". Every repeat gets it, and nothing else
   // does.
-  claim if (old self).is_valid()
+  claim if (old self).has_sound_sheets_and_inboxes()
       and (old @layouts).row(sheet) is some(stored)
       and stored.is_same_as(plan) {
     fails Refusal.sheet_exists
@@ -131,8 +131,8 @@ pub fn State.publish(edit self, sheet: Name, plan: Frozen<Layout>) {
   claim identical(@inboxes, old @inboxes) and identical(@closed, old @closed)
   claim identical(@history, old @history)
   claim @has_same_other_sheets(old self, sheet)
-  claim if (old self).is_valid() { @is_valid() }
-  claim if (old self).has_valid_counts() { @has_valid_counts() }
+  claim if (old self).has_sound_sheets_and_inboxes() { @has_sound_sheets_and_inboxes() }
+  claim if (old self).counts_match_sheets_and_inboxes() { @counts_match_sheets_and_inboxes() }
 
   if @orders.first_unordered(plan.parts) is some(step) {
     @refuse_if_open(sheet, :not_ordered(step))
@@ -206,8 +206,8 @@ pub fn State.record(edit self, sheet: Name, number: Size, report: Report) {
   }
 
   claim @has_same_other_sheets(old self, sheet)
-  claim if (old self).is_valid() { @is_valid() }
-  claim if (old self).has_valid_counts() { @has_valid_counts() }
+  claim if (old self).has_sound_sheets_and_inboxes() { @has_sound_sheets_and_inboxes() }
+  claim if (old self).counts_match_sheets_and_inboxes() { @counts_match_sheets_and_inboxes() }
 
   var current = @progress_of(sheet)
 
@@ -263,8 +263,8 @@ pub fn State.withdraw(edit self, sheet: Name) {
   }
 
   claim @has_same_other_sheets(old self, sheet)
-  claim if (old self).is_valid() { @is_valid() }
-  claim if (old self).has_valid_counts() { @has_valid_counts() }
+  claim if (old self).has_sound_sheets_and_inboxes() { @has_sound_sheets_and_inboxes() }
+  claim if (old self).counts_match_sheets_and_inboxes() { @counts_match_sheets_and_inboxes() }
 
   current = @progress_of(sheet)
   if current.report_count > 0 { fail Refusal.sheet_started }

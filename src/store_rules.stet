@@ -33,11 +33,16 @@ pub State is saved_state.Stored {
     proved require kept_orders
 
     if not tx.skips_proof {
-      proved require if before.is_valid() { after.is_valid() }
-      proved require if before.has_valid_counts() { after.has_valid_counts() }
+      proved require if before.has_sound_sheets_and_inboxes() {
+        after.has_sound_sheets_and_inboxes()
+      }
+
+      proved require if before.counts_match_sheets_and_inboxes() {
+        after.counts_match_sheets_and_inboxes()
+      }
 
       // No change takes back a finished copy.
-      proved require if before.has_valid_counts() {
+      proved require if before.counts_match_sheets_and_inboxes() {
         every item: Item { after.orders.done(item) >= before.orders.done(item) }
       }
     }

@@ -160,24 +160,24 @@ fn publish_or_refuse(edit state: State, customer: Name, sheet: Name, plan: Froze
   state.publish(sheet, plan) catch _ { return }
   proof {
     if state.open_sheet(sheet) is some((_, start)) {
-      all_waiting(customer, plan.parts, start.statuses)
+      own_parts_are_waiting(customer, plan.parts, start.statuses)
     }
   }
 }
 
-proof fn all_waiting(customer: Name, parts: [Part], statuses: [Status]) {
+proof fn own_parts_are_waiting(customer: Name, parts: [Part], statuses: [Status]) {
   require statuses.size == parts.size and every status in statuses { status is :waiting }
   claim own_parts(customer, parts, statuses)
     == parts.filter(part => part.owner == customer).map(part => (part, Status.waiting))
 
   if parts.size > 0 {
-    all_waiting(customer, parts[..parts.size - 1], statuses[..parts.size - 1])
+    own_parts_are_waiting(customer, parts[..parts.size - 1], statuses[..parts.size - 1])
   }
 }
 
 // What withdrawing a sheet does for a customer.
 fn withdraw_or_refuse(edit state: State, customer: Name, sheet: Name) {
-  proved require state.is_valid()
+  proved require state.has_sound_sheets_and_inboxes()
 
   spec before = stake(old state, sheet, customer)
   spec is_accepted = before is some(own) and own.report_count == 0

@@ -11,7 +11,7 @@ proof fn order_keeps_counts(
   require identical(after, State { ..before, orders: after.orders })
   require after.orders.has_placed(before.orders, customer, order, quantities)
   require not before.orders.has_order(customer, order)
-  claim if before.has_valid_counts() { after.has_valid_counts() }
+  claim if before.counts_match_sheets_and_inboxes() { after.counts_match_sheets_and_inboxes() }
 
   prove every item: Item { after.open_copies(item) == before.open_copies(item) }
 }
@@ -28,7 +28,7 @@ proof fn reduction_keeps_counts(before: State, after: State, item: Item, quantit
     before.inboxes,
     before.orders.notices_for_reduction(item, quantity),
   )
-  claim if before.has_valid_counts() { after.has_valid_counts() }
+  claim if before.counts_match_sheets_and_inboxes() { after.counts_match_sheets_and_inboxes() }
 
   prove every other: Item { after.open_copies(other) == before.open_copies(other) }
 
@@ -59,13 +59,13 @@ proof fn sheet_keeps_counts(
     and every status in start.statuses { status is :waiting }
   require before.orders.has_ordered(plan.parts)
     and after.orders.has_counted_sheet(before.orders, :published, plan.parts)
-  claim if before.has_valid_counts() { after.has_valid_counts() }
+  claim if before.counts_match_sheets_and_inboxes() { after.counts_match_sheets_and_inboxes() }
 
   prove every item: Item {
     after.open_copies(item) == before.open_copies(item) + orders.copies(item, plan.parts)
   } by {
     one_sheet_differs(before, after, sheet, item)
-    all_waiting(item, plan.parts, start.statuses)
+    waiting_copies_are_unsettled(item, plan.parts, start.statuses)
   }
 }
 
@@ -80,24 +80,24 @@ proof fn withdrawal_keeps_counts(
   require before.open_sheet(sheet) == (plan, start) and after.open_sheet(sheet) is none
   require start.report_count == 0
     and after.orders.has_counted_sheet(before.orders, :withdrawn, plan.parts)
-  claim if before.has_valid_counts() { after.has_valid_counts() }
+  claim if before.counts_match_sheets_and_inboxes() { after.counts_match_sheets_and_inboxes() }
 
   if before.waits_for_first_report(sheet) {
     prove every item: Item {
       0 <= after.open_copies(item) == before.open_copies(item) - orders.copies(item, plan.parts)
     } by {
       one_sheet_differs(before, after, sheet, item)
-      all_waiting(item, plan.parts, start.statuses)  // So each of its copies was pending.
+      waiting_copies_are_unsettled(item, plan.parts, start.statuses)
     }
   }
 }
 
-proof fn all_waiting(item: Item, parts: [Part], statuses: [Status]) {
+proof fn waiting_copies_are_unsettled(item: Item, parts: [Part], statuses: [Status]) {
   require statuses.size == parts.size and every status in statuses { status is :waiting }
   claim unsettled_copies(item, parts, statuses) == orders.copies(item, parts)
 
   if parts.size > 0 {
-    all_waiting(item, parts[..parts.size - 1], statuses[..parts.size - 1])
+    waiting_copies_are_unsettled(item, parts[..parts.size - 1], statuses[..parts.size - 1])
   }
 }
 

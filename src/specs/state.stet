@@ -3,9 +3,12 @@
 part of state
 
 // ## What's always true
+//
+// There are two invariants. A new store has both, and every change keeps each one without relying
+// on the other.
 
-// What's true of a new store, and after every change.
-pub spec fn State.is_valid(self) -> Bool {
+// Each sheet's rows agree with each other, and no inbox has a gap.
+pub spec fn State.has_sound_sheets_and_inboxes(self) -> Bool {
   @inboxes.has_no_gaps()
     and every sheet: Name { @is_valid_sheet(sheet) and @has_valid_history(sheet) }
 }
@@ -29,15 +32,16 @@ spec fn State.has_valid_history(self, sheet: Name) -> Bool {
   }
 }
 
-// So is this, of the orders.
-pub spec fn State.has_valid_counts(self) -> Bool {
+// Each order's counts agree with the open sheets, and with what its customer has been told.
+pub spec fn State.counts_match_sheets_and_inboxes(self) -> Bool {
   @orders.is_valid()
     and @counts_open_copies()
     and @has_announced_completions()
     and every sheet: Name { @waits_for_first_report(sheet) }
 }
 
-// So a sheet that's withdrawn has made no notice, and all of its copies are pending.
+// Until a sheet's first report, all of its parts are waiting. The counts rest on this, since a
+// withdrawal takes all of the sheet's copies off what's pending, without looking at their statuses.
 spec fn State.waits_for_first_report(self, sheet: Name) -> Bool {
   if @open_sheet(sheet) is some((plan, current)) and current.report_count == 0 {
     current.statuses.size == plan.parts.size
@@ -85,12 +89,14 @@ spec fn State.has_announced_completions(self) -> Bool {
   }
 }
 
-pub proof fn new_state_is_valid() { claim State().is_valid() and State().has_valid_counts() }
+pub proof fn new_state_is_valid() {
+  claim State().has_sound_sheets_and_inboxes() and State().counts_match_sheets_and_inboxes()
+}
 
 // Once nothing is short, and no copy is still waiting or delayed, every customer has been told that
 // each of their orders is complete.
 pub proof fn nothing_left_means_complete(state: State, customer: Name, order: Name) {
-  require state.has_valid_counts() and state.orders.has_order(customer, order)
+  require state.counts_match_sheets_and_inboxes() and state.orders.has_order(customer, order)
   require every item: Item {
     state.orders.shortfall(item) <= 0 and state.open_copies(item) == 0
   }
