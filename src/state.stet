@@ -209,7 +209,7 @@ pub fn State.record(edit self, sheet: Name, number: Size, report: Report) {
   claim if (old self).has_sound_sheets_and_inboxes() { @has_sound_sheets_and_inboxes() }
   claim if (old self).counts_match_sheets_and_inboxes() { @counts_match_sheets_and_inboxes() }
 
-  var current = @progress_of(sheet)
+  var (plan, current) = @rows_of(sheet)
 
   // An older broker kept no history, so a used number may have no report to compare with.
   if number <= current.report_count
@@ -218,7 +218,6 @@ pub fn State.record(edit self, sheet: Name, number: Size, report: Report) {
     fail Violation.report_differs
   }
 
-  plan = @layouts.get(sheet) else panic("an open sheet has a layout")
   spec earlier = current
   changes = current.apply(plan.parts, number, report)
   spec later = current
@@ -266,12 +265,18 @@ pub fn State.withdraw(edit self, sheet: Name) {
   claim if (old self).has_sound_sheets_and_inboxes() { @has_sound_sheets_and_inboxes() }
   claim if (old self).counts_match_sheets_and_inboxes() { @counts_match_sheets_and_inboxes() }
 
-  current = @progress_of(sheet)
+  (plan, current) = @rows_of(sheet)
   if current.report_count > 0 { fail Refusal.sheet_started }
-  plan = @layouts.get(sheet) else panic("an open sheet has a layout")
   @orders.count_sheet(:withdrawn, plan.parts)
   @close(sheet)
   proof withdrawal_keeps_counts(old self, self, sheet, plan, current)
+}
+
+// Fails if the sheet isn't open.
+fn State.rows_of(self, sheet: Name) -> (Frozen<Layout>, Progress) {
+  current = @progress_of(sheet)
+  plan = @layouts.get(sheet) else panic("an open sheet has a layout")
+  (plan, current)
 }
 
 fn State.close(edit self, sheet: Name) {
