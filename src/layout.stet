@@ -5,7 +5,7 @@ import server/store
 import ./drawing { Drawing, Label }
 import ./geometry { Contour }
 import ./nesting { is_directly_inside, is_inside, is_nesting, Placement }
-import ./refusal { Refusal }
+import ./refusal { SheetFault }
 import ./terms { Item, Name, Step }
 
 const max_depth = 32  // Each part lists the contours around it, so this limits a layout's size.
@@ -106,7 +106,7 @@ pub fn of(drawing: Drawing) -> Layout {
     every part in result.parts { part.fits(contours) }
   }
 
-  if drawing.contours.is_empty() { fail Refusal.empty_sheet }
+  if drawing.contours.is_empty() { fail SheetFault.empty_sheet }
   placements = nesting.place(drawing.contours)
   parts = find_parts(placements, drawing.labels)
   prove every part in parts { part.fits(contours) } by { part_fits(part, placements, contours) }
@@ -167,11 +167,11 @@ fn find_parts(placements: [Placement], labels: Map<Step, Label>) -> List<Part> {
   var parts = List<Part>()
   for step, placement in placements {
     if placement.is_hole {
-      if labels.has(step) { fail Refusal.not_an_outline(step) }
+      if labels.has(step) { fail SheetFault.not_an_outline(step) }
       continue
     }
 
-    label = labels.get(step) else fail Refusal.no_owner(step)
+    label = labels.get(step) else fail SheetFault.no_owner(step)
     parts.push(Part {
       owner: label.owner,
       name: label.name,
@@ -241,7 +241,7 @@ fn freeing_steps(placements: [Placement], outline: Step, holes: [Step]) -> List<
   while placements[step].parent is some(parent) {
     invariant around.size <= max_depth
 
-    if around.size == max_depth { fail Refusal.too_deep(outline) }
+    if around.size == max_depth { fail SheetFault.too_deep(outline) }
     around.push(parent)
     step = parent
   }

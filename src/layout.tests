@@ -26,9 +26,9 @@ test "a cut that the program makes before a part's last step doesn't free it" {
 }
 
 test "every outline needs an owner, and a hole can't have one" {
-  expect parts_of(frame_and_washer.replace("PART 2 bob washer\n", "")) fails Refusal.no_owner(1)
-  expect parts_of("{frame_and_washer}\nPART 3 bob pin") fails Refusal.not_an_outline(2)
-  expect parts_of("") fails Refusal.empty_sheet
+  expect parts_of(frame_and_washer.replace("PART 2 bob washer\n", "")) fails SheetFault.no_owner(1)
+  expect parts_of("{frame_and_washer}\nPART 3 bob pin") fails SheetFault.not_an_outline(2)
+  expect parts_of("") fails SheetFault.empty_sheet
 }
 
 fn nested_parts(count: Int) -> Text {
@@ -38,5 +38,5 @@ fn nested_parts(count: Int) -> Text {
 
 test "a part may have 32 contours around it" {
   expect parts_of(nested_parts(17))[0].freed_by.size == 33
-  expect parts_of(nested_parts(18)) fails Refusal.too_deep(0)
+  expect parts_of(nested_parts(18)) fails SheetFault.too_deep(0)
 }

@@ -9,7 +9,7 @@ part inside, proofs/corners, proofs/edge_order, proofs/placements, proofs/sweep_
 
 import ./block_list { BlockList }
 import ./geometry { Contour, Point, signed_area, turn }
-import ./refusal { Refusal }
+import ./refusal { SheetFault }
 import ./terms { Step }
 
 pub data Placement {
@@ -167,4 +167,4 @@ fn Edge.separates(self, other: Edge) -> Bool {
   (@side_of(other.start), @side_of(other.end)) is (:left, :right) | (:right, :left)
 }
 
-fn touching(a: Step, b: Step) -> Refusal { :contours_touch(min(a, b), max(a, b)) }
+fn touching(a: Step, b: Step) -> SheetFault { :contours_touch(min(a, b), max(a, b)) }

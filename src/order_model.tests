@@ -101,7 +101,8 @@ fn Book.publish(edit self, items: [Item]) {
 
   (sheet, plan) = (Name("s{@sheet_count}"), Frozen.of(layout.of(drawing_of(lines))))
   if items.find_where(item => not @quantities.has(item)) is some(index) {
-    expect @broker.publish(sheet, plan) fails Refusal.not_ordered(step) and step == 2 * index + 1
+    expect @broker.publish(sheet, plan) fails Refusal.faulty_sheet(:not_ordered(step))
+      and step == 2 * index + 1
     return
   }
 

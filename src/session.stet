@@ -32,7 +32,7 @@ pub fn handle_connection(edit connection: listener.Connection, tokens: sign_in.T
     match e {
       listener.EndReason(reason) => fail reason
       Violation(violation) => connection.send("{violation.reply}\n")
-      FaultyCorrection(correction) => connection.send("{correction.fault.reply()}\n")
+      FaultyCorrection(correction) => connection.send("{correction.reply()}\n")
       error.Error(failure) => {
         Log.line("can't serve a request: {failure}")
         connection.send("ERR down\n")

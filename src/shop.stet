@@ -6,7 +6,7 @@ import server/store
 import ./drawing { Drawing }
 import ./laser { Report }
 import ./layout { Layout }
-import ./refusal { Refusal, Violation }
+import ./refusal { Refusal, SheetFault, Violation }
 import ./sign_in
 import ./state { database }
 import ./terms { Item, Name, Quantity }
@@ -65,10 +65,9 @@ fn read_drawing(edit connection: listener.Connection) -> Drawing {
 }
 
 fn publish(sheet: Name, drawing: Drawing) -> Text {
-  plan = lay_out(drawing) catch Refusal(fault) {
+  plan: Frozen<Layout> = lay_out(drawing) catch SheetFault(fault) {
     // Unlike a read, a change also sees a sheet that's still on its way to the disk.
-    database.change(rules.no_caller(), (state, _) => state.refuse_if_open(sheet, fault))
-    fail fault
+    database.change(rules.no_caller(), (state, _) => state.refuse_sheet(sheet, fault))
   }
 
   database.change(rules.no_caller(), (state, _) => state.publish(sheet, plan))

@@ -10,7 +10,7 @@ import ./laser { Report }
 import ./layout { Layout, Part }
 import ./orders { Orders }
 import ./progress { Change, Progress, Status }
-import ./refusal { FaultyCorrection, Refusal, Violation }
+import ./refusal { FaultyCorrection, Refusal, SheetFault, Violation }
 import ./terms { Item, Name, Quantity }
 
 // Only the name of a closed sheet is kept. It stops the same sheet from being published, and its
@@ -76,16 +76,6 @@ pub fn State.reduce(edit self, item: Item, quantity: Quantity) {
   proof reduction_keeps_counts(old self, self, item, quantity)
 }
 
-// Call this before refusing a sheet for any fault of its own.
-pub fn State.refuse_if_open(self, sheet: Name, fault: Refusal) {
-  claim fails == (@layouts.row(sheet) is not none)
-  claim if fails {
-    fails FaultyCorrection(correction) and correction.fault == fault
-  }
-
-  if @layouts.has(sheet) { fail FaultyCorrection { fault } }
-}
-
 pub fn State.publish(edit self, sheet: Name, plan: Frozen<Layout>) {
   // A sheet is accepted exactly if its copies were ordered and its name is new. One that's refused
   // changes nothing.
@@ -96,7 +86,8 @@ pub fn State.publish(edit self, sheet: Name, plan: Frozen<Layout>) {
   // The first copy that wasn't ordered is named. Under an open sheet's name, the connection closes.
   claim if not is_ordered {
     if (old @layouts).row(sheet) is none {
-      fails Refusal.not_ordered(step) and (old @orders).is_first_unordered(step, plan.parts)
+      fails Refusal.faulty_sheet(:not_ordered(step))
+        and (old @orders).is_first_unordered(step, plan.parts)
     } else {
       fails FaultyCorrection(correction)
         and correction.fault is :not_ordered(step)
@@ -134,10 +125,7 @@ pub fn State.publish(edit self, sheet: Name, plan: Frozen<Layout>) {
   claim if (old self).has_sound_sheets_and_inboxes() { @has_sound_sheets_and_inboxes() }
   claim if (old self).counts_match_sheets_and_inboxes() { @counts_match_sheets_and_inboxes() }
 
-  if @orders.first_unordered(plan.parts) is some(step) {
-    @refuse_if_open(sheet, :not_ordered(step))
-    fail Refusal.not_ordered(step)
-  }
+  if @orders.first_unordered(plan.parts) is some(step) { @refuse_sheet(sheet, :not_ordered(step)) }
 
   if @layouts.get(sheet) is some(stored) {
     if stored.matches(plan) { fail Refusal.sheet_exists }
@@ -149,6 +137,18 @@ pub fn State.publish(edit self, sheet: Name, plan: Frozen<Layout>) {
   @progress.insert(sheet, Progress(plan))
   @layouts.insert(sheet, plan)
   proof sheet_keeps_counts(old self, self, sheet, plan, Progress(plan))
+}
+
+pub fn State.refuse_sheet(self, sheet: Name, fault: SheetFault) -> never {
+  // The fault closes the connection exactly if an open sheet has this name.
+  claim if @layouts.row(sheet) is none {
+    fails Refusal.faulty_sheet(told) and told == fault
+  } else {
+    fails FaultyCorrection(correction) and correction.fault == fault
+  }
+
+  if @layouts.has(sheet) { fail FaultyCorrection { fault } }
+  fail Refusal.faulty_sheet(fault)
 }
 
 // A report, its counts and its notices are one change, so a crash can't keep one without the rest.
