@@ -81,3 +81,7 @@ pub table Violation    | reply: Str {
   sheet_differs        | "ERR sheet-differs"
   report_differs       | "ERR report-differs"
 }
+
+// The broker is full or its disk failed, which is no fault of the client's. The connection is
+// closed.
+pub const down_reply = "ERR down"

@@ -3,7 +3,7 @@ import error
 import net
 import server/listener
 import ./admission
-import ./refusal { FaultyCorrection, Violation }
+import ./refusal { down_reply, FaultyCorrection, Violation }
 import ./shop
 import ./sign_in
 import ./subscriber
@@ -27,7 +27,7 @@ pub fn handle_connection(edit connection: listener.Connection, tokens: sign_in.T
       FaultyCorrection(correction) => connection.send("{correction.reply()}\n")
       error.Error(failure) => {
         Log.line("can't serve a request: {failure}")
-        connection.send("ERR down\n")
+        connection.send("{down_reply}\n")
       }
     }
   }
@@ -52,7 +52,7 @@ fn sign_in_and_serve(edit connection: listener.Connection, tokens: sign_in.Token
 // The listener calls this for the connections that it ends itself.
 pub fn send_goodbye(socket: net.Conn, reason: listener.EndReason) {
   match reason {
-    :full => _ = Net.write(socket, "ERR down\n")
+    :full => _ = Net.write(socket, "{down_reply}\n")
     :too_long => _ = Net.write(socket, "{Violation.too_large.reply}\n")
     :draining | :idle | :stopped(_) | :closed | :aborted => {}
   }
