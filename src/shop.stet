@@ -24,17 +24,22 @@ pub fn serve(edit connection: listener.Connection, _signed_in: sign_in.Shop) {
   }
 }
 
+// A line with two faults is refused for the one that's parsed first. So the order here is part of
+// the protocol: an order's items and a report's steps come first, and the rest goes from left to
+// right.
 fn respond(edit connection: listener.Connection, line: [Str]) -> Text {
   match line {
-    ["ORDER", customer, order, ..] => place_order(customer, order, words.quantities(line[3..]))
+    ["ORDER", customer, order, ..] => {
+      quantities = words.quantities(line[3..])
+      place_order(words.name(customer), words.name(order), quantities)
+    }
     ["REDUCE", customer, order, part, quantity] =>
       reduce((words.name(customer), words.name(order), words.name(part)), words.quantity(quantity))
     ["SHEET", sheet] => publish(words.name(sheet), read_drawing(edit connection))
-    ["REACHED", sheet, number, step] => record(sheet, number, :reached(words.step(step)))
-    ["SKIP", sheet, number, first, last] =>
-      record(sheet, number, :skip(words.step(first), words.step(last)))
-    ["RESTART", sheet, number, step] => record(sheet, number, :restart(words.step(step)))
-    ["CLOSE", sheet, number] => record(sheet, number, :close)
+    [verb, sheet, number, ..] if verb is "REACHED" | "SKIP" | "RESTART" | "CLOSE" => {
+      report = words.report(verb, line[3..])
+      record(words.name(sheet), words.number(number), report)
+    }
     ["WITHDRAW", sheet] => withdraw(words.name(sheet))
     ["STATUS", sheet] => summarize(words.name(sheet))
     ["SHEETS"] => list_open_sheets()
@@ -43,8 +48,7 @@ fn respond(edit connection: listener.Connection, line: [Str]) -> Text {
   }
 }
 
-fn place_order(customer_word: Str, order_word: Str, quantities: Map<Name, Quantity>) -> Text {
-  (customer, order) = (words.name(customer_word), words.name(order_word))
+fn place_order(customer: Name, order: Name, quantities: Map<Name, Quantity>) -> Text {
   database.change(rules.no_caller(), (state, _) => state.place_order(customer, order, quantities))
   "OK"
 }
@@ -79,8 +83,7 @@ fn lay_out(drawing: Drawing) -> Frozen<Layout> {
   cores.compute(() => Frozen.of(layout.of(drawing))) else fail listener.EndReason.aborted
 }
 
-fn record(sheet_word: Str, number_word: Str, report: Report) -> Text {
-  (sheet, number) = (words.name(sheet_word), words.number(number_word))
+fn record(sheet: Name, number: Size, report: Report) -> Text {
   database.change(rules.no_caller(), (state, _) => state.record(sheet, number, report))
   "OK"
 }

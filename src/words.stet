@@ -1,5 +1,6 @@
 // Parses the words that the protocol's lines are made of.
 import ./geometry { Contour, Coordinate, Point }
+import ./laser { Report }
 import ./refusal { Violation }
 import ./terms { Name, Quantity, Step }
 
@@ -43,6 +44,17 @@ pub fn quantities(item_words: [Str]) -> Map<Name, Quantity> {
   }
 
   by_part
+}
+
+// Reads what a report says, from its verb and the words that follow its number.
+pub fn report(verb: Str, step_words: [Str]) -> Report {
+  match (verb, step_words) {
+    ("REACHED", [to]) => :reached(step(to))
+    ("SKIP", [first, last]) => :skip(step(first), step(last))
+    ("RESTART", [to]) => :restart(step(to))
+    ("CLOSE", []) => :close
+    else => fail Violation.bad_command
+  }
 }
 
 pub fn contour(point_words: [Str]) -> Contour {

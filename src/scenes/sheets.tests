@@ -68,6 +68,21 @@ test "a refused report changes nothing, and holds back the reports after it" {
   })
 }
 
+test "a malformed report is refused for its length, then its steps, then its sheet, then its number" {
+  with_sheet(() => {
+    for (verb, steps) in [("REACHED", " 1"), ("SKIP", " 1 1"), ("RESTART", " 1"), ("CLOSE", "")] {
+      expect_cut_off("{verb} a/b x{steps} x", "ERR bad-command")
+      expect_cut_off("{verb} a/b{steps}", "ERR bad-command")
+      if steps != "" {
+        expect_cut_off("{verb} a/b 1{steps.replace("1", "0")}", "ERR bad-number")
+      }
+
+      expect_cut_off("{verb} a/b x{steps}", "ERR bad-name")
+      expect_cut_off("{verb} s x{steps}", "ERR bad-number")
+    }
+  })
+}
+
 test "a closed sheet takes no more reports, and can't be published again" {
   with_sheet(() => {
     expect send("shop", "CLOSE s 1") == "OK"
