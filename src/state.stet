@@ -274,7 +274,9 @@ pub fn State.withdraw(edit self, sheet: Name) {
 
 // Fails if the sheet isn't open.
 fn State.rows_of(self, sheet: Name) -> (Frozen<Layout>, Progress) {
-  claim if succeeds { @layouts.row(sheet) == result.0 and @progress.row(sheet) == result.1 }
+  claim if succeeds {
+    @layouts.row(sheet) == result.0 and @progress.row(sheet) == result.1
+  }
 
   current = @progress_of(sheet)
   plan = @layouts.get(sheet) else panic("an open sheet has a layout")

@@ -5,11 +5,16 @@ import resource
 import socket
 import subprocess
 import time
+from collections import namedtuple
 
 PORT = int(os.environ["PORT"])
 MAX_STEPS = 20_000
+MAX_ITEMS = 1_000
 MAX_FILES = 512  # for the broker, so that it has few enough connections for a test to use them up
 CROWD = [f"customer-{i}" for i in range(200)]
+
+# A PART line. With an order, the part is a copy of that item.
+Label = namedtuple("Label", "step owner part order", defaults=[None])
 
 
 def token_of(user):
@@ -38,17 +43,45 @@ class Client:
         line = self.lines.readline().rstrip("\n")
         assert line == expected, f"expected {expected!r}, but got {line!r}"
 
-    def ask(self, request, expected):
+    def send(self, request):
         self.socket.sendall(f"{request}\n".encode())
-        self.expect(expected)
+
+    def ask(self, request, *expected):
+        self.send(request)
+        for line in expected:
+            self.expect(line)
+
+    def publish(self, name, contours, labels):
+        self.ask(sheet(name, contours, labels), f"OK steps {len(contours)} parts {len(labels)}")
+
+
+def ask_all(requests, expected):
+    """Shares them among many of the shop's connections, so that they share waits for the disk."""
+    clerks = [Client("shop") for _ in range(100)]
+    for first in range(0, len(requests), len(clerks)):
+        batch = list(zip(clerks, requests[first:]))
+        for clerk, request in batch:
+            clerk.send(request)
+        for clerk, _ in batch:
+            clerk.expect(expected)
+
+
+def order_line(customer, order, parts, quantity):
+    return f"ORDER {customer} {order} " + " ".join(f"{part} {quantity}" for part in parts)
 
 
 def sheet(name, contours, labels):
     lines = [f"SHEET {name}"]
     for step, points in enumerate(contours, 1):
         lines.append(f"CONTOUR {step} " + " ".join(f"{x},{y}" for x, y in points))
-    lines += [f"PART {step} {owner} {part}" for step, owner, part in labels]
+    for step, owner, part, order in labels:
+        lines.append(f"PART {step} {owner} {part}" + (f" {order}" if order else ""))
     return "\n".join(lines + ["END"])
+
+
+def offcut_sheet(name):
+    """The smallest sheet. Its one part is the shop's own, so no customer hears of it."""
+    return sheet(name, triangles(1), [Label(1, "shop", "offcut")])
 
 
 def triangles(count):
@@ -57,6 +90,11 @@ def triangles(count):
 
 def long_name(number):
     return f"{number:064}"
+
+
+def one_copy_of_each(customer, orders, parts):
+    items = [(order, part) for order in orders for part in parts]
+    return [Label(step, customer, part, order) for step, (order, part) in enumerate(items, 1)]
 
 
 def run_and_kill(checks):

@@ -3,29 +3,27 @@
 import statistics
 import time
 
-from broker import MAX_STEPS, Client, long_name, run_and_kill, sheet, triangles
-
-MAX_ITEMS = 1_000
+from broker import (
+    MAX_ITEMS, MAX_STEPS, Client, Label, ask_all, long_name, offcut_sheet, one_copy_of_each,
+    order_line, run_and_kill, triangles,
+)
 
 
 def largest_orders():
     """Twenty orders of the most items, with the longest names, are filled by one report."""
     shop, customer = Client("shop"), long_name(0)
     orders, parts = [[long_name(i) for i in range(n)] for n in (MAX_STEPS // MAX_ITEMS, MAX_ITEMS)]
-    items = [f"{part} 1" for part in parts]
     for order in orders:
-        shop.ask(f"ORDER {customer} {order} {' '.join(items)}", "OK")
-    shop.ask(f"ORDER {customer} {orders[0]} {' '.join(items[::-1])}", "ERR order-exists")
-    Client("shop").ask(f"ORDER {customer} over {' '.join(items)} lid 1", "ERR too-large")
+        shop.ask(order_line(customer, order, parts, 1), "OK")
+    shop.ask(order_line(customer, orders[0], parts[::-1], 1), "ERR order-exists")
+    Client("shop").ask(order_line(customer, "over", parts + ["lid"], 1), "ERR too-large")
 
-    copies = [(order, part) for order in orders for part in parts]
+    labels = one_copy_of_each(customer, orders, parts)
     shop.ask("SHORTAGES", f"OK short {MAX_STEPS}")
-    for order, part in copies:
-        shop.expect(f"SHORT {customer} {order} {part} 1")
+    for label in labels:
+        shop.expect(f"SHORT {customer} {label.order} {label.part} 1")
 
-    labels = [(step, customer, f"{part} {order}") for step, (order, part) in enumerate(copies, 1)]
-    lines = sheet("items", triangles(MAX_STEPS), labels)
-    shop.ask(lines, f"OK steps {MAX_STEPS} parts {MAX_STEPS}")
+    shop.publish("items", triangles(MAX_STEPS), labels)
     shop.ask("SHORTAGES", "OK short 0")
     shop.ask(f"REACHED items 1 {MAX_STEPS + 1}", "OK")
     latest = MAX_STEPS + len(orders)
@@ -39,11 +37,10 @@ def largest_reductions():
     """Each item of the largest order is reduced to its count, with its copies' sheet open."""
     shop, customer, order = Client("shop"), long_name(0), long_name(99)
     parts = [long_name(i) for i in range(MAX_ITEMS)]
-    placing = f"ORDER {customer} {order} " + " ".join(f"{part} 1000000" for part in parts)
+    placing = order_line(customer, order, parts, 1_000_000)
     shop.ask(placing, "OK")
-    labels = [(i + 1, customer, f"{parts[i % MAX_ITEMS]} {order}") for i in range(MAX_STEPS)]
-    lines = sheet("reduced", triangles(MAX_STEPS), labels)
-    shop.ask(lines, f"OK steps {MAX_STEPS} parts {MAX_STEPS}")
+    labels = [Label(i + 1, customer, parts[i % MAX_ITEMS], order) for i in range(MAX_STEPS)]
+    shop.publish("reduced", triangles(MAX_STEPS), labels)
     shop.ask(f"REACHED reduced 1 {15 * MAX_ITEMS + 1}", "OK")
 
     latest = MAX_STEPS + MAX_STEPS // MAX_ITEMS + 15 * MAX_ITEMS  # with those of largest_orders
@@ -71,8 +68,8 @@ def many_complete_orders():
         return time.monotonic() - began
 
     def relative_times(name, short):
-        labels = [(step, "cy", "pin open") for step in range(1, 301)]
-        shop.ask(sheet(name, triangles(300), labels), "OK steps 300 parts 300")
+        labels = [Label(step, "cy", "pin", "open") for step in range(1, 301)]
+        shop.publish(name, triangles(300), labels)
         times = [
             (
                 time_of(f"REACHED {name} {n} {n + 1}", "OK"),
@@ -87,18 +84,12 @@ def many_complete_orders():
 
     shop.ask("ORDER cy open pin 1000000", "OK")
     for name in ["idle-early", "idle-late"]:
-        shop.ask(sheet(name, triangles(1), [(1, "shop", "offcut")]), "OK steps 1 parts 1")
+        shop.ask(offcut_sheet(name), "OK steps 1 parts 1")
     early = relative_times("early", 999_700)
 
-    clerks = [Client("shop") for _ in range(100)]  # so that many orders share a wait for the disk
-    for first in range(1, 20_001, len(clerks)):
-        for number, clerk in enumerate(clerks, first):
-            clerk.socket.sendall(f"ORDER cy po-{number} lid 1\n".encode())
-        for clerk in clerks:
-            clerk.expect("OK")
-
-    labels = [(number, "cy", f"lid po-{number}") for number in range(1, 20_001)]
-    shop.ask(sheet("lids", triangles(20_000), labels), "OK steps 20000 parts 20000")
+    orders = [f"po-{number}" for number in range(1, 20_001)]
+    ask_all([order_line("cy", order, ["lid"], 1) for order in orders], "OK")
+    shop.publish("lids", triangles(len(orders)), one_copy_of_each("cy", orders, ["lid"]))
     shop.ask("REACHED lids 1 20001", "OK")
     Client("cy").ask("SUBSCRIBE 40300", "OK latest 40300")
 

@@ -4,7 +4,7 @@ import socket
 import time
 from concurrent.futures import ThreadPoolExecutor
 
-from broker import PORT, Client, run_and_kill, sheet, token_of, triangles
+from broker import PORT, Client, Label, run_and_kill, token_of, triangles
 
 SHEETS, PARTS = 15, 9_000
 LATEST = SHEETS * PARTS
@@ -16,9 +16,9 @@ INBOX = f"OK latest {LATEST}\n".encode() + b"".join(
 
 def fill_anns_inbox():
     shop = Client("shop")
-    labels = [(step, "ann", f"part-{step}") for step in range(1, PARTS + 1)]
+    labels = [Label(step, "ann", f"part-{step}") for step in range(1, PARTS + 1)]
     for number in range(SHEETS):
-        shop.ask(sheet(f"s{number}", triangles(PARTS), labels), f"OK steps {PARTS} parts {PARTS}")
+        shop.publish(f"s{number}", triangles(PARTS), labels)
         shop.ask(f"REACHED s{number} 1 {PARTS + 1}", "OK")
 
 

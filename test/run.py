@@ -6,7 +6,8 @@ import statistics
 import time
 
 from broker import (
-    CROWD, MAX_FILES, MAX_STEPS, PORT, Client, long_name, run_and_kill, sheet, token_of, triangles,
+    CROWD, MAX_FILES, MAX_STEPS, PORT, Client, Label, long_name, offcut_sheet, run_and_kill, sheet,
+    token_of, triangles,
 )
 
 MAX_POINTS = 500_000
@@ -21,8 +22,8 @@ def most_points():
 
     combs = [comb(i) for i in range(MAX_STEPS)]
     assert sum(map(len, combs)) == MAX_POINTS
-    labels = [(step, "ann", long_name(step)) for step in range(1, MAX_STEPS + 1)]
-    Client("shop").ask(sheet("combs", combs, labels), f"OK steps {MAX_STEPS} parts {MAX_STEPS}")
+    labels = [Label(step, "ann", long_name(step)) for step in range(1, MAX_STEPS + 1)]
+    Client("shop").publish("combs", combs, labels)
 
     combs[-1].append((0, 0))
     Client("shop").ask(sheet("over", combs, []), "ERR too-large")
@@ -57,11 +58,11 @@ def deepest_nesting():
         for x in range(0, 100 * (MAX_STEPS // 33), 100)
         for r in range(1, 34)
     ]
-    labels = [(i + 1, "bob", long_name(i)) for i in range(len(nests)) if i % 33 % 2 == 0]
+    labels = [Label(i + 1, "bob", long_name(i)) for i in range(len(nests)) if i % 33 % 2 == 0]
     shop = Client("shop")
-    shop.ask(sheet("nests", nests, labels), f"OK steps {len(nests)} parts {len(labels)}")
+    shop.publish("nests", nests, labels)
     shop.ask(sheet("nests", nests, labels[::-1]), "ERR sheet-exists")
-    corrected = labels[:-1] + [(len(nests), "bob", "renamed")]
+    corrected = labels[:-1] + [Label(len(nests), "bob", "renamed")]
     Client("shop").ask(sheet("nests", nests, corrected), "ERR sheet-differs")
     shop.ask("RESTART nests 1 1", "OK")
     shop.ask("CLOSE nests 2", "OK")
@@ -73,8 +74,8 @@ def many_subscribers():
     for client in clients:
         client.ask("SUBSCRIBE 0", "OK latest 0")
 
-    labels = [(step, name, f"for-{name}") for step, name in enumerate(CROWD, 1)]
-    shop.ask(sheet("crowd", triangles(200), labels), "OK steps 200 parts 200")
+    labels = [Label(step, name, f"for-{name}") for step, name in enumerate(CROWD, 1)]
+    shop.publish("crowd", triangles(len(CROWD)), labels)
     shop.ask("REACHED crowd 1 201", "OK")
     for name, client in zip(CROWD, clients):
         client.expect(f"NOTICE 1 finished for-{name}")
@@ -90,7 +91,7 @@ def many_reports():
         return time.monotonic() - began
 
     for name in ["long", "short"]:
-        shop.ask(sheet(name, triangles(1), [(1, "shop", "offcut")]), "OK steps 1 parts 1")
+        shop.ask(offcut_sheet(name), "OK steps 1 parts 1")
     for number in range(1, 20_001):
         time_report("long", number)
 

@@ -3,15 +3,13 @@
 import statistics
 import time
 
-from broker import MAX_STEPS, Client, long_name, run_and_kill, sheet, triangles
+from broker import (
+    MAX_ITEMS, MAX_STEPS, Client, ask_all, long_name, offcut_sheet, one_copy_of_each, order_line,
+    run_and_kill, triangles,
+)
 
-MAX_ITEMS = 1_000
 NAMES = [long_name(number) for number in range(20_000)]
 UNTOUCHED = "step 1 next-report 1 waiting 1 delayed 0 finished 0 spoiled 0"
-
-
-def small_sheet(name):
-    return sheet(name, triangles(1), [(1, "shop", "offcut")])
 
 
 def largest_withdrawal():
@@ -19,24 +17,13 @@ def largest_withdrawal():
     shop, customer = Client("shop"), long_name(0)
     orders, parts = NAMES[: MAX_STEPS // MAX_ITEMS], NAMES[:MAX_ITEMS]
     for order in orders:
-        shop.ask(f"ORDER {customer} {order} " + " ".join(f"{part} 1" for part in parts), "OK")
+        shop.ask(order_line(customer, order, parts, 1), "OK")
 
-    copies = [f"{part} {order}" for order in orders for part in parts]
-    labels = [(step, customer, copy) for step, copy in enumerate(copies, 1)]
-    shop.ask(sheet("items", triangles(MAX_STEPS), labels), f"OK steps {MAX_STEPS} parts {MAX_STEPS}")
+    shop.publish("items", triangles(MAX_STEPS), one_copy_of_each(customer, orders, parts))
     shop.ask("SHORTAGES", "OK short 0")
     shop.ask("WITHDRAW items", "OK")
     shop.ask("SHORTAGES", f"OK short {MAX_STEPS}")
     Client(customer).ask("SUBSCRIBE 0", "OK latest 0")
-
-
-def ask_all(requests, expected):
-    clerks = [Client("shop") for _ in range(100)]  # so that many requests share a wait for the disk
-    for first in range(0, len(requests), len(clerks)):
-        for clerk, request in zip(clerks, requests[first:]):
-            clerk.socket.sendall(f"{request}\n".encode())
-        for clerk in clerks:
-            clerk.expect(expected)
 
 
 def relative_time_of_list(shop):
@@ -55,10 +42,10 @@ def relative_time_of_list(shop):
 
 def many_sheets():
     shop = Client("shop")
-    shop.ask(small_sheet("kept"), "OK steps 1 parts 1")
+    shop.ask(offcut_sheet("kept"), "OK steps 1 parts 1")
     early = relative_time_of_list(shop)
 
-    ask_all([small_sheet(name) for name in reversed(NAMES)], "OK steps 1 parts 1")
+    ask_all([offcut_sheet(name) for name in reversed(NAMES)], "OK steps 1 parts 1")
     shop.ask("SHEETS", f"OK open {len(NAMES) + 1}")
     for name in NAMES + ["kept"]:
         shop.expect(f"OPEN {name} {UNTOUCHED}")
