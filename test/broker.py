@@ -3,6 +3,7 @@ an empty folder, with PROGRAM and PORT set."""
 import os
 import resource
 import socket
+import statistics
 import subprocess
 import time
 from collections import namedtuple
@@ -53,6 +54,19 @@ class Client:
 
     def publish(self, name, contours, labels):
         self.ask(sheet(name, contours, labels), f"OK steps {len(contours)} parts {len(labels)}")
+
+
+def relative_time(client, exchanges, yardsticks):
+    """Returns how many times as long the median exchange takes as the median yardstick. Each is a
+    request and the lines of its reply. They take turns, so that a busy machine slows both alike."""
+    def time_of(exchange):
+        began = time.monotonic()
+        client.ask(*exchange)
+        return time.monotonic() - began
+
+    times = [(time_of(first), time_of(second)) for first, second in zip(exchanges, yardsticks)]
+    measured, yardstick = map(statistics.median, zip(*times))
+    return measured / yardstick
 
 
 def ask_all(requests, expected):

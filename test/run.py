@@ -2,15 +2,16 @@
 """Tries the built broker on what a simulation can't show: the largest sheets, many real
 connections, and a kill."""
 import socket
-import statistics
-import time
 
 from broker import (
-    CROWD, MAX_FILES, MAX_STEPS, PORT, Client, Label, long_name, offcut_sheet, run_and_kill, sheet,
-    token_of, triangles,
+    CROWD, MAX_FILES, MAX_STEPS, PORT, Client, Label, long_name, offcut_sheet, relative_time,
+    run_and_kill, sheet, token_of, triangles,
 )
 
 MAX_POINTS = 500_000
+
+# many_reports sends both of these on the sheet called long.
+EARLY_REPORTS, TIMED_REPORTS = 20_000, 500
 
 
 def most_points():
@@ -76,46 +77,45 @@ def many_subscribers():
 
     labels = [Label(step, name, f"for-{name}") for step, name in enumerate(CROWD, 1)]
     shop.publish("crowd", triangles(len(CROWD)), labels)
-    shop.ask("REACHED crowd 1 201", "OK")
+    shop.ask(f"REACHED crowd 1 {len(CROWD) + 1}", "OK")
     for name, client in zip(CROWD, clients):
         client.expect(f"NOTICE 1 finished for-{name}")
         client.ask("PING", "OK")
 
 
 def many_reports():
+    """A report on a sheet that has had many is timed against one on a new sheet."""
+    def idle_reports(name, after, count):
+        return [(f"REACHED {name} {after + n} 1", "OK") for n in range(1, count + 1)]
+
     shop = Client("shop")
-
-    def time_report(name, number):
-        began = time.monotonic()
-        shop.ask(f"REACHED {name} {number} 1", "OK")
-        return time.monotonic() - began
-
     for name in ["long", "short"]:
         shop.ask(offcut_sheet(name), "OK steps 1 parts 1")
-    for number in range(1, 20_001):
-        time_report("long", number)
+    for report in idle_reports("long", 0, EARLY_REPORTS):
+        shop.ask(*report)
 
-    # The two sheets take turns, so that a busy machine slows both alike.
-    times = [(time_report("long", 20_000 + n), time_report("short", n)) for n in range(1, 501)]
-    long, short = map(statistics.median, zip(*times))
-    assert long < 2 * short, f"a report takes {long} s after 20,000 others, and {short} s at first"
+    late = idle_reports("long", EARLY_REPORTS, TIMED_REPORTS)
+    ratio = relative_time(shop, late, idle_reports("short", 0, TIMED_REPORTS))
+    assert ratio < 2, f"a report takes {ratio:.2f} times as long after {EARLY_REPORTS} others"
 
 
 def after_a_kill():
-    Client("shop").ask("REACHED crowd 1 201", "ERR next-report-is 2")
+    Client("shop").ask(f"REACHED crowd 1 {len(CROWD) + 1}", "ERR next-report-is 2")
     ann = Client("ann")
     ann.ask(f"SUBSCRIBE {MAX_STEPS - 1}", f"OK latest {MAX_STEPS}")
     ann.expect(f"NOTICE {MAX_STEPS} finished {long_name(MAX_STEPS)}")
 
 
 def reports_after_a_kill():
-    shop = Client("shop")
-    for number in [1, 10_000, 20_500]:
-        shop.ask(f"REACHED long {number} 1", "ERR next-report-is 20501")
+    """The first, the last and a middle one of many_reports are still compared."""
+    shop, last = Client("shop"), EARLY_REPORTS + TIMED_REPORTS
+    closing = f"CLOSE long {last + 1}"
+    for number in [1, EARLY_REPORTS // 2, last]:
+        shop.ask(f"REACHED long {number} 1", f"ERR next-report-is {last + 1}")
         rival = Client("shop")
-        rival.ask(f"RESTART long {number} 1" + "\nCLOSE long 20501" * 1000, "ERR report-differs")
+        rival.ask(f"RESTART long {number} 1" + f"\n{closing}" * 1000, "ERR report-differs")
         assert rival.lines.read() == ""
-    shop.ask("CLOSE long 20501", "OK")
+    shop.ask(closing, "OK")
 
 
 def leaked_connections():

@@ -1,11 +1,8 @@
 #!/usr/bin/env python3
 """Tries the built broker on the largest withdrawal, and on 20,000 open and then closed sheets."""
-import statistics
-import time
-
 from broker import (
     MAX_ITEMS, MAX_STEPS, Client, ask_all, long_name, offcut_sheet, one_copy_of_each, order_line,
-    run_and_kill, triangles,
+    relative_time, run_and_kill, triangles,
 )
 
 NAMES = [long_name(number) for number in range(20_000)]
@@ -27,17 +24,10 @@ def largest_withdrawal():
 
 
 def relative_time_of_list(shop):
-    """It's timed against a request for one sheet, so that a busy machine slows both alike."""
-    list_times, status_times = [], []
-    for _ in range(500):
-        began = time.monotonic()
-        shop.ask("SHEETS", "OK open 1")
-        shop.expect(f"OPEN kept {UNTOUCHED}")
-        listed = time.monotonic()
-        shop.ask("STATUS kept", f"OK {UNTOUCHED}")
-        list_times.append(listed - began)
-        status_times.append(time.monotonic() - listed)
-    return statistics.median(list_times) / statistics.median(status_times)
+    """It's timed against a request for the one sheet that's open."""
+    listing = ("SHEETS", "OK open 1", f"OPEN kept {UNTOUCHED}")
+    status = ("STATUS kept", f"OK {UNTOUCHED}")
+    return relative_time(shop, [listing] * 500, [status] * 500)
 
 
 def many_sheets():
@@ -58,6 +48,7 @@ def many_sheets():
 
 
 def withdrawal_after_a_kill():
+    """What largest_withdrawal did is kept."""
     shop = Client("shop")
     shop.ask("WITHDRAW items", "ERR sheet-closed")
     shop.ask("SHORTAGES", f"OK short {MAX_STEPS}")
