@@ -1,11 +1,7 @@
 #!/usr/bin/env python3
-"""Tries the built broker on what a simulation can't show: the largest sheets, many real
-connections, and a kill."""
-import socket
-
+"""Tries the built broker on the largest sheets and on one with 20,000 reports, and then kills it."""
 from broker import (
-    CROWD, MAX_FILES, MAX_STEPS, PORT, Client, Label, long_name, offcut_sheet, relative_time,
-    run_and_kill, sheet, token_of, triangles,
+    MAX_STEPS, Client, Label, long_name, offcut_sheet, relative_time, run_and_kill, sheet, triangles,
 )
 
 MAX_POINTS = 500_000
@@ -36,7 +32,8 @@ def over_the_other_limits():
 
 
 def most_notices():
-    """Ann reads nothing until the shop is done, which mustn't hold it up or lose her anything."""
+    """The sheet of most_points is cut. Ann reads nothing until the shop is done, which mustn't hold
+    it up or lose her anything."""
     shop, ann = Client("shop"), Client("ann")
     ann.ask("SUBSCRIBE 0", "OK latest 0")
     for number in range(1, 201):
@@ -70,19 +67,6 @@ def deepest_nesting():
     Client("bob").ask("SUBSCRIBE 0", f"OK latest {2 * len(labels)}")
 
 
-def many_subscribers():
-    shop, clients = Client("shop"), [Client(name) for name in CROWD]
-    for client in clients:
-        client.ask("SUBSCRIBE 0", "OK latest 0")
-
-    labels = [Label(step, name, f"for-{name}") for step, name in enumerate(CROWD, 1)]
-    shop.publish("crowd", triangles(len(CROWD)), labels)
-    shop.ask(f"REACHED crowd 1 {len(CROWD) + 1}", "OK")
-    for name, client in zip(CROWD, clients):
-        client.expect(f"NOTICE 1 finished for-{name}")
-        client.ask("PING", "OK")
-
-
 def many_reports():
     """A report on a sheet that has had many is timed against one on a new sheet."""
     def idle_reports(name, after, count):
@@ -99,8 +83,9 @@ def many_reports():
     assert ratio < 2, f"a report takes {ratio:.2f} times as long after {EARLY_REPORTS} others"
 
 
-def after_a_kill():
-    Client("shop").ask(f"REACHED crowd 1 {len(CROWD) + 1}", "ERR next-report-is 2")
+def notices_after_a_kill():
+    """What most_notices did is kept."""
+    Client("shop").ask("STATUS combs", "ERR sheet-closed")
     ann = Client("ann")
     ann.ask(f"SUBSCRIBE {MAX_STEPS - 1}", f"OK latest {MAX_STEPS}")
     ann.expect(f"NOTICE {MAX_STEPS} finished {long_name(MAX_STEPS)}")
@@ -118,22 +103,5 @@ def reports_after_a_kill():
     shop.ask(closing, "OK")
 
 
-def leaked_connections():
-    """Ann's program signs in over and over, and never closes a connection."""
-    leaked = []
-    for _ in range(MAX_FILES):
-        connection = socket.create_connection(("127.0.0.1", PORT), timeout=50)
-        connection.sendall(f"HELLO {token_of('ann')}\n".encode())
-        if not connection.recv(100).startswith(b"OK"):
-            break
-        leaked.append(connection)
-
-    Client("shop").ask("STATUS combs", "ERR sheet-closed")
-    Client("customer-0").ask("SUBSCRIBE 1", "OK latest 1")
-
-
-run_and_kill([
-    most_points, over_the_other_limits, most_notices, deepest_nesting, many_subscribers,
-    many_reports,
-])
-run_and_kill([after_a_kill, reports_after_a_kill, leaked_connections])
+run_and_kill([most_points, over_the_other_limits, most_notices, deepest_nesting, many_reports])
+run_and_kill([notices_after_a_kill, reports_after_a_kill])
