@@ -1,62 +1,102 @@
 # Parts From Shared Sheets
 
-A broker that turns a laser cutter's position in its program into separate progress notices for each customer whose parts share the sheet.
+This is a broker for a metal shop that cuts many customers' parts from one sheet. The shop's laser reports only which step of its program it has reached. The broker turns that into separate notices for each customer, who hears as their own parts are finished, spoiled or delayed, and hears nothing of anyone else's.
 
-The shop publishes each sheet's contours, cutting order and part owners, and then what the laser does. The broker works out which holes belong to which outlines, including parts placed inside other parts' holes. Each customer hears as their own parts are finished, spoiled or delayed. Copies of a part count toward the customer's order, over any number of sheets, and the shop can lower a quantity, withdraw a mistaken sheet, or ask what's still short or open.
+The shop publishes each sheet's contours, which are the closed paths that the laser cuts, with their cutting order and each part's owner. It then reports what the laser does. The broker works out which holes belong to which outlines, even where a part lies inside another part's hole. A part is finished once its outline and all of its holes have been cut.
+
+The broker also keeps the customers' orders. Copies of a part count toward an order over any number of sheets, so the shop can ask what it still has to cut.
+
+Its main rules are proved, and the rest is tested. [What's proved](#whats-proved) and [What's tested](#whats-tested) say which is which.
 
 ## Running it
+
+These commands build the broker and start it, with a token for the shop and one for each of two customers. It keeps its orders, sheets and notices in the folder `data`.
 
     stet build
     export SHOP_TOKEN=example-token-for-shop
     export CUSTOMER_TOKENS=ann:example-token-for-ann,bob:example-token-for-bob
     tmp/main --listen 127.0.0.1:7000 --data data
 
-Make each real token from 16 random bytes or more. To add or withdraw one, restart the broker, which keeps its orders, sheets and notices in the data folder. It doesn't speak TLS, so put a TLS proxy in front of it for customers outside your network. Have the proxy limit each address's connections, since the broker sees only the proxy's address.
+To connect, run `nc 127.0.0.1 7000` in another terminal. If you don't have `nc`, this does the same:
 
-**When memory is nearly full,** the log says so. Nothing but memory and disk limits the number of orders or open sheets, and orders, reductions, notices and the names of closed sheets are kept for good. Open sheets stay in memory, and the largest take about 10 MB each. Closing one briefly takes about 65 MB for each million reports that it has. An order's items stay in memory until they're full, at about 150 MB a million with long names, and `SHORTAGES` briefly takes about 600 MB for each million lines. Near the limit, orders, reductions, sheets and reports may get `ERR down`, and closing a large sheet may drop the connection with nothing saved. Restart the broker with a higher limit, as in `STET_MEMORY=2G`. By default it has all of the machine's or the container's memory, so that may have to grow. Or have the shop close the sheets that it's done with, smallest first, but no others, since closing spoils any unfinished part. The shop then sends again whatever didn't get `OK`.
+    bash -c 'exec 3<>/dev/tcp/127.0.0.1/7000; cat <&3 & cat >&3; kill $!'
 
-**After you restore older data,** every customer must start again from `SUBSCRIBE 0`. The lost notices' numbers are used again, so a customer who carries on from their last number can miss new ones. They get `ERR latest-notice-is` only until their inbox has grown back to that number. The shop has to send again what was lost, and `STATUS` shows how far each sheet has got.
-
-**Before you upgrade** from a broker without `REDUCE`, back up the data folder. This one opens the older data, but the older one won't open it again.
+Send your `HELLO` line within 10 seconds. Ctrl-C ends the connection.
 
 ## An example
 
-Ann's frame has a window, and Bob's washer is cut from inside that. The laser skips the washer's bore, goes back for it, and then runs to the end. Lines marked `<` are the broker's. On the shop's connection:
+Start with a new data folder, connect, and type or paste the lines below. Leave out those marked `<`, which are the broker's replies.
+
+The shop signs in, and places Bob's order for one washer.
 
     HELLO example-token-for-shop
     < OK shop
+    ORDER bob po-7 washer 1
+    < OK
+
+It publishes a sheet. Steps 1 and 2 cut the washer's bore and outline. The washer lies in the window of a frame for Ann, which isn't part of any order. Steps 3 and 4 cut that window and the frame's outline.
+
     SHEET monday-1
     CONTOUR 1 45,45 55,45 55,55 45,55
     CONTOUR 2 30,30 70,30 70,70 30,70
     CONTOUR 3 20,20 80,20 80,80 20,80
     CONTOUR 4 0,0 100,0 100,100 0,100
-    PART 2 bob washer
+    PART 2 bob washer po-7
     PART 4 ann frame
     END
     < OK steps 4 parts 2
+
+The shop numbers its reports on each sheet. The first says that the laser skipped step 1, and the second that it ran to the end. The washer was cut loose without its bore, so it's spoiled, and Bob's order is one short.
+
     SKIP monday-1 1 1 1
     < OK
-    RESTART monday-1 2 1
-    < OK
-    REACHED monday-1 3 5
+    REACHED monday-1 2 5
     < OK
     STATUS monday-1
-    < OK step 5 next-report 4 waiting 0 delayed 0 finished 2 spoiled 0
-    CLOSE monday-1 4
+    < OK step 5 next-report 3 waiting 0 delayed 0 finished 1 spoiled 1
+    CLOSE monday-1 3
     < OK
+    SHORTAGES
+    < OK short 1
+    < SHORT bob po-7 washer 1
 
-Bob connects afterward. Had he been there, he'd have had each notice as it arose.
+The shop cuts another washer from a second sheet, and then nothing is short.
+
+    SHEET monday-2
+    CONTOUR 1 15,15 25,15 25,25 15,25
+    CONTOUR 2 0,0 40,0 40,40 0,40
+    PART 2 bob washer po-7
+    END
+    < OK steps 2 parts 1
+    REACHED monday-2 1 3
+    < OK
+    CLOSE monday-2 2
+    < OK
+    SHORTAGES
+    < OK short 0
+
+Now open a new connection as Bob, and ask for all of his notices. Had he been subscribed all along, he'd have had each one as it arose.
 
     HELLO example-token-for-bob
     < OK customer bob
     SUBSCRIBE 0
-    < OK latest 2
-    < NOTICE 1 delayed washer
-    < NOTICE 2 finished washer
+    < OK latest 4
+    < NOTICE 1 delayed washer po-7 0 of 1
+    < NOTICE 2 spoiled washer po-7 0 of 1
+    < NOTICE 3 finished washer po-7 1 of 1
+    < NOTICE 4 complete po-7
+
+On a connection of her own, Ann hears only of her frame.
+
+    HELLO example-token-for-ann
+    < OK customer ann
+    SUBSCRIBE 0
+    < OK latest 1
+    < NOTICE 1 finished frame
 
 ## The protocol
 
-It's lines of words over TCP, and begins with `HELLO token`, where the token is the rest of the line. A name is 1 to 64 of `A-Z a-z 0-9 - _ .`, and case matters.
+Requests and replies are lines of words, sent over TCP. A connection begins with `HELLO token`, where the token is the rest of the line. A name is 1 to 64 of `A-Z a-z 0-9 - _ .`, and case matters.
 
 A client has 10 seconds to begin signing in, and one that's too slow to sign in is dropped with no reply. Once signed in, it may be silent between requests for any time. Within a request it may be silent for 60 seconds, and the whole request, such as a sheet from `SHEET` to `END`, has to arrive in 5 minutes. A client that reads nothing for a minute while the broker has more to send is dropped, and a very slow reader of a long backlog may be too. It loses nothing, and can subscribe again from its last number.
 
@@ -159,6 +199,34 @@ These close the connection:
 | `sheet-differs` | A different sheet is open under this name. Nothing is changed. |
 | `report-differs` | A different report was accepted under this number. Nothing is changed. |
 | `down` | The broker is full, or its disk failed. A change may or may not have been saved, so send it again. |
+
+## Looking after it
+
+### Tokens and the network
+
+Make each real token from 16 random bytes or more. To add or withdraw one, restart the broker.
+
+The broker doesn't speak TLS, so put a TLS proxy in front of it for customers outside your network. Have the proxy limit each address's connections, since the broker sees only the proxy's address.
+
+### Memory
+
+Nothing but memory and disk limits the number of orders or open sheets. Orders, reductions, notices and the names of closed sheets are kept for good.
+
+- Open sheets stay in memory, and the largest take about 10 MB each. Closing one briefly takes about 65 MB for each million reports that it has.
+- An order's items stay in memory until they're full, at about 150 MB a million with long names.
+- `SHORTAGES` briefly takes about 600 MB for each million lines. When memory is short, it may drop the connection with no reply.
+
+When memory is nearly full, the log says so. Orders, reductions, sheets and reports may then get `ERR down`, and closing a large sheet may drop the connection with nothing saved.
+
+Restart the broker with a higher limit, as in `STET_MEMORY=2G`. By default it has all of the machine's or the container's memory, so that may have to grow. Or have the shop close the sheets that it's done with, smallest first, but no others, since closing spoils any unfinished part. The shop then sends again whatever didn't get `OK`.
+
+### Restoring and upgrading
+
+After you restore older data, every customer must start again from `SUBSCRIBE 0`. The lost notices' numbers are used again, so a customer who carries on from their last number can miss new ones. They get `ERR latest-notice-is` only until their inbox has grown back to that number. The shop has to send again what was lost, and `STATUS` shows how far each sheet has got.
+
+After a kill, a copy of the data that's been cut short isn't refused. It opens as older data, so the same advice applies.
+
+Before you upgrade from a broker without `REDUCE`, back up the data folder. This one opens the older data, but the older one won't open it again.
 
 ## What's proved
 
