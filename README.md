@@ -304,18 +304,33 @@ The store refuses any change that would alter or remove a notice, undo a finishe
 
 ## What's tested
 
-- The geometry, against a slow model on random sheets, and everything from a sheet's lines to the inboxes, against a model of the cutting bed.
-- That all that a customer's connections are sent is the same whether her parts are cut alone or among random others: beside hers, inside them and around them, with other shapes, owners, names, orders, reductions and notices. A part around hers is always cut first, on tabs, so it never sets hers loose.
-- Copies' and reductions' notices and the shortages, against a model that counts every copy again after each random request.
-- The reply to random reports under every number, against the shop's own record of what got `OK`.
-- Random withdrawals among reports and power failures, against the same record, with the list of open sheets after each, and that nobody hears of a withdrawn one.
-- Parsing, sign-in, each customer's share of the connections, a client that falls silent at any byte, and a subscriber who stops reading.
-- Clients that act at once, crashes, power failures and a full disk, in simulation.
-- The largest sheets, the speed of a report after 20,000 others, 200 subscribers, a customer who leaks connections and a kill, on the built program. The hardest such sheet takes about 2 seconds and 65 MB.
-- That the shop and another customer sign in within 2 seconds while one customer replays 135,000 notices, gives up on them or floods, on 30 connections to the built program.
-- The largest orders, reducing every item of one, and the speed of a report and of `SHORTAGES` after 20,000 complete orders, on the built program.
-- The largest withdrawal, and `SHEETS` with 20,000 open sheets and after as many closed ones, on the built program.
+`stet prove` checks the proofs, and `stet test --scripts` runs the tests. Most tests that run the whole broker give it a simulated network, disk and clock. Those under "Size and speed" run the built program.
+
+**Sheets and reports.**
+- The geometry is compared with a slow model on random sheets. Everything from a sheet's lines to the inboxes is compared with a model of the cutting bed.
+- The replies to random reports, under every number, are compared with the shop's own record of what got `OK`.
+- Random withdrawals, among reports and power failures, are compared with the same record. So is the list of open sheets after each request, and nobody may hear of a withdrawn one.
+
+**Orders.** The shortages, and the notices of copies and reductions, are compared with a model that counts every copy again after each random request.
+
+**Privacy.** A customer has to be sent the same whether her parts are cut alone or among random others. Those lie beside hers, inside them and around them, with other shapes, owners, names, orders, reductions and notices. A part around hers is always cut first, on tabs, so it never sets hers loose.
+
+**The protocol and connections.** The tests cover parsing, sign-in and each customer's share of the connections. They try a client that falls silent at any byte, and a subscriber who stops reading. They also run the example above.
+
+**Races and failures.** Simulations try clients that act at once, crashes, power failures and a full disk. The built program is also killed and started again.
+
+**Size and speed.**
+- The largest sheets, orders and withdrawal are tried, and so is reducing every item of the largest order. The hardest such sheet takes about 2 seconds and 65 MB.
+- A report is timed after 20,000 others, and both a report and `SHORTAGES` after 20,000 complete orders. `SHEETS` is tried with 20,000 open sheets, and timed after as many closed ones.
+- The broker has to serve 200 subscribers, and to let others in while a customer leaks connections.
+- The shop and another customer have to sign in within 2 seconds while one customer, on 30 connections, replays 135,000 notices, gives up on them or floods the broker.
 
 ## The code
 
-A sheet goes from `drawing` (its lines) through `nesting` (what's inside what) to `layout` (its parts). A report goes through `laser` (what's cut) and `progress` (what that means for each part), and then `orders` (what it adds to each count), to `inboxes`. `state` joins those in the store, with `history` (each open sheet's reports). `session` and `sign_in` hand each connection to `shop` or `subscriber`, which gets its replies from `feed`. The longer proofs' steps are in src/proofs/. NOTES.md has the rules, and any open question.
+The modules are in src/.
+- A sheet goes from `drawing` (its lines) through `nesting` (what's inside what) to `layout` (its parts).
+- A report goes through `laser` (what's cut), `progress` (what that means for each part) and `orders` (what it adds to each count) to `inboxes`.
+- `state` joins those in the store, with `history` (each open sheet's reports). `store_rules` has what the store checks of every change.
+- `session` and `sign_in` hand each connection to `shop`, or through `admission` (each customer's share of the connections) to `subscriber`, which gets its replies from `feed`. `refusal` has every error.
+
+src/specs/ has the terms that the claims of `orders` and `state` use, and src/proofs/ has the longer proofs' steps. A module's own tests are beside it. The tests that run the whole broker are in src/scenes/, by subject, and the scripts for the built program are in test/. NOTES.md has the rules that must always hold, and any open question.
