@@ -1,5 +1,5 @@
 // What no change to the stored data may do, whichever function makes it. These rules look at the
-// rows for themselves, and share no code with the changes that they check.
+// rows for themselves. Don't merge them with the changes that they check.
 part of state
 
 pub State is saved_state.Stored {

@@ -104,7 +104,7 @@ proof fn fork_stays_in_order(lower: Edge, upper: Edge) {
     // There's no gap at the corner, and there is one at the upper edge's end, so it's growing.
     gap_is_steady(lower, upper, lower.start, upper.end)
     gap_sign(lower, upper, lower.start)
-    gap_sign(lower, upper, point)
+    gap_sign(lower, upper, point)  // The gap's sign says which edge is above.
     gap_is_steady(lower, upper, lower.start, point)
   }
 }

@@ -280,6 +280,8 @@ proof fn placed_right(below: [Edge], placements: [Placement?], contours: [Contou
 
     prove Group.only(neighbor).count_in(below) + Group.all_but(neighbor).count_in(below)
       == below.size
+
+    // It's inside its neighbor exactly if just one is a hole. The neighbor is already placed right.
     prove is_inside(contours, step, neighbor)
       == (is_hole(contours, step) != is_hole(contours, neighbor))
     prove placements[neighbor] is some(placement) and placement.is_right(contours, neighbor)

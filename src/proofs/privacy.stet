@@ -40,6 +40,8 @@ fn record_or_refuse(edit state: State, customer: Name, sheet: Name, number: Size
     if opened is some((plan, start)) {
       (next, changes) = start.after(plan.parts, number, report)
       changes_are_own(customer, plan.parts, start.statuses, next.statuses, next.laser, report)
+
+      // So the customer's share of the changes is just what their stake predicts.
       prove changes.filter(change => change.owner == customer) == own
       others_make_no_difference(start_orders, customer, changes)
     }

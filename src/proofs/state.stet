@@ -87,6 +87,8 @@ proof fn withdrawal_keeps_counts(
       0 <= after.open_copies(item) == before.open_copies(item) - orders.copies(item, plan.parts)
     } by {
       one_sheet_differs(before, after, sheet, item)
+
+      // It has had no report, so each of its copies was pending.
       waiting_copies_are_unsettled(item, plan.parts, start.statuses)
     }
   }
